@@ -1,0 +1,17 @@
+# Notes
+
+## Open questions about the spec
+- **How good must the answer for listed pairs be?** SPEC.md promises "at most twice the best" only
+  when all terminals are parted. For pairs, the package promises no more than a true lower bound,
+  and a cost of at most that bound times the number of pairs.
+- **May a cost be a fraction?** SPEC.md doesn't say. Costs are whole numbers, so that the bound is
+  exact. Scale fractions first.
+
+## Rules that must always hold
+1. No two nodes that I asked to keep apart can still reach each other.
+2. Nothing is cut needlessly: putting back any one cut edge would reconnect such a pair.
+3. An uncuttable edge is never cut.
+4. A valid request is refused only when uncuttable edges join such a pair, and I'm shown that chain.
+5. No answer at all costs less than the lower bound.
+6. When all terminals are parted, I pay at most twice the best.
+7. The cut, its cost and the pieces describe the same answer.
