@@ -1,0 +1,50 @@
+// Finds the connected pieces that are left when some of a graph's edges are cut.
+
+import ./graphs { Graph }
+
+// Pieces are numbered in the order of their lowest nodes, which `first_nodes` holds.
+pub data Pieces { piece_of: List<Int>, first_nodes: List<Int> }
+
+// `is_cut` has a flag for each edge.
+pub fn find(graph: Graph, is_cut: [Bool]) -> Pieces {
+  var parents = List.filled_by(graph.node_count, node => node)
+  for index, edge in graph.edges {
+    if is_cut[index] { continue }
+    a = find_root(edit parents, edge.from)
+    b = find_root(edit parents, edge.to)
+    parents[max(a, b)] = min(a, b)
+  }
+
+  // A parent is lower than its children, so it gets its piece before they do.
+  var piece_of = List<Int>(), first_nodes = List<Int>()
+  for node, parent in parents {
+    if parent == node {
+      piece_of.push(first_nodes.size)
+      first_nodes.push(node)
+    } else {
+      piece_of.push(piece_of[parent])
+    }
+  }
+
+  Pieces { piece_of, first_nodes }
+}
+
+// The "find" of a union-find forest, in which a root is its own parent. It halves the path as it
+// goes.
+pub fn find_root(edit parents: List<Int>, start: Int) -> Int {
+  var node = start
+  while parents[node] != node {
+    grandparent = parents[parents[node]]
+    parents[node] = grandparent
+    node = grandparent
+  }
+
+  node
+}
+
+// The nodes of each piece, in rising order.
+pub fn Pieces.members(self) -> List<List<Int>> {
+  var members = List.filled(@first_nodes.size, List<Int>())
+  for node, piece in @piece_of { members[piece].push(node) }
+  members
+}
