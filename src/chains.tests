@@ -1,0 +1,33 @@
+import ./graphs { Edge }
+
+// Uncuttable edges lead from 0 to 3 by way of 1 and 2, and by way of 4. Node 5 can be cut off.
+fn welded_ring() -> Graph {
+  Graph(6, [
+    Edge(0, 3, 1),
+    Edge.uncuttable(0, 1),
+    Edge.uncuttable(1, 2),
+    Edge.uncuttable(2, 3),
+    Edge.uncuttable(4, 0),
+    Edge.uncuttable(3, 4),
+    Edge(3, 5, 1),
+  ])
+}
+
+test "nodes that uncuttable edges join are one cluster" {
+  expect find_clusters(welded_ring(), :terminals([0, 5])).piece_of == [0, 0, 0, 0, 0, 1]
+}
+
+test "the chain that's shown is the shortest, and has no cuttable edge" {
+  goal = each(Goal.terminals([5, 0, 3]), Goal.pairs([(5, 1), (0, 3)]))
+  expect find_clusters(welded_ring(), goal) fails Inseparable { nodes: [0, 4, 3], edges: [4, 5] }
+}
+
+test "a node that's paired with itself is a chain of no edges" {
+  expect find_clusters(welded_ring(), :pairs([(5, 5)])) fails Inseparable { nodes: [5], edges: [] }
+}
+
+test "a chain is printed as its nodes" {
+  expect "{Inseparable { nodes: [0, 4, 3], edges: [4, 5] }}"
+    == "uncuttable edges join two nodes that must be kept apart: 0 - 4 - 3"
+  expect "{Inseparable { nodes: [5], edges: [] }}" == "node 5 can't be kept apart from itself"
+}

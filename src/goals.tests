@@ -1,0 +1,15 @@
+test "a goal may only name nodes of the graph" {
+  node = each(-1, 3, Int.max_value())
+  goal = each(Goal.terminals([0, node]), Goal.pairs([(node, 1)]), Goal.pairs([(0, 1), (1, node)]))
+  expect goal.check_nodes(Graph(3, [])) fails UnknownNode { node }
+}
+
+test "a terminal that's listed twice isn't joined to itself" {
+  expect Goal.terminals([0, 2, 0]).joined_pair([0, 0, 1]) is none
+  expect Goal.terminals([0, 2, 0, 1]).joined_pair([0, 0, 1]) == (0, 1)
+}
+
+test "only listed pairs count as joined" {
+  expect Goal.pairs([(0, 2), (2, 1)]).joined_pair([0, 0, 1]) is none
+  expect Goal.pairs([(0, 2), (1, 0)]).joined_pair([0, 0, 1]) == (1, 0)
+}
