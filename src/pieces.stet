@@ -48,3 +48,6 @@ pub fn Pieces.members(self) -> List<List<Int>> {
   for node, piece in @piece_of { members[piece].push(node) }
   members
 }
+
+// The node that stands for a node's whole piece.
+pub fn Pieces.leader(self, node: Int) -> Int { @first_nodes[@piece_of[node]] }
