@@ -1,9 +1,30 @@
 // Removes a light set of edges so that chosen nodes can no longer reach each other.
+//
+//     graph = Graph(4, [Edge(0, 1, 5), Edge(1, 2, 2), Edge.uncuttable(2, 3)])
+//     answer = multicut.separate_terminals(graph, [0, 3])   // It cuts edge 1, at a cost of 2.
 
 pub module
 
+import ./src/answers
+import ./src/chains
+import ./src/goals { Goal }
 import ./src/graphs
+import ./src/isolating
 
 pub type Edge = graphs.Edge
 pub type Graph = graphs.Graph
+pub type Separation = answers.Separation
+
 pub type InvalidGraph = graphs.InvalidGraph
+pub type UnknownNode = goals.UnknownNode
+pub type Inseparable = chains.Inseparable
+
+// Cuts the graph so that no terminal can reach another, for at most twice the least possible cost.
+// With two terminals, the cost is the least possible. A terminal that's listed twice counts once.
+pub fn separate_terminals(graph: Graph, terminals: [Int]) -> Separation
+    fails UnknownNode | Inseparable {
+  goal = Goal.terminals(terminals)
+  goal.check_nodes(graph)
+  clusters = chains.find_clusters(graph, goal)
+  answers.finish(graph, goal, isolating.isolate_terminals(graph, clusters, terminals))
+}
