@@ -1,4 +1,7 @@
 import multicut { Edge, Graph, Inseparable, Separation, UnknownNode, separate_terminals }
+import random
+
+import ./model
 
 test "two terminals are parted at the cheapest place" {
   graph = Graph(4, [Edge(0, 1, 5), Edge(1, 2, 2), Edge.uncuttable(2, 3)])
@@ -49,4 +52,27 @@ test "terminals that can't be parted are refused" {
   graph = Graph(3, [Edge.uncuttable(1, 2), Edge.uncuttable(0, 1)])
   expect separate_terminals(graph, [0, 2]) fails Inseparable { nodes: [0, 1, 2], edges: [1, 0] }
   expect separate_terminals(graph, [0, 3]) fails UnknownNode { node: 3 }
+}
+
+fn compare_with_model(graph: Graph, terminals: [Int]) {
+  forbidden = terminals.flat_map(a => terminals.filter(b => b != a).map(b => (a, b)))
+  answer = separate_terminals(graph, terminals) catch Inseparable(chain) {
+    model.expect_real_chain(graph, forbidden, chain)
+    return
+  }
+
+  best = model.best_cost(graph, forbidden) else panic("an impossible request was answered")
+  model.expect_sound_answer(graph, forbidden, answer, best)
+
+  // This is the heuristic's own guarantee, which is a little better than twice the best.
+  count = Set.of(terminals).size
+  expect answer.cost * count <= 2 * (count - 1) * answer.lower_bound
+}
+
+test "small graphs agree with a search of every cut" (seed: u32) {
+  var rng = random.new(seed)
+  for _ in 0..10 {
+    graph = model.random_graph(edit rng)
+    compare_with_model(graph, List.filled_by(rng.below(7), _ => Int(rng.below(graph.node_count))))
+  }
 }
