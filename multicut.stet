@@ -10,6 +10,7 @@ import ./src/chains
 import ./src/goals { Goal }
 import ./src/graphs
 import ./src/isolating
+import ./src/pairing
 
 pub type Edge = graphs.Edge
 pub type Graph = graphs.Graph
@@ -27,4 +28,15 @@ pub fn separate_terminals(graph: Graph, terminals: [Int]) -> Separation
   goal.check_nodes(graph)
   clusters = chains.find_clusters(graph, goal)
   answers.finish(graph, goal, isolating.isolate_terminals(graph, clusters, terminals))
+}
+
+// Cuts the graph so that the two nodes of each pair can't reach each other. Nodes of different
+// pairs may stay connected. The pairs are cut in the order that they're given, so another order may
+// cost more or less.
+pub fn separate_pairs(graph: Graph, pairs: [(Int, Int)]) -> Separation
+    fails UnknownNode | Inseparable {
+  goal = Goal.pairs(pairs)
+  goal.check_nodes(graph)
+  clusters = chains.find_clusters(graph, goal)
+  answers.finish(graph, goal, pairing.cut_pairs(graph, clusters, pairs))
 }

@@ -15,10 +15,14 @@ pub fn Link.other_end(self, node: Int) -> Int {
   if node == @from { @to } else { @from }
 }
 
+// Where a flow may end.
+pub type Sinks = node(Int) | other_terminals
+
 pub type Flow {
   pub readonly links: List<Link>,
-  pub readonly is_sink: List<Bool>,
+  pub readonly is_terminal: List<Bool>,
   pub readonly source: Int = 0,
+  pub readonly sinks: Sinks = :other_terminals,
   pub readonly total: Int = 0,
   // What each link carries from its `from` to its `to`. It's negative for the other direction.
   carried: List<Int>,
@@ -26,32 +30,37 @@ pub type Flow {
   used: List<Int> = [],
 }
 
-pub fn Flow.new(graph: Graph, clusters: Pieces) -> Flow {
+// `terminals` are the leaders of their clusters.
+pub fn Flow.new(graph: Graph, clusters: Pieces, terminals: [Int]) -> Flow {
   links = graph.edges.map(edge => Link {
     from: clusters.leader(edge.from),
     to: clusters.leader(edge.to),
     capacity: edge.cost else 0,
   })
 
-  Flow {
-    links,
-    is_sink: List.filled(graph.node_count, false),
-    carried: List.filled(graph.edges.size, 0),
-  }
+  var is_terminal = List.filled(graph.node_count, false)
+  for terminal in terminals { is_terminal[terminal] = true }
+  Flow { links, is_terminal, carried: List.filled(graph.edges.size, 0) }
 }
 
-// Starts an empty flow from another source.
-pub fn Flow.restart(edit self, source: Int) {
+// Starts an empty flow between other ends.
+pub fn Flow.restart(edit self, source: Int, sinks: Sinks) {
+  @clear()
+  @source = source
+  @sinks = sinks
+}
+
+fn Flow.clear(edit self) {
   for link in @used { @carried[link] = 0 }
   @used.clear()
   @total = 0
-  @source = source
 }
 
-// Changes where the flow may end, which also empties it.
-pub fn Flow.set_sink(edit self, node: Int, is_sink: Bool) {
-  @restart(@source)
-  @is_sink[node] = is_sink
+pub fn Flow.is_sink(self, node: Int) -> Bool {
+  match @sinks {
+    :node(sink) => node == sink
+    :other_terminals => @is_terminal[node] and node != @source
+  }
 }
 
 // How much more a link can carry away from one of its ends.
@@ -72,6 +81,22 @@ pub fn Flow.send(edit self, path: [Int], amount: Int) {
     node = link.other_end(node)
   }
 
-  if not @is_sink[node] { panic("a path ends at a sink") }
+  if not @is_sink(node) { panic("a path ends at a sink") }
   @total += amount
+}
+
+// Takes what the flow carries out of the links' capacities, so that later flows fit beside it.
+pub fn Flow.use_up(edit self) {
+  for link in @used {
+    @links[link].capacity -= @carried[link].abs()
+    @carried[link] = 0
+  }
+
+  @clear()
+}
+
+// Leaves some links out of later flows, as if they'd been cut.
+pub fn Flow.close(edit self, links: [Int]) {
+  @clear()
+  for link in links { @links[link].capacity = 0 }
 }

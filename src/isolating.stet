@@ -14,17 +14,13 @@ import ./pieces { Pieces }
 // pieces. So it costs at least half of what these cuts add up to.
 pub fn isolate_terminals(graph: Graph, clusters: Pieces, terminals: [Int]) -> Draft {
   sources = Set.of(terminals.map(terminal => clusters.leader(terminal))).keys()
-  var flow = Flow(graph, clusters)
+  var flow = Flow(graph, clusters, sources)
   var search = Search(flow)
-  for source in sources { flow.set_sink(source, true) }
-
   var cuts = List<List<Int>>(), costs = List<Int>()
   for source in sources {
-    flow.set_sink(source, false)
-    flow.restart(source)
+    flow.restart(source, :other_terminals)
     cuts.push(search.min_cut(edit flow))
     costs.push(flow.total)
-    flow.set_sink(source, true)
   }
 
   if costs.find_max_by(cost => cost) is some(costliest) { _ = cuts.swap_remove(costliest) }

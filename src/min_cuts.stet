@@ -20,7 +20,7 @@ pub type Search {
 }
 
 pub fn Search.new(flow: Flow) -> Search {
-  node_count = flow.is_sink.size
+  node_count = flow.is_terminal.size
   var first_arc = List.filled(node_count + 1, 0)
   for link in flow.links {
     if link.from == link.to { continue }
@@ -71,7 +71,7 @@ fn Search.find_levels(edit self, flow: Flow) -> Int? {
     for at in @first_arc[node]..@first_arc[node + 1] {
       arc = @arcs[at]
       if @level[arc.target] != unreached or flow.room(arc.link, node) == 0 { continue }
-      if flow.is_sink[arc.target] { return @level[node] + 1 }
+      if flow.is_sink(arc.target) { return @level[node] + 1 }
       @reach(arc.target, @level[node] + 1)
     }
   }
@@ -111,7 +111,7 @@ fn Search.onward_arc(edit self, flow: Flow, node: Int, sink_level: Int) -> Arc? 
   while @next_arc[node] < @first_arc[node + 1] {
     arc = @arcs[@next_arc[node]]
     is_onward = if level == sink_level {
-      flow.is_sink[arc.target]
+      flow.is_sink(arc.target)
     } else {
       @level[arc.target] == level
     }

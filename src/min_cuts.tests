@@ -6,9 +6,8 @@ import ./pieces
 
 // A flow in a graph that has no uncuttable edges.
 fn empty_flow(graph: Graph, source: Int, sinks: [Int]) -> Flow {
-  var flow = Flow(graph, pieces.find(graph, List.filled(graph.edges.size, true)))
-  for sink in sinks { flow.set_sink(sink, true) }
-  flow.restart(source)
+  var flow = Flow(graph, pieces.find(graph, List.filled(graph.edges.size, true)), sinks)
+  flow.restart(source, :other_terminals)
   flow
 }
 
@@ -47,7 +46,7 @@ test "a search that's used again and again agrees with the graph library" (seed:
   var flow = empty_flow(graph, 0, [29])
   var search = Search(flow)
   for source in 0..10 {
-    flow.restart(source)
+    flow.restart(source, if source % 2 == 0 { :node(29) } else { :other_terminals })
     cut = search.min_cut(edit flow)
     expect flow.total == reference.max_flow(source, 29, costs).total
     expect cut.sum(edge => Int(costs[edge])) == flow.total

@@ -1,0 +1,47 @@
+// Parts listed pairs, by cutting them in turn.
+
+import ./answers { Draft }
+import ./flows { Flow }
+import ./graphs { Graph }
+import ./min_cuts { Search }
+import ./pieces { Pieces }
+
+// Gives each pair a minimum cut of what the earlier pairs have left.
+pub fn cut_pairs(graph: Graph, clusters: Pieces, pairs: [(Int, Int)]) -> Draft {
+  var flow = Flow(graph, clusters, [])
+  var search = Search(flow)
+  var is_cut = List.filled(graph.edges.size, false), costs = List<Int>()
+  for (a, b) in pairs {
+    flow.restart(clusters.leader(a), :node(clusters.leader(b)))
+    cut = search.min_cut(edit flow)
+    costs.push(flow.total)
+    flow.close(cut)
+    for edge in cut { is_cut[edge] = true }
+  }
+
+  // The first pair to be routed has the whole graph to itself. So if that's the costliest, the
+  // bound is at least the total cost divided by the number of pairs.
+  order = List.filled_by(pairs.size, index => index).sorted_by(index => -costs[index])
+  Draft { is_cut, lower_bound: route_together(edit search, graph, clusters, pairs, order) }
+}
+
+// Routes as much as possible for each pair, in the capacity that the earlier ones have left, and
+// returns the total. All of it has to cross any answer's cut, so no answer costs less.
+fn route_together(
+  edit search: Search,
+  graph: Graph,
+  clusters: Pieces,
+  pairs: [(Int, Int)],
+  order: [Int],
+) -> Int {
+  var flow = Flow(graph, clusters, []), total = 0
+  for index in order {
+    (a, b) = pairs[index]
+    flow.restart(clusters.leader(a), :node(clusters.leader(b)))
+    _ = search.min_cut(edit flow)
+    total += flow.total
+    flow.use_up()
+  }
+
+  total
+}

@@ -1,0 +1,67 @@
+import multicut { Edge, Graph, Inseparable, UnknownNode, separate_pairs }
+import random
+
+import ./model
+
+test "an edge that a later cut makes needless is restored" {
+  path = Graph(3, [Edge(0, 1, 1), Edge(1, 2, 5)])
+  answer = separate_pairs(path, [(0, 2), (1, 2)])
+  expect answer.cut == [1] and answer.pieces == [[0, 1], [2]] and answer.max_saving() == 0
+}
+
+test "pairs that don't compete for edges add up in the bound" {
+  path = Graph(4, [Edge(0, 1, 3), Edge(1, 2, 1), Edge(2, 3, 4)])
+  answer = separate_pairs(path, [(0, 1), (2, 3)])
+  expect answer.cut == [0, 2] and answer.lower_bound == 7
+}
+
+// Each pair is cheapest to cut at its own edge, but the edge that they share costs only 3.
+test "the bound shows when a shared edge might do better" {
+  graph = Graph(5, [Edge(0, 3, 2), Edge(1, 3, 2), Edge(2, 3, 2), Edge(3, 4, 3)])
+  answer = separate_pairs(graph, [(0, 4), (1, 4), (2, 4)])
+  expect answer.cost == 6 and answer.lower_bound == 3
+}
+
+test "a pair that's repeated, either way round, is paid for once" {
+  answer = separate_pairs(Graph(2, [Edge(0, 1, 5)]), [(0, 1), (1, 0), (0, 1)])
+  expect answer.cost == 5 and answer.lower_bound == 5
+}
+
+test "with no pairs, nothing is cut" {
+  expect separate_pairs(Graph(2, [Edge(0, 1, 0)]), []).pieces == [[0, 1]]
+}
+
+test "the largest total cost doesn't overflow" {
+  most = (1 << 62) - 1
+  answer = separate_pairs(Graph(2, [Edge(0, 1, most)]), [(0, 1), (1, 0), (0, 1)])
+  expect answer.cost == most and answer.lower_bound == most
+}
+
+test "pairs that can't be parted are refused" {
+  graph = Graph(3, [Edge(0, 1, 1), Edge.uncuttable(1, 2)])
+  expect separate_pairs(graph, [(0, 1), (2, 1)]) fails Inseparable { nodes: [2, 1], edges: [1] }
+  expect separate_pairs(graph, [(0, 0)]) fails Inseparable { nodes: [0], edges: [] }
+  expect separate_pairs(graph, [(0, -1)]) fails UnknownNode { node: -1 }
+}
+
+fn compare_with_model(graph: Graph, pairs: [(Int, Int)]) {
+  answer = separate_pairs(graph, pairs) catch Inseparable(chain) {
+    model.expect_real_chain(graph, pairs, chain)
+    return
+  }
+
+  best = model.best_cost(graph, pairs) else panic("an impossible request was answered")
+  model.expect_sound_answer(graph, pairs, answer, best)
+  expect answer.cost <= pairs.size * answer.lower_bound
+}
+
+test "small graphs agree with a search of every cut" (seed: u32) {
+  var rng = random.new(seed)
+  for _ in 0..10 {
+    graph = model.random_graph(edit rng)
+    count = graph.node_count
+    pairs = List.filled_by(rng.below(7), _ => (Int(rng.below(count)), Int(rng.below(count))))
+    compare_with_model(graph, pairs)
+    compare_with_model(graph, pairs.filter(((a, b)) => a != b))
+  }
+}
