@@ -1,0 +1,77 @@
+// Runs large graphs of several shapes through the package, and prints how long each takes. An
+// argument sets the number of nodes.
+
+import multicut { Edge, Graph, Separation }
+import random
+
+fn grid(edit rng: random.Rng, side: Size) -> Graph {
+  var edges = List<Edge>()
+  for node in 0..side * side {
+    if node % side > 0 { edges.push(Edge(node - 1, node, 1 + rng.below(100))) }
+    if node >= side { edges.push(Edge(node - side, node, 1 + rng.below(100))) }
+  }
+
+  Graph(side * side, edges)
+}
+
+// Each node has three edges to random others, and one edge in a hundred is uncuttable.
+fn tangle(edit rng: random.Rng, node_count: Size) -> Graph {
+  Graph(node_count, List.filled_by(3 * node_count, index => Edge {
+    from: index / 3,
+    to: rng.below(node_count),
+    cost: if index % 100 == 0 { none } else { 1 + rng.below(100) },
+  }))
+}
+
+fn spread_nodes(graph: Graph, count: Size) -> List<Int> {
+  List.filled_by(count, index => index * (graph.node_count / count) + index % 7)
+}
+
+fn report(name: Str, started: MonotonicTime, answer: Separation) {
+  took = (Clock.monotonic() - started).ms()
+  Console.print("{name}: cost {answer.cost}, bound {answer.lower_bound}, {took} ms")
+}
+
+fn run_terminals(shape: Str, graph: Graph, terminals: [Int]) {
+  started = Clock.monotonic()
+  answer = multicut.separate_terminals(graph, terminals)
+  report("{shape}, {terminals.size} terminals", started, answer)
+  if Set.of(terminals.map(node => answer.piece_of[node])).size < terminals.size {
+    panic("two terminals share a piece")
+  }
+}
+
+fn run_pairs(shape: Str, graph: Graph, nodes: [Int]) {
+  half = nodes.size / 2
+  pairs = List.filled_by(half, index => (nodes[index], nodes[half + index]))
+  started = Clock.monotonic()
+  answer = multicut.separate_pairs(graph, pairs)
+  report("{shape}, {half} pairs", started, answer)
+  if pairs.any(((a, b)) => answer.piece_of[a] == answer.piece_of[b]) {
+    panic("a pair shares a piece")
+  }
+}
+
+fn run_goals(shape: Str, graph: Graph) {
+  run_terminals(shape, graph, spread_nodes(graph, 10))
+  run_terminals(shape, graph, spread_nodes(graph, 1000))
+  run_pairs(shape, graph, spread_nodes(graph, 20))
+  run_pairs(shape, graph, spread_nodes(graph, 200))
+}
+
+fn main() {
+  node_count = match Env.args() {
+    [count] => Size(count.to_int() else panic("the argument is a number of nodes"))
+    else => 40_000
+  }
+
+  var rng = random.new(1)
+  run_goals("grid", grid(edit rng, node_count.isqrt()))
+  run_goals("tangle", tangle(edit rng, node_count))
+
+  path = List.filled_by(node_count - 1, node => Edge(node, node + 1, 1 + rng.below(100)))
+  run_terminals("path", Graph(node_count, path), [0, node_count - 1])
+
+  star = List.filled_by(node_count - 1, leaf => Edge(0, leaf + 1, 1 + rng.below(100)))
+  run_terminals("star", Graph(node_count, star), star.map(edge => edge.to))
+}
