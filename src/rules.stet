@@ -1,0 +1,103 @@
+// The terms in which the rules of NOTES.md are claimed. Nothing here runs.
+//
+// Any way of cutting a graph is described by `labels`, which give each node the number of its
+// piece. The edges that it cuts are those whose ends have different labels.
+
+import ./goals { Goal }
+import ./graphs { Edge, Graph }
+
+pub spec fn are_apart(labels: [Int], a: Int, b: Int) -> Bool { labels.get(a) != labels.get(b) }
+
+pub spec fn cuts(labels: [Int], edge: Edge) -> Bool { are_apart(labels, edge.from, edge.to) }
+
+pub spec fn is_forbidden(goal: Goal, a: Int, b: Int) -> Bool {
+  match goal {
+    :terminals(terminals) => a != b and terminals.has(a) and terminals.has(b)
+    :pairs(pairs) => pairs.has((a, b))
+  }
+}
+
+pub spec fn names_only_nodes(goal: Goal, graph: Graph) -> Bool {
+  match goal {
+    :terminals(terminals) => every node in terminals { 0 <= node < graph.node_count }
+    :pairs(pairs) => every pair in pairs {
+      0 <= pair.0 < graph.node_count and 0 <= pair.1 < graph.node_count
+    }
+  }
+}
+
+pub spec fn meets(labels: [Int], goal: Goal) -> Bool {
+  match goal {
+    :terminals(terminals) => every a in terminals {
+      every b in terminals { a == b or are_apart(labels, a, b) }
+    }
+    :pairs(pairs) => every pair in pairs { are_apart(labels, pair.0, pair.1) }
+  }
+}
+
+pub spec fn spares_uncuttable(labels: [Int], graph: Graph) -> Bool {
+  every edge in graph.edges {
+    if edge.cost is none { not cuts(labels, edge) }
+  }
+}
+
+pub spec fn is_solution(labels: [Int], graph: Graph, goal: Goal) -> Bool {
+  labels.size == graph.node_count and meets(labels, goal) and spares_uncuttable(labels, graph)
+}
+
+pub spec fn cost_of(labels: [Int], edges: [Edge]) -> Int {
+  edges.sum(edge => if cuts(labels, edge) { edge.cost else 0 } else { 0 })
+}
+
+// Whether `rival` cuts no edge that `labels` doesn't.
+pub spec fn cuts_within(rival: [Int], labels: [Int], graph: Graph) -> Bool {
+  every edge in graph.edges {
+    if cuts(rival, edge) { cuts(labels, edge) }
+  }
+}
+
+// Whether `rival` parts no two nodes that have the same label.
+pub spec fn keeps_whole(rival: [Int], labels: [Int]) -> Bool {
+  every a in 0..labels.size {
+    every b in 0..labels.size {
+      if labels[a] == labels[b] { not are_apart(rival, a, b) }
+    }
+  }
+}
+
+// Each piece is connected, since it can't be split without cutting another edge.
+pub spec fn has_connected_pieces(labels: [Int], graph: Graph) -> Bool {
+  every rival: List<Int> {
+    if cuts_within(rival, labels, graph) { keeps_whole(rival, labels) }
+  }
+}
+
+// No edge can be restored, since cutting only some of these edges never meets the goal.
+pub spec fn is_minimal(labels: [Int], graph: Graph, goal: Goal) -> Bool {
+  every rival: List<Int> {
+    if meets(rival, goal) and cuts_within(rival, labels, graph) {
+      cuts_within(labels, rival, graph)
+    }
+  }
+}
+
+// Whether these edges are uncuttable, and lead through these nodes from one of a forbidden pair to
+// the other.
+pub spec fn is_blocking_chain(nodes: [Int], edges: [Int], graph: Graph, goal: Goal) -> Bool {
+  nodes.size == edges.size + 1
+    and is_forbidden(goal, nodes[0], nodes[edges.size])
+    and every at, index in edges {
+      graph.edges.get(index) is some(edge)
+        and edge.cost is none
+        and ((edge.from == nodes[at] and edge.to == nodes[at + 1])
+          or (edge.to == nodes[at] and edge.from == nodes[at + 1]))
+    }
+}
+
+// Whether each node is listed under its own label, and under no other.
+pub spec fn lists_members(members: [List<Int>], labels: [Int]) -> Bool {
+  (every node, label in labels { 0 <= label < members.size and members[label].has(node) })
+    and every label, nodes in members {
+      every node in nodes { labels.get(node) == label }
+    }
+}
