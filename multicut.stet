@@ -11,6 +11,7 @@ import ./src/goals { Goal }
 import ./src/graphs
 import ./src/isolating
 import ./src/pairing
+import ./src/rules { is_blocking_chain, is_minimal, is_solution, names_only_nodes }
 
 pub type Edge = graphs.Edge
 pub type Graph = graphs.Graph
@@ -24,6 +25,16 @@ pub type Inseparable = chains.Inseparable
 // With two terminals, the cost is the least possible. A terminal that's listed twice counts once.
 pub fn separate_terminals(graph: Graph, terminals: [Int]) -> Separation
     fails UnknownNode | Inseparable {
+  spec wanted = Goal.terminals(terminals)
+
+  claim (fails UnknownNode) == not names_only_nodes(wanted, graph)
+  claim if fails Inseparable(chain) { is_blocking_chain(chain.nodes, chain.edges, graph, wanted) }
+  claim if succeeds {
+    is_solution(result.piece_of, graph, wanted) and is_minimal(result.piece_of, graph, wanted)
+  }
+
+  claim if succeeds { result.is_consistent(graph) }
+
   goal = Goal.terminals(terminals)
   goal.check_nodes(graph)
   clusters = chains.find_clusters(graph, goal)
@@ -35,6 +46,16 @@ pub fn separate_terminals(graph: Graph, terminals: [Int]) -> Separation
 // cost more or less.
 pub fn separate_pairs(graph: Graph, pairs: [(Int, Int)]) -> Separation
     fails UnknownNode | Inseparable {
+  spec wanted = Goal.pairs(pairs)
+
+  claim (fails UnknownNode) == not names_only_nodes(wanted, graph)
+  claim if fails Inseparable(chain) { is_blocking_chain(chain.nodes, chain.edges, graph, wanted) }
+  claim if succeeds {
+    is_solution(result.piece_of, graph, wanted) and is_minimal(result.piece_of, graph, wanted)
+  }
+
+  claim if succeeds { result.is_consistent(graph) }
+
   goal = Goal.pairs(pairs)
   goal.check_nodes(graph)
   clusters = chains.find_clusters(graph, goal)

@@ -2,8 +2,11 @@
 
 import ./goals { Goal }
 import ./graphs { Graph }
-import ./pieces
+import ./pieces { Pieces }
 import ./restoring
+import ./rules {
+  cost_of, cuts, has_connected_pieces, is_minimal, is_solution, lists_cut, lists_members, meets,
+}
 
 // A cut that meets the goal but may have needless edges, as a flag for each edge.
 pub data Draft { is_cut: List<Bool>, lower_bound: Int }
@@ -24,13 +27,28 @@ pub data Separation {
 // The most that any other answer could save. If it's 0, this one is the best.
 pub fn Separation.max_saving(self) -> Int { @cost - @lower_bound }
 
-pub fn finish(graph: Graph, goal: Goal, draft: Draft) -> Separation {
-  is_cut = restoring.restore(graph, goal, draft.is_cut)
-  left = pieces.find(graph, is_cut)
+// Whether the cut, its cost and the pieces all describe the answer that `piece_of` does.
+pub spec fn Separation.is_consistent(self, graph: Graph) -> Bool {
+  lists_cut(@cut, @piece_of, graph.edges)
+    and @cost == cost_of(@piece_of, graph.edges)
+    and lists_members(@pieces, @piece_of)
+    and has_connected_pieces(@piece_of, graph)
+}
 
+pub fn finish(graph: Graph, goal: Goal, draft: Draft) -> Separation {
+  claim is_solution(result.piece_of, graph, goal) and is_minimal(result.piece_of, graph, goal)
+  claim result.is_consistent(graph) and result.lower_bound == draft.lower_bound
+
+  left = checked_pieces(graph, goal, restoring.restore(graph, goal, draft.is_cut))
   var cut = List<Int>(), cost = 0
   for index, edge in graph.edges {
-    if not is_cut[index] { continue }
+    invariant lists_cut(cut, left.piece_of, graph.edges[..index])
+    invariant cost == cost_of(left.piece_of, graph.edges[..index])
+    invariant every done in graph.edges[..index] {
+      if done.cost is none { not cuts(left.piece_of, done) }
+    }
+
+    if left.piece_of[edge.from] == left.piece_of[edge.to] { continue }
     cut.push(index)
     cost += (edge.cost else panic("an uncuttable edge is never cut"))
   }
@@ -42,4 +60,29 @@ pub fn finish(graph: Graph, goal: Goal, draft: Draft) -> Separation {
     pieces: left.members(),
     piece_of: left.piece_of,
   }
+}
+
+// Returns the pieces that a cut leaves, and panics unless it meets the goal and needs every edge.
+// Nothing is proved about how the cut was chosen, so the claims rest on these checks.
+fn checked_pieces(graph: Graph, goal: Goal, is_cut: [Bool]) -> Pieces {
+  claim result.piece_of.size == graph.node_count and meets(result.piece_of, goal)
+  claim has_connected_pieces(result.piece_of, graph) and is_minimal(result.piece_of, graph, goal)
+
+  left = pieces.find(graph, is_cut)
+  if goal.joined_pair(left.piece_of) is not none { panic("a cut parts every forbidden pair") }
+
+  var borders = List<(Int, Int)>()
+  for index, edge in graph.edges {
+    invariant every at, done in graph.edges[..index] {
+      is_cut.get(at) == cuts(left.piece_of, done)
+        and (not is_cut[at] or borders.has((left.piece_of[done.from], left.piece_of[done.to])))
+    }
+
+    (p, q) = (left.piece_of[edge.from], left.piece_of[edge.to])
+    if is_cut[index] != (p != q) { panic("a cut's edges are those between its pieces") }
+    if p != q { borders.push((p, q)) }
+  }
+
+  if not goal.needs_borders(left.piece_of, borders) { panic("no edge of a cut can be restored") }
+  left
 }

@@ -5,6 +5,7 @@ import graph { Network }
 import ./goals { Goal }
 import ./graphs { Graph }
 import ./pieces { Pieces }
+import ./rules { is_blocking_chain, spares_uncuttable }
 
 // A chain of uncuttable edges that joins a forbidden pair, which are its first and last nodes. The
 // edge `edges[i]` joins `nodes[i]` and `nodes[i + 1]`. If a node was paired with itself, the chain
@@ -21,9 +22,40 @@ Inseparable is Shown {
 
 // Returns the clusters, or fails if one of them holds a forbidden pair.
 pub fn find_clusters(graph: Graph, goal: Goal) -> Pieces fails Inseparable {
+  claim if fails Inseparable(chain) { is_blocking_chain(chain.nodes, chain.edges, graph, goal) }
+  claim if succeeds { are_clusters(result, graph) }
+
   clusters = pieces.find(graph, graph.edges.map(edge => edge.cost is not none))
-  if goal.joined_pair(clusters.piece_of) is some((a, b)) { fail shortest_chain(graph, a, b) }
+  if goal.joined_pair(clusters.piece_of) is some((a, b)) {
+    chain = shortest_chain(graph, a, b)
+    if not chain.joins(graph, a, b) { panic("a chain's uncuttable edges join its two ends") }
+    fail chain
+  }
+
   clusters
+}
+
+// Whether every node stays with its leader in any answer that spares the uncuttable edges.
+pub spec fn are_clusters(clusters: Pieces, graph: Graph) -> Bool {
+  every rival: List<Int> {
+    if spares_uncuttable(rival, graph) { clusters.stays_with_leaders(rival) }
+  }
+}
+
+fn Inseparable.joins(self, graph: Graph, from: Int, to: Int) -> Bool {
+  if @nodes.size != @edges.size + 1 or @nodes[0] != from or @nodes[@edges.size] != to {
+    return false
+  }
+
+  for at, index in @edges {
+    edge = graph.edges.get(index) else return false
+    step = (@nodes[at], @nodes[at + 1])
+    if edge.cost is not none or (step != (edge.from, edge.to) and step != (edge.to, edge.from)) {
+      return false
+    }
+  }
+
+  true
 }
 
 fn shortest_chain(graph: Graph, from: Int, to: Int) -> Inseparable {

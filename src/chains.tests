@@ -31,3 +31,10 @@ test "a chain is printed as its nodes" {
     == "uncuttable edges join two nodes that must be kept apart: 0 - 4 - 3"
   expect "{Inseparable { nodes: [5], edges: [] }}" == "node 5 can't be kept apart from itself"
 }
+
+test "the check of a chain rejects a cuttable edge, a gap and a wrong end" {
+  expect Inseparable { nodes: [3, 4, 0], edges: [5, 4] }.joins(welded_ring(), 3, 0)
+  expect not Inseparable { nodes: [0, 3], edges: [0] }.joins(welded_ring(), 0, 3)
+  expect not Inseparable { nodes: [0, 1, 3], edges: [1, 3] }.joins(welded_ring(), 0, 3)
+  expect not Inseparable { nodes: [0, 1], edges: [1] }.joins(welded_ring(), 0, 3)
+}

@@ -1,6 +1,7 @@
 // What a caller wants kept apart.
 
 import ./graphs { Graph }
+import ./rules { is_forbidden, meets, names_only_nodes }
 
 // Either every two different terminals are a forbidden pair, or the pairs are listed.
 pub type Goal = terminals(List<Int>) | pairs(List<(Int, Int)>)
@@ -13,6 +14,8 @@ UnknownNode is Shown {
 }
 
 pub fn Goal.check_nodes(self, graph: Graph) fails UnknownNode {
+  claim succeeds == names_only_nodes(self, graph)
+
   match self {
     :terminals(terminals) => for node in terminals { check_node(graph, node) }
     :pairs(pairs) => for (a, b) in pairs {
@@ -28,6 +31,8 @@ fn check_node(graph: Graph, node: Int) fails UnknownNode {
 
 // Returns the first forbidden pair whose nodes are in the same piece, if there is one.
 pub fn Goal.joined_pair(self, piece_of: [Int]) -> (Int, Int)? {
+  claim if result is some((a, b)) { is_forbidden(self, a, b) } else { meets(piece_of, self) }
+
   match self {
     :terminals(terminals) => joined_terminals(terminals, piece_of)
     :pairs(pairs) => pairs.first_where(((a, b)) => piece_of[a] == piece_of[b])
@@ -35,12 +40,56 @@ pub fn Goal.joined_pair(self, piece_of: [Int]) -> (Int, Int)? {
 }
 
 fn joined_terminals(terminals: [Int], piece_of: [Int]) -> (Int, Int)? {
+  claim if result is some((a, b)) { a != b and terminals.has(a) and terminals.has(b) }
+  claim if result is none {
+    every a in terminals {
+      every b in terminals { a == b or piece_of.get(a) != piece_of.get(b) }
+    }
+  }
+
   var terminal_in = Map<Int, Int>()
-  for terminal in terminals {
+  for at, terminal in terminals {
+    invariant every _, other in terminal_in { terminals.has(other) }
+    invariant every done in terminals[..at] {
+      piece_of.get(done) is some(its_piece) and terminal_in.get(its_piece) == done
+    }
+
     piece = piece_of[terminal]
     if terminal_in.get(piece) is some(other) and other != terminal { return (other, terminal) }
     terminal_in[piece] = terminal
   }
 
   none
+}
+
+// Says whether each of these pairs of different pieces holds a forbidden pair between them.
+pub fn Goal.needs_borders(self, piece_of: [Int], borders: [(Int, Int)]) -> Bool {
+  claim if result {
+    every border in borders {
+      border.0 == border.1 or needs_border(self, piece_of, border.0, border.1)
+    }
+  }
+
+  match self {
+    :terminals(terminals) => {
+      held = Set.of(terminals.map(node => piece_of[node]))
+      borders.all(((p, q)) => held.has(p) and held.has(q))
+    }
+    :pairs(pairs) => {
+      held = Set.of(pairs.map(((a, b)) => (piece_of[a], piece_of[b])))
+      borders.all(((p, q)) => held.has((p, q)) or held.has((q, p)))
+    }
+  }
+}
+
+// Whether a forbidden pair has one node in piece p, and the other in a different piece q.
+pub spec fn needs_border(goal: Goal, piece_of: [Int], p: Int, q: Int) -> Bool {
+  match goal {
+    :terminals(terminals) => (any a in terminals { piece_of.get(a) == p })
+      and (any b in terminals { piece_of.get(b) == q })
+    :pairs(pairs) => any pair in pairs {
+      (piece_of.get(pair.0) == p and piece_of.get(pair.1) == q)
+        or (piece_of.get(pair.0) == q and piece_of.get(pair.1) == p)
+    }
+  }
 }

@@ -13,3 +13,11 @@ test "only listed pairs count as joined" {
   expect Goal.pairs([(0, 2), (2, 1)]).joined_pair([0, 0, 1]) is none
   expect Goal.pairs([(0, 2), (1, 0)]).joined_pair([0, 0, 1]) == (1, 0)
 }
+
+test "a border is only needed between the pieces of a forbidden pair" {
+  piece_of = [0, 1, 2, 3]
+  expect Goal.terminals([0, 1, 2]).needs_borders(piece_of, [(0, 1), (2, 0)])
+  expect not Goal.terminals([0, 1, 2]).needs_borders(piece_of, [(0, 1), (2, 3)])
+  expect Goal.pairs([(0, 1), (2, 3)]).needs_borders(piece_of, [(1, 0), (2, 3)])
+  expect not Goal.pairs([(0, 1), (2, 3)]).needs_borders(piece_of, [(1, 2)])
+}

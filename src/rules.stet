@@ -101,3 +101,12 @@ pub spec fn lists_members(members: [List<Int>], labels: [Int]) -> Bool {
       every node in nodes { labels.get(node) == label }
     }
 }
+
+// Whether `cut` has the positions of exactly the edges that `labels` cuts, in rising order.
+pub spec fn lists_cut(cut: [Int], labels: [Int], edges: [Edge]) -> Bool {
+  (every index in cut { 0 <= index < edges.size and cuts(labels, edges[index]) })
+    and (every index, edge in edges {
+      if cuts(labels, edge) { cut.has(index) }
+    })
+    and every at in 1..cut.size { cut[at - 1] < cut[at] }
+}
