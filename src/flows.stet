@@ -4,8 +4,11 @@
 // This module only keeps the books, and min_cuts chooses the paths. It doesn't use the graph
 // library's flows, which have 32-bit capacities and visit the whole graph for each terminal.
 
-import ./graphs { Graph }
+part proofs/flows
+
+import ./graphs { Edge, Graph }
 import ./pieces { Pieces }
+import ./rules { are_apart, cost_of, cuts }
 
 // There's a link for each edge, between the first nodes of the clusters at its ends. So an
 // uncuttable edge becomes a loop, which never carries anything.
@@ -29,9 +32,67 @@ pub type Flow {
   // The links that may carry something, so that a small flow is quick to clear.
   used: List<Int> = [],
 }
+  claim fits(@carried, @links)
+  claim every link, amount in @carried { amount == 0 or @used.has(link) }
+
+  // The whole flow leaves any piece that has the source and no sink.
+  claim every rival: List<Int> {
+    if shuts_out_sinks(rival, @source, @sinks, @is_terminal) {
+      outflow(rival, @source, @links, @carried) == @total
+    }
+  }
+
+// Whether `rival` parts the source from every sink.
+pub spec fn shuts_out_sinks(rival: [Int], source: Int, sinks: Sinks, is_terminal: [Bool]) -> Bool {
+  match sinks {
+    :node(sink) => are_apart(rival, source, sink)
+    :other_terminals => every node, flag in is_terminal {
+      if flag and node != source { are_apart(rival, source, node) }
+    }
+  }
+}
+
+// The capacity of the links that `rival` cuts.
+pub spec fn cut_capacity(rival: [Int], links: [Link]) -> Int {
+  links.sum(link => if are_apart(rival, link.from, link.to) { link.capacity } else { 0 })
+}
+
+// The capacity of the links that have one end in the source's piece.
+pub spec fn border_capacity(rival: [Int], source: Int, links: [Link]) -> Int {
+  links.sum(link => if are_apart(rival, source, link.from) != are_apart(rival, source, link.to) {
+    link.capacity
+  } else {
+    0
+  })
+}
+
+pub spec fn Flow.has_same_setup(self, other: Flow) -> Bool {
+  @links == other.links
+    and @is_terminal == other.is_terminal
+    and @source == other.source
+    and @sinks == other.sinks
+}
+
+// A flow is no larger than any cut around its source.
+pub proof fn fits_through_border(flow: Flow, rival: List<Int>) {
+  require shuts_out_sinks(rival, flow.source, flow.sinks, flow.is_terminal)
+  claim flow.total <= border_capacity(rival, flow.source, flow.links)
+
+  outflow_fits(rival, flow.source, flow.links, flow.carried)
+}
 
 // `terminals` are the leaders of their clusters.
 pub fn Flow.new(graph: Graph, clusters: Pieces, terminals: [Int]) -> Flow {
+  claim every node, flag in result.is_terminal {
+    if flag { terminals.has(node) }
+  }
+
+  claim every rival: List<Int> {
+    if clusters.stays_with_leaders(rival) {
+      cut_capacity(rival, result.links) == cost_of(rival, graph.edges)
+    }
+  }
+
   links = graph.edges.map(edge => Link {
     from: clusters.leader(edge.from),
     to: clusters.leader(edge.to),
@@ -40,26 +101,47 @@ pub fn Flow.new(graph: Graph, clusters: Pieces, terminals: [Int]) -> Flow {
 
   var is_terminal = List.filled(graph.node_count, false)
   for terminal in terminals { is_terminal[terminal] = true }
-  Flow { links, is_terminal, carried: List.filled(graph.edges.size, 0) }
+  carried = List.filled(graph.edges.size, 0)
+  prove every rival: List<Int> {
+    if clusters.stays_with_leaders(rival) {
+      cut_capacity(rival, links) == cost_of(rival, graph.edges)
+    }
+  } by {
+    links_cost_as_edges(rival, links, graph.edges)
+  }
+
+  Flow { links, is_terminal, carried }
 }
 
 // Starts an empty flow between other ends.
 pub fn Flow.restart(edit self, source: Int, sinks: Sinks) {
+  claim @source == source and @sinks == sinks
+  claim @links == old @links and @is_terminal == old @is_terminal
+
   @clear()
   @source = source
   @sinks = sinks
 }
 
 fn Flow.clear(edit self) {
-  for link in @used { @carried[link] = 0 }
+  claim @has_same_setup(old self) and @total == 0 and every amount in @carried { amount == 0 }
+
+  for at, link in @used {
+    invariant every other, amount in @carried { amount == 0 or @used[at..].has(other) }
+
+    @carried[link] = 0
+  }
+
   @used.clear()
   @total = 0
 }
 
-pub fn Flow.is_sink(self, node: Int) -> Bool {
-  match @sinks {
+pub fn Flow.is_sink(self, node: Int) -> Bool { is_sink_of(node, @source, @sinks, @is_terminal) }
+
+fn is_sink_of(node: Int, source: Int, sinks: Sinks, is_terminal: [Bool]) -> Bool {
+  match sinks {
     :node(sink) => node == sink
-    :other_terminals => @is_terminal[node] and node != @source
+    :other_terminals => is_terminal[node] and node != source
   }
 }
 
@@ -71,28 +153,74 @@ pub fn Flow.room(self, link: Int, node: Int) -> Int {
 
 // Sends an amount along a path of links, which has to lead from the source to a sink and have room.
 pub fn Flow.send(edit self, path: [Int], amount: Int) {
+  claim @has_same_setup(old self)
+
   var node = @source
   for index in path {
+    invariant fits(@carried, @links)
+    invariant every link, held in @carried { held == 0 or @used.has(link) }
+    invariant every rival: List<Int> {
+      if shuts_out_sinks(rival, @source, @sinks, @is_terminal) {
+        outflow(rival, @source, @links, @carried)
+          == @total + if are_apart(rival, @source, node) { amount } else { 0 }
+      }
+    }
+
     link = @links[index]
     if node != link.from and node != link.to { panic("each link of a path follows the last") }
-    if not 0 < amount <= @room(index, node) { panic("a path has room for what's sent") }
+    carried = @carried[index] + if node == link.from { amount } else { -amount }
+    if carried.abs() > link.capacity { panic("a path has room for what's sent") }
     if @carried[index] == 0 { @used.push(index) }
-    @carried[index] += if node == link.from { amount } else { -amount }
+    prove every rival: List<Int> {
+      outflow(rival, @source, @links, @carried.with_item_at(index, carried))
+        == outflow(rival, @source, @links, @carried)
+          + leaving(rival, @source, link, carried)
+          - leaving(rival, @source, link, @carried[index])
+    } by {
+      outflow_after_change(rival, @source, @links, @carried, index, carried)
+    }
+
+    @carried[index] = carried
     node = link.other_end(node)
   }
 
-  if not @is_sink(node) { panic("a path ends at a sink") }
+  if not is_sink_of(node, @source, @sinks, @is_terminal) { panic("a path ends at a sink") }
   @total += amount
 }
 
 // Takes what the flow carries out of the links' capacities, so that later flows fit beside it.
 pub fn Flow.use_up(edit self) {
-  for link in @used {
+  claim every rival: List<Int> {
+    if shuts_out_sinks(rival, old @source, old @sinks, old @is_terminal) {
+      cut_capacity(rival, @links) + old @total <= cut_capacity(rival, old @links)
+    }
+  }
+
+  for at, link in @used {
+    invariant @carried.size == @links.size and @links.size == (old @links).size
+    invariant every other, amount in @carried {
+      if amount == 0 {
+        is_drained(@links[other], (old @links)[other], (old @carried)[other])
+      } else {
+        @used[at..].has(other)
+          and amount == (old @carried)[other]
+          and @links[other] == (old @links)[other]
+      }
+    }
+
     @links[link].capacity -= @carried[link].abs()
     @carried[link] = 0
   }
 
-  @clear()
+  prove every rival: List<Int> {
+    cut_capacity(rival, @links) + outflow(rival, @source, old @links, old @carried)
+      <= cut_capacity(rival, old @links)
+  } by {
+    draining_lowers_cut(rival, @source, @links, old @links, old @carried)
+  }
+
+  @used.clear()
+  @total = 0
 }
 
 // Leaves some links out of later flows, as if they'd been cut.

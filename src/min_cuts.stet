@@ -63,6 +63,8 @@ pub fn Search.new(flow: Flow) -> Search {
 // Raises the flow to its maximum, and returns the links of a cheapest cut between its source and
 // its sinks. Their capacities add up to the flow's total.
 pub fn Search.min_cut(edit self, edit flow: Flow) -> List<Int> {
+  claim flow.has_same_setup(old flow)
+
   loop {
     match @find_levels(flow) {
       :met => @fill_shortest_paths(edit flow)
@@ -147,6 +149,8 @@ fn Search.path_size(self) -> Int { @from_source.depth + 1 + @from_sink.depth }
 // Sends flow along shortest paths until none of them has room. The search is depth first, with a
 // stack of its own, since a path may be as long as the graph is large.
 fn Search.fill_shortest_paths(edit self, edit flow: Flow) {
+  claim flow.has_same_setup(old flow)
+
   var path = List<Int>(), node = flow.source
   loop {
     if path.size == @path_size() {

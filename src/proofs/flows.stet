@@ -1,0 +1,94 @@
+// The definitions and lemmas behind the claims on Flow.
+
+part of flows
+
+spec fn fits(carried: [Int], links: [Link]) -> Bool {
+  carried.size == links.size
+    and every index, amount in carried { amount.abs() <= links[index].capacity }
+}
+
+// What a link takes out of the source's piece, if it carries this amount.
+spec fn leaving(rival: [Int], source: Int, link: Link, amount: Int) -> Int {
+  (if are_apart(rival, source, link.to) { amount } else { 0 })
+    - (if are_apart(rival, source, link.from) { amount } else { 0 })
+}
+
+// What all of the links take out of the source's piece, less what they bring in.
+spec fn outflow(rival: [Int], source: Int, links: [Link], carried: [Int]) -> Int {
+  if links.size == 0 or carried.size == 0 { return 0 }
+  outflow(rival, source, links[1..], carried[1..]) + leaving(rival, source, links[0], carried[0])
+}
+
+proof fn empty_flow_has_no_outflow(rival: [Int], source: Int, links: [Link], carried: [Int]) {
+  about outflow(rival, source, links, carried)
+  claim if (every amount in carried { amount == 0 }) { outflow(rival, source, links, carried) == 0 }
+
+  if links.size > 0 and carried.size > 0 {
+    empty_flow_has_no_outflow(rival, source, links[1..], carried[1..])
+  }
+}
+
+proof fn outflow_after_change(
+  rival: [Int],
+  source: Int,
+  links: [Link],
+  carried: [Int],
+  at: Int,
+  amount: Int,
+) {
+  require carried.size == links.size, 0 <= at < links.size
+  claim outflow(rival, source, links, carried.with_item_at(at, amount))
+    == outflow(rival, source, links, carried)
+      + leaving(rival, source, links[at], amount)
+      - leaving(rival, source, links[at], carried[at])
+
+  if at > 0 {
+    outflow_after_change(rival, source, links[1..], carried[1..], at - 1, amount)
+    prove carried.with_item_at(at, amount)[1..] == carried[1..].with_item_at(at - 1, amount)
+  } else {
+    prove carried.with_item_at(at, amount)[1..] == carried[1..]
+  }
+}
+
+proof fn outflow_fits(rival: [Int], source: Int, links: [Link], carried: [Int]) {
+  require fits(carried, links)
+  claim outflow(rival, source, links, carried) <= border_capacity(rival, source, links)
+
+  if links.size > 0 { outflow_fits(rival, source, links[1..], carried[1..]) }
+}
+
+// Whether a link is as it was before, less the capacity that this amount took.
+spec fn is_drained(link: Link, before: Link, amount: Int) -> Bool {
+  link.from == before.from
+    and link.to == before.to
+    and link.capacity == before.capacity - amount.abs()
+}
+
+proof fn draining_lowers_cut(
+  rival: [Int],
+  source: Int,
+  links: [Link],
+  before: [Link],
+  carried: [Int],
+) {
+  require links.size == before.size, links.size == carried.size
+  require every index, link in links { is_drained(link, before[index], carried[index]) }
+  claim cut_capacity(rival, links) + outflow(rival, source, before, carried)
+    <= cut_capacity(rival, before)
+
+  if links.size > 0 {
+    draining_lowers_cut(rival, source, links[1..], before[1..], carried[1..])
+  }
+}
+
+proof fn links_cost_as_edges(rival: [Int], links: [Link], edges: [Edge]) {
+  require links.size == edges.size
+  require every index, link in links {
+    are_apart(rival, link.from, link.to) == cuts(rival, edges[index])
+      and link.capacity == (edges[index].cost else 0)
+  }
+
+  claim cut_capacity(rival, links) == cost_of(rival, edges)
+
+  if links.size > 0 { links_cost_as_edges(rival, links[1..], edges[1..]) }
+}
