@@ -11,7 +11,9 @@ import ./src/goals { Goal }
 import ./src/graphs
 import ./src/isolating
 import ./src/pairing
-import ./src/rules { is_blocking_chain, is_minimal, is_solution, names_only_nodes }
+import ./src/rules {
+  cost_of, is_blocking_chain, is_lower_bound, is_minimal, is_solution, names_only_nodes,
+}
 
 pub type Edge = graphs.Edge
 pub type Graph = graphs.Graph
@@ -33,12 +35,22 @@ pub fn separate_terminals(graph: Graph, terminals: [Int]) -> Separation
     is_solution(result.piece_of, graph, wanted) and is_minimal(result.piece_of, graph, wanted)
   }
 
-  claim if succeeds { result.is_consistent(graph) }
+  claim if succeeds {
+    result.is_consistent(graph) and is_lower_bound(result.lower_bound, graph, wanted)
+  }
+
+  claim if succeeds {
+    every rival: List<Int> {
+      if is_solution(rival, graph, wanted) { result.cost <= 2 * cost_of(rival, graph.edges) }
+    }
+  }
 
   goal = Goal.terminals(terminals)
   goal.check_nodes(graph)
   clusters = chains.find_clusters(graph, goal)
-  answers.finish(graph, goal, isolating.isolate_terminals(graph, clusters, terminals))
+  answer = answers.finish(graph, goal, isolating.isolate_terminals(graph, clusters, terminals))
+  if answer.cost > 2 * answer.lower_bound { panic("isolating cuts cost at most twice the bound") }
+  answer
 }
 
 // Cuts the graph so that the two nodes of each pair can't reach each other. Nodes of different
@@ -54,7 +66,9 @@ pub fn separate_pairs(graph: Graph, pairs: [(Int, Int)]) -> Separation
     is_solution(result.piece_of, graph, wanted) and is_minimal(result.piece_of, graph, wanted)
   }
 
-  claim if succeeds { result.is_consistent(graph) }
+  claim if succeeds {
+    result.is_consistent(graph) and is_lower_bound(result.lower_bound, graph, wanted)
+  }
 
   goal = Goal.pairs(pairs)
   goal.check_nodes(graph)

@@ -1,11 +1,16 @@
 // Parts all terminals, by the isolation heuristic of Dahlhaus, Johnson, Papadimitriou, Seymour and
 // Yannakakis.
 
+part proofs/isolating
+
 import ./answers { Draft }
-import ./flows { Flow }
+import ./chains { are_clusters }
+import ./flows { Flow, Link, border_capacity, cut_capacity }
+import ./goals { Goal }
 import ./graphs { Graph }
 import ./min_cuts { Search }
 import ./pieces { Pieces }
+import ./rules { are_apart, is_lower_bound, is_solution, meets }
 
 // Finds the cheapest cut between each terminal and all the others, and combines them. The costliest
 // is left out, since the others already isolate its terminal.
@@ -13,14 +18,40 @@ import ./pieces { Pieces }
 // Any answer isolates every terminal, and each edge that it cuts borders at most two of their
 // pieces. So it costs at least half of what these cuts add up to.
 pub fn isolate_terminals(graph: Graph, clusters: Pieces, terminals: [Int]) -> Draft {
-  sources = Set.of(terminals.map(terminal => clusters.leader(terminal))).keys()
+  proved require are_clusters(clusters, graph)
+  claim is_lower_bound(result.lower_bound, graph, Goal.terminals(terminals))
+
+  sources = distinct_leaders(clusters, terminals)
   var flow = Flow(graph, clusters, sources)
+  spec start = flow
   var search = Search(flow)
   var cuts = List<List<Int>>(), costs = List<Int>()
-  for source in sources {
+  for at, source in sources {
+    invariant flow.links == start.links and flow.is_terminal == start.is_terminal
+    invariant every rival: List<Int> {
+      if are_all_apart(rival, sources) {
+        costs.sum() <= borders_capacity(rival, sources[..at], start.links)
+      }
+    }
+
     flow.restart(source, :other_terminals)
     cuts.push(search.min_cut(edit flow))
     costs.push(flow.total)
+    prove every rival: List<Int> {
+      if are_all_apart(rival, sources) {
+        borders_capacity(rival, sources[..at], start.links) + flow.total
+          <= borders_capacity(rival, sources[..at + 1], start.links)
+      }
+    } by {
+      flows.fits_through_border(flow, rival)
+      one_more_border(rival, sources, at, start.links)
+    }
+  }
+
+  prove every rival: List<Int> {
+    borders_capacity(rival, sources, start.links) <= 2 * cut_capacity(rival, start.links)
+  } by {
+    borders_count_twice(rival, sources, start.links)
   }
 
   if costs.find_max_by(cost => cost) is some(costliest) { _ = cuts.swap_remove(costliest) }
@@ -30,4 +61,14 @@ pub fn isolate_terminals(graph: Graph, clusters: Pieces, terminals: [Int]) -> Dr
   }
 
   Draft { is_cut, lower_bound: costs.sum().ceil_div(2) }
+}
+
+fn distinct_leaders(clusters: Pieces, terminals: [Int]) -> List<Int> {
+  claim every rival: List<Int> {
+    if clusters.stays_with_leaders(rival) and meets(rival, Goal.terminals(terminals)) {
+      are_all_apart(rival, result)
+    }
+  }
+
+  Set.of(terminals.map(terminal => clusters.leader(terminal))).keys()
 }

@@ -1,13 +1,19 @@
 // Parts listed pairs, by cutting them in turn.
 
 import ./answers { Draft }
-import ./flows { Flow }
+import ./chains { are_clusters }
+import ./flows { Flow, cut_capacity }
+import ./goals { Goal }
 import ./graphs { Graph }
 import ./min_cuts { Search }
 import ./pieces { Pieces }
+import ./rules { cost_of, is_lower_bound, is_solution }
 
 // Gives each pair a minimum cut of what the earlier pairs have left.
 pub fn cut_pairs(graph: Graph, clusters: Pieces, pairs: [(Int, Int)]) -> Draft {
+  proved require are_clusters(clusters, graph)
+  claim is_lower_bound(result.lower_bound, graph, Goal.pairs(pairs))
+
   var flow = Flow(graph, clusters, [])
   var search = Search(flow)
   var is_cut = List.filled(graph.edges.size, false), costs = List<Int>()
@@ -34,8 +40,17 @@ fn route_together(
   pairs: [(Int, Int)],
   order: [Int],
 ) -> Int {
+  proved require are_clusters(clusters, graph)
+  claim is_lower_bound(result, graph, Goal.pairs(pairs))
+
   var flow = Flow(graph, clusters, []), total = 0
   for index in order {
+    invariant every rival: List<Int> {
+      if is_solution(rival, graph, Goal.pairs(pairs)) {
+        total + cut_capacity(rival, flow.links) <= cost_of(rival, graph.edges)
+      }
+    }
+
     (a, b) = pairs[index]
     flow.restart(clusters.leader(a), :node(clusters.leader(b)))
     _ = search.min_cut(edit flow)

@@ -49,6 +49,12 @@ pub spec fn cost_of(labels: [Int], edges: [Edge]) -> Int {
   edges.sum(edge => if cuts(labels, edge) { edge.cost else 0 } else { 0 })
 }
 
+pub spec fn is_lower_bound(bound: Int, graph: Graph, goal: Goal) -> Bool {
+  every rival: List<Int> {
+    if is_solution(rival, graph, goal) { bound <= cost_of(rival, graph.edges) }
+  }
+}
+
 // Whether `rival` cuts no edge that `labels` doesn't.
 pub spec fn cuts_within(rival: [Int], labels: [Int], graph: Graph) -> Bool {
   every edge in graph.edges {

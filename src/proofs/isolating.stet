@@ -1,0 +1,44 @@
+// Why no answer costs less than half of the isolating flows.
+
+part of isolating
+
+spec fn are_all_apart(rival: [Int], sources: [Int]) -> Bool {
+  every i in 0..sources.size {
+    every j in 0..sources.size { i == j or are_apart(rival, sources[i], sources[j]) }
+  }
+}
+
+spec fn is_with_any(rival: [Int], sources: [Int], node: Int) -> Bool {
+  any source in sources { not are_apart(rival, source, node) }
+}
+
+// A cut link's capacity, once for each of its ends that's in the piece of one of these sources.
+spec fn charge(rival: [Int], sources: [Int], link: Link) -> Int {
+  if not are_apart(rival, link.from, link.to) { return 0 }
+  (if is_with_any(rival, sources, link.from) { link.capacity } else { 0 })
+    + (if is_with_any(rival, sources, link.to) { link.capacity } else { 0 })
+}
+
+spec fn borders_capacity(rival: [Int], sources: [Int], links: [Link]) -> Int {
+  links.sum(link => charge(rival, sources, link))
+}
+
+proof fn one_more_border(rival: [Int], sources: [Int], at: Int, links: [Link]) {
+  require 0 <= at < sources.size, are_all_apart(rival, sources)
+  claim borders_capacity(rival, sources[..at + 1], links)
+    == borders_capacity(rival, sources[..at], links) + border_capacity(rival, sources[at], links)
+
+  prove every node: Int {
+    is_with_any(rival, sources[..at + 1], node)
+      == (is_with_any(rival, sources[..at], node) or not are_apart(rival, sources[at], node))
+  }
+
+  if links.size > 0 { one_more_border(rival, sources, at, links[1..]) }
+}
+
+proof fn borders_count_twice(rival: [Int], sources: [Int], links: [Link]) {
+  require every link in links { link.capacity >= 0 }
+  claim borders_capacity(rival, sources, links) <= 2 * cut_capacity(rival, links)
+
+  if links.size > 0 { borders_count_twice(rival, sources, links[1..]) }
+}
