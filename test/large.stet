@@ -14,6 +14,18 @@ fn grid(edit rng: random.Rng, side: Size) -> Graph {
   Graph(side * side, edges)
 }
 
+// A grid whose top row can't be split, and nor can its bottom row. A cut between them has to cross
+// the whole grid, which is the slowest kind to find.
+fn welded_grid(edit rng: random.Rng, side: Size) -> Graph {
+  var edges = copy grid(edit rng, side).edges
+  last = side * side - 1
+  for step in 1..side {
+    edges.extend([Edge.uncuttable(0, step), Edge.uncuttable(last, last - step)])
+  }
+
+  Graph(side * side, edges)
+}
+
 // Each node has three edges to random others, and one edge in a hundred is uncuttable.
 fn tangle(edit rng: random.Rng, node_count: Size) -> Graph {
   Graph(node_count, List.filled_by(3 * node_count, index => Edge {
@@ -68,6 +80,9 @@ fn main() {
   var rng = random.new(1)
   run_goals("grid", grid(edit rng, node_count.isqrt()))
   run_goals("tangle", tangle(edit rng, node_count))
+
+  welded = welded_grid(edit rng, (node_count / 4).isqrt())
+  run_terminals("welded grid", welded, [0, welded.node_count - 1])
 
   path = List.filled_by(node_count - 1, node => Edge(node, node + 1, 1 + rng.below(100)))
   run_terminals("path", Graph(node_count, path), [0, node_count - 1])
