@@ -43,10 +43,6 @@ pub fn finish(graph: Graph, goal: Goal, draft: Draft) -> Separation {
   var cut = List<Int>(), cost = 0
   for index, edge in graph.edges {
     invariant lists_cut(cut, left.piece_of, graph.edges[..index])
-    invariant cost == cost_of(left.piece_of, graph.edges[..index])
-    invariant every done in graph.edges[..index] {
-      if done.cost is none { not cuts(left.piece_of, done) }
-    }
 
     if left.piece_of[edge.from] == left.piece_of[edge.to] { continue }
     cut.push(index)

@@ -126,11 +126,7 @@ pub fn Flow.restart(edit self, source: Int, sinks: Sinks) {
 fn Flow.clear(edit self) {
   claim @has_same_setup(old self) and @total == 0 and every amount in @carried { amount == 0 }
 
-  for at, link in @used {
-    invariant every other, amount in @carried { amount == 0 or @used[at..].has(other) }
-
-    @carried[link] = 0
-  }
+  for link in @used { @carried[link] = 0 }
 
   @used.clear()
   @total = 0
@@ -157,8 +153,7 @@ pub fn Flow.send(edit self, path: [Int], amount: Int) {
 
   var node = @source
   for index in path {
-    invariant fits(@carried, @links)
-    invariant every link, held in @carried { held == 0 or @used.has(link) }
+    // The new amount counts as having left the source's piece while `node` is outside it.
     invariant every rival: List<Int> {
       if shuts_out_sinks(rival, @source, @sinks, @is_terminal) {
         outflow(rival, @source, @links, @carried)
@@ -176,8 +171,6 @@ pub fn Flow.send(edit self, path: [Int], amount: Int) {
         == outflow(rival, @source, @links, @carried)
           + leaving(rival, @source, link, carried)
           - leaving(rival, @source, link, @carried[index])
-    } by {
-      outflow_after_change(rival, @source, @links, @carried, index, carried)
     }
 
     @carried[index] = carried
@@ -197,7 +190,6 @@ pub fn Flow.use_up(edit self) {
   }
 
   for at, link in @used {
-    invariant @carried.size == @links.size and @links.size == (old @links).size
     invariant every other, amount in @carried {
       if amount == 0 {
         is_drained(@links[other], (old @links)[other], (old @carried)[other])

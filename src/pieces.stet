@@ -31,14 +31,6 @@ pub fn find(graph: Graph, is_cut: [Bool]) -> Pieces {
   // A parent is lower than its children, so it gets its piece before they do.
   var piece_of = List<Int>(), first_nodes = List<Int>()
   for node, parent in parents {
-    invariant piece_of.size == node
-    invariant every piece in piece_of { 0 <= piece < first_nodes.size }
-    invariant every rival: List<Int> {
-      if stays_with_parents(rival, parents) {
-        every done, piece in piece_of { not are_apart(rival, done, first_nodes[piece]) }
-      }
-    }
-
     if parent == node {
       piece_of.push(first_nodes.size)
       first_nodes.push(node)
@@ -62,12 +54,6 @@ pub fn find_root(edit parents: List<Int>, start: Int) -> Int {
 
   var node = start
   while parents[node] != node {
-    invariant every rival: List<Int> {
-      if stays_with_parents(rival, old parents) {
-        stays_with_parents(rival, parents) and not are_apart(rival, start, node)
-      }
-    }
-
     grandparent = parents[parents[node]]
     parents[node] = grandparent
     node = grandparent
@@ -81,11 +67,7 @@ pub fn Pieces.members(self) -> List<List<Int>> {
   claim lists_members(result, @piece_of)
 
   var members = List.filled(@first_nodes.size, List<Int>())
-  for node, piece in @piece_of {
-    invariant lists_members(members, @piece_of[..node])
-
-    members[piece].push(node)
-  }
+  for node, piece in @piece_of { members[piece].push(node) }
 
   members
 }

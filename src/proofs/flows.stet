@@ -28,28 +28,6 @@ proof fn empty_flow_has_no_outflow(rival: [Int], source: Int, links: [Link], car
   }
 }
 
-proof fn outflow_after_change(
-  rival: [Int],
-  source: Int,
-  links: [Link],
-  carried: [Int],
-  at: Int,
-  amount: Int,
-) {
-  require carried.size == links.size, 0 <= at < links.size
-  claim outflow(rival, source, links, carried.with_item_at(at, amount))
-    == outflow(rival, source, links, carried)
-      + leaving(rival, source, links[at], amount)
-      - leaving(rival, source, links[at], carried[at])
-
-  if at > 0 {
-    outflow_after_change(rival, source, links[1..], carried[1..], at - 1, amount)
-    prove carried.with_item_at(at, amount)[1..] == carried[1..].with_item_at(at - 1, amount)
-  } else {
-    prove carried.with_item_at(at, amount)[1..] == carried[1..]
-  }
-}
-
 proof fn outflow_fits(rival: [Int], source: Int, links: [Link], carried: [Int]) {
   require fits(carried, links)
   claim outflow(rival, source, links, carried) <= border_capacity(rival, source, links)

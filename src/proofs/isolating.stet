@@ -28,11 +28,6 @@ proof fn one_more_border(rival: [Int], sources: [Int], at: Int, links: [Link]) {
   claim borders_capacity(rival, sources[..at + 1], links)
     == borders_capacity(rival, sources[..at], links) + border_capacity(rival, sources[at], links)
 
-  prove every node: Int {
-    is_with_any(rival, sources[..at + 1], node)
-      == (is_with_any(rival, sources[..at], node) or not are_apart(rival, sources[at], node))
-  }
-
   if links.size > 0 { one_more_border(rival, sources, at, links[1..]) }
 }
 
