@@ -15,3 +15,13 @@
 5. No answer at all costs less than the lower bound.
 6. When all terminals are parted, I pay at most twice the best.
 7. The cut, its cost and the pieces describe the same answer.
+
+## Other rules that a user would notice
+- Loops, parallel edges and edges that cost 0 are allowed. A needless edge is restored even if it's free.
+- A terminal that's listed twice counts once. Fewer than two terminals, or no pairs, give an empty cut.
+- A node that's paired with itself is refused as `Inseparable`, with a chain of that one node.
+- If several pairs can't be parted, the first to turn up in the list is shown, by its shortest chain.
+  Tracing a chain panics in a graph of more than 2^30 nodes or uncuttable edges.
+- Where restoring one border between pieces would rule out another, the costlier is restored.
+- `cut` and each piece are in rising order, and the pieces are in the order of their lowest nodes.
+- The same input always gives the same answer.

@@ -1,2 +1,82 @@
 # multicut
-Removes a light set of edges so that chosen nodes, or listed pairs of nodes, can no longer reach each other.
+Removes a light set of edges from an undirected graph, so that chosen nodes can no longer reach each
+other. You get the cut, the pieces that are left, and a cost that no answer can beat.
+
+Add it to your project with `stet add PATH_TO_THIS_FOLDER graphs/multicut`.
+
+```stet
+import graphs/multicut { Edge, Graph, Inseparable }
+
+fn main() {
+  // Nodes are numbered from 0. Edge(a, b, cost) can be cut, at that cost.
+  graph = Graph(5, [Edge(0, 3, 4), Edge(1, 3, 6), Edge(2, 3, 5), Edge.uncuttable(2, 4)])
+
+  answer = multicut.separate_terminals(graph, [0, 1, 2])
+  Console.print("cut edges {answer.cut} for {answer.cost}")  // cut edges [0, 2] for 9
+  Console.print("{answer.pieces}")  // [[0], [1, 3], [2, 4]]
+  Console.print("at best {answer.lower_bound}")  // at best 8
+
+  // Here 0 and 1 may stay connected.
+  Console.print("{multicut.separate_pairs(graph, [(0, 4), (1, 4)]).cut}")  // [2]
+
+  _ = multicut.separate_pairs(graph, [(2, 4)]) catch Inseparable(chain) {
+    Console.print("edges {chain.edges} join {chain.nodes}")  // edges [3] join [2, 4]
+    return
+  }
+}
+```
+
+demo/main.stet is a longer program, which splits a monolith into services.
+
+| Call | What it does |
+|-|-|
+| `Graph(node_count, edges)` | Checks a graph. It fails with `InvalidGraph` if an edge ends at no node, a cost is negative, or the costs add up to 2^62 or more. |
+| `separate_terminals(graph, terminals)` | Parts every terminal from every other, by combining the minimum cuts that isolate each. It costs at most twice the best. |
+| `separate_pairs(graph, pairs)` | Parts the two nodes of each pair, by cutting the pairs in turn. It may cost more than twice the best, so look at the bound. Another order of the pairs may do better. |
+
+Both then restore every edge that they can. They fail with `UnknownNode` if you name a node that
+isn't in the graph, and with `Inseparable`, which holds the chain, if uncuttable edges join two
+nodes that must be apart.
+
+| In a `Separation` | What it is |
+|-|-|
+| `cut`, `cost` | The positions in `edges` of those to remove, and their total cost |
+| `pieces`, `piece_of` | The nodes of each connected piece, and each node's piece |
+| `lower_bound` | No answer costs less. The best may cost more. |
+| `max_saving()` | `cost - lower_bound`. If it's 0, this answer is the best. |
+
+## Speed
+It finds one maximum flow for each terminal, and two for each pair. These times are from
+test/large.stet, on one core.
+
+| Graph | 10 terminals | 1,000 terminals | 10 pairs | 100 pairs |
+|-|-:|-:|-:|-:|
+| Random, 1 million nodes and 3 million edges | 3 s | 1.5 s | 0.4 s | 0.8 s |
+| Grid, 1,000 by 1,000 | 0.2 s | 0.1 s | 3.5 s | 50 s |
+
+A long cut through a mesh is the slowest. Parting two opposite sides of a grid takes 0.1 s at 100
+by 100, and a minute at 500 by 500.
+
+## What's proved, checked and tested
+**Proved,** for every call that returns an answer:
+- No answer costs less than `lower_bound`. The bound is made of flows, whose paths are checked as
+  they're added.
+- `cut` is exactly the edges between different pieces, and `cost` is their total. `pieces` lists each
+  node in the piece that `piece_of` gives, and in no other.
+
+It's also proved that `UnknownNode` comes exactly when you name a node that isn't in the graph.
+
+**Checked on every call.** It's proved that whatever passes the checks follows these rules, so a bug
+in the search would cause a panic and not a wrong answer:
+- No forbidden pair remains connected, and each piece is connected.
+- Restoring any one cut edge would reconnect a forbidden pair.
+- No uncuttable edge is cut.
+- The chain in an `Inseparable` is real, so that request has no answer.
+- Parting all terminals costs at most twice `lower_bound`, and so at most twice the best.
+
+**Only tested,** mostly against a search of every cut in small random graphs:
+- Calls finish, and the checks pass.
+- `Graph` accepts every valid graph.
+- With two terminals or one pair, the answer is the best. With k terminals it costs at most 2 - 2/k
+  times the bound, and with k pairs at most k times the bound.
+- `pieces` is in order, with no repeats and no empty piece.
