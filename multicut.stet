@@ -39,6 +39,7 @@ pub fn separate_terminals(graph: Graph, terminals: [Int]) -> Separation
     result.is_consistent(graph) and is_lower_bound(result.lower_bound, graph, wanted)
   }
 
+  claim if succeeds { result.cost <= 2 * result.lower_bound }
   claim if succeeds {
     every rival: List<Int> {
       if is_solution(rival, graph, wanted) { result.cost <= 2 * cost_of(rival, graph.edges) }
