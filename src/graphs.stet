@@ -18,6 +18,20 @@ pub type Graph { pub readonly node_count: Size, pub readonly edges: List<Edge> }
     0 <= edge.from < @node_count and 0 <= edge.to < @node_count and (edge.cost else 0) >= 0
   }
 
+  claim total_cost(@edges) <= max_total_cost
+
+pub spec fn total_cost(edges: [Edge]) -> Int { edges.sum(edge => edge.cost else 0) }
+
+spec fn has_known_ends(edge: Edge, node_count: Int) -> Bool {
+  0 <= edge.from < node_count and 0 <= edge.to < node_count
+}
+
+// The limit is spelled as README.md gives it, so that a slip in `max_total_cost` breaks a claim.
+spec fn are_valid(edges: [Edge], node_count: Int) -> Bool {
+  (every edge in edges { has_known_ends(edge, node_count) and (edge.cost else 0) >= 0 })
+    and total_cost(edges) < 1 << 62
+}
+
 // The first two cases hold the position of the edge that's at fault.
 pub type InvalidGraph = unknown_end(Int) | negative_cost(Int) | costs_too_large
 
@@ -37,8 +51,32 @@ pub fn Graph.new(node_count: Size, take edges: List<Edge>) -> Graph fails Invali
     result.node_count == node_count and result.edges == old edges
   }
 
+  claim succeeds == are_valid(old edges, node_count)
+
+  // A refusal names the first fault.
+  claim if fails :unknown_end(at) {
+    (old edges).get(at) is some(edge)
+      and not has_known_ends(edge, node_count)
+      and are_valid((old edges)[..at], node_count)
+  }
+
+  claim if fails :negative_cost(at) {
+    (old edges).get(at) is some(edge)
+      and (edge.cost else 0) < 0
+      and are_valid((old edges)[..at], node_count)
+  }
+
+  claim if fails :costs_too_large {
+    any at in 0..(old edges).size { total_cost((old edges)[..at + 1]) >= 1 << 62 }
+  }
+
+  claim never panics
+  claim terminates
+
   var total = 0
   for index, edge in edges {
+    invariant total == total_cost(edges[..index]) and are_valid(edges[..index], node_count)
+
     if not (0 <= edge.from < node_count and 0 <= edge.to < node_count) { fail :unknown_end(index) }
     cost = edge.cost else continue
     if cost < 0 { fail :negative_cost(index) }

@@ -19,4 +19,23 @@ test "the costs may add up to the limit, and no more" {
   expect Graph(2, [Edge(0, 1, max_total_cost - 1), Edge(0, 1, too_much)]) fails :costs_too_large
 }
 
+test "costs that only pass the limit together are refused" {
+  third = Edge(0, 1, ((1 << 62) - 1) / 3)
+  expect Graph(2, [third, third, Edge.uncuttable(0, 1), third]).edges.size == 4
+  expect Graph(2, [
+    third,
+    third,
+    Edge.uncuttable(0, 1),
+    third,
+    Edge(0, 1, 1),
+  ]) fails :costs_too_large
+}
+
+test "the first edge that's at fault is the one that's named" {
+  expect Graph(2, [Edge(0, 1, -1), Edge(0, 2, 1)]) fails :negative_cost(0)
+  expect Graph(2, [Edge(0, 2, 1), Edge(0, 1, -1)]) fails :unknown_end(0)
+}
+
+expect "{InvalidGraph.unknown_end(3)}" == "edge 3 ends at a node that isn't in the graph"
+expect "{InvalidGraph.costs_too_large}" == "the costs add up to more than 4611686018427387903"
 expect "{InvalidGraph.negative_cost(3)}" == "edge 3 has a negative cost"
