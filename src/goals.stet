@@ -1,7 +1,7 @@
 // What a caller wants kept apart.
 
 import ./graphs { Graph }
-import ./rules { is_forbidden, meets, names_only_nodes }
+import ./rules { is_forbidden, is_unknown, meets, names_only_nodes }
 
 // Either every two different terminals are a forbidden pair, or the pairs are listed.
 pub type Goal = terminals(List<Int>) | pairs(List<(Int, Int)>)
@@ -15,6 +15,7 @@ UnknownNode is Shown {
 
 pub fn Goal.check_nodes(self, graph: Graph) fails UnknownNode {
   claim succeeds == names_only_nodes(self, graph)
+  claim if fails UnknownNode(unknown) { is_unknown(unknown.node, self, graph) }
 
   match self {
     :terminals(terminals) => for node in terminals { check_node(graph, node) }

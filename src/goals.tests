@@ -4,6 +4,8 @@ test "a goal may only name nodes of the graph" {
   expect goal.check_nodes(Graph(3, [])) fails UnknownNode { node }
 }
 
+expect "{UnknownNode { node: -1 }}" == "node -1 isn't in the graph"
+
 test "a terminal that's listed twice isn't joined to itself" {
   expect Goal.terminals([0, 2, 0]).joined_pair([0, 0, 1]) is none
   expect Goal.terminals([0, 2, 0, 1]).joined_pair([0, 0, 1]) == (0, 1)

@@ -26,6 +26,16 @@ pub spec fn names_only_nodes(goal: Goal, graph: Graph) -> Bool {
   }
 }
 
+// Whether the goal names this node, though the graph doesn't have it.
+pub spec fn is_unknown(node: Int, goal: Goal, graph: Graph) -> Bool {
+  is_named = match goal {
+    :terminals(terminals) => terminals.has(node)
+    :pairs(pairs) => any pair in pairs { pair.0 == node or pair.1 == node }
+  }
+
+  is_named and not 0 <= node < graph.node_count
+}
+
 pub spec fn meets(labels: [Int], goal: Goal) -> Bool {
   match goal {
     :terminals(terminals) => every a in terminals {
