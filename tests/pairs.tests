@@ -22,6 +22,15 @@ test "the bound shows when a shared edge might do better" {
   expect answer.cost == 6 and answer.lower_bound == 3
 }
 
+// Parting 4 from 5 costs all three edges of the path from 0 to 3. The cheap pair's shortest route
+// runs along that path, so if it went first it would use them all up, for a bound of only 1.
+test "the costliest pair is routed first, wherever it's listed" {
+  var edges: List<Edge> = [Edge(0, 1, 1), Edge(1, 2, 1), Edge(2, 3, 1), Edge(8, 0, 1)]
+  for (a, b) in [(4, 0), (4, 6), (6, 2), (5, 3), (5, 7), (7, 1)] { edges.push(Edge(a, b, 9)) }
+  answer = separate_pairs(Graph(9, edges), each([(4, 5), (8, 3)], [(8, 3), (4, 5)]))
+  expect answer.cut == [0, 1, 2] and answer.lower_bound == 3
+}
+
 test "a pair that's repeated, either way round, is paid for once" {
   answer = separate_pairs(Graph(2, [Edge(0, 1, 5)]), [(0, 1), (1, 0), (0, 1)])
   expect answer.cost == 5 and answer.lower_bound == 5
