@@ -1,7 +1,9 @@
 // What a caller wants kept apart.
 
 import ./graphs { Graph }
-import ./rules { is_forbidden, is_unknown, meets, names_only_nodes }
+import ./rules {
+  are_apart, is_forbidden, is_unknown, meets, names_only_nodes, parts_all_before, parts_terminals,
+}
 
 // Either every two different terminals are a forbidden pair, or the pairs are listed.
 pub type Goal = terminals(List<Int>) | pairs(List<(Int, Int)>)
@@ -33,6 +35,9 @@ fn check_node(graph: Graph, node: Int) fails UnknownNode {
 // Returns the first forbidden pair whose nodes are in the same piece, if there is one.
 pub fn Goal.joined_pair(self, piece_of: [Int]) -> (Int, Int)? {
   claim if result is some((a, b)) { is_forbidden(self, a, b) } else { meets(piece_of, self) }
+  claim if result is some((a, b)) {
+    not are_apart(piece_of, a, b) and parts_all_before(piece_of, self, a, b)
+  }
 
   match self {
     :terminals(terminals) => joined_terminals(terminals, piece_of)
@@ -42,15 +47,18 @@ pub fn Goal.joined_pair(self, piece_of: [Int]) -> (Int, Int)? {
 
 fn joined_terminals(terminals: [Int], piece_of: [Int]) -> (Int, Int)? {
   claim if result is some((a, b)) { a != b and terminals.has(a) and terminals.has(b) }
-  claim if result is none {
-    every a in terminals {
-      every b in terminals { a == b or piece_of.get(a) != piece_of.get(b) }
-    }
+  claim if result is some((a, b)) {
+    not are_apart(piece_of, a, b) and parts_all_before(piece_of, Goal.terminals(terminals), a, b)
   }
+
+  claim if result is none { parts_terminals(piece_of, terminals) }
 
   var terminal_in = Map<Int, Int>()
   for at, terminal in terminals {
-    invariant every _, other in terminal_in { terminals.has(other) }
+    invariant every its_piece, other in terminal_in {
+      terminals[..at].has(other) and piece_of.get(other) == its_piece
+    }
+
     invariant every done in terminals[..at] {
       piece_of.get(done) is some(its_piece) and terminal_in.get(its_piece) == done
     }

@@ -36,12 +36,31 @@ pub spec fn is_unknown(node: Int, goal: Goal, graph: Graph) -> Bool {
   is_named and not 0 <= node < graph.node_count
 }
 
+pub spec fn parts_terminals(labels: [Int], terminals: [Int]) -> Bool {
+  every a in terminals {
+    every b in terminals { a == b or are_apart(labels, a, b) }
+  }
+}
+
+pub spec fn parts_pairs(labels: [Int], pairs: [(Int, Int)]) -> Bool {
+  every pair in pairs { are_apart(labels, pair.0, pair.1) }
+}
+
 pub spec fn meets(labels: [Int], goal: Goal) -> Bool {
   match goal {
-    :terminals(terminals) => every a in terminals {
-      every b in terminals { a == b or are_apart(labels, a, b) }
+    :terminals(terminals) => parts_terminals(labels, terminals)
+    :pairs(pairs) => parts_pairs(labels, pairs)
+  }
+}
+
+// Whether `labels` parts every forbidden pair that turns up in the goal's list before this one
+// does. Two terminals turn up as a pair with the later of them, which is `b`.
+pub spec fn parts_all_before(labels: [Int], goal: Goal, a: Int, b: Int) -> Bool {
+  match goal {
+    :terminals(terminals) => any at, terminal in terminals {
+      terminal == b and terminals[..at].has(a) and parts_terminals(labels, terminals[..at])
     }
-    :pairs(pairs) => every pair in pairs { are_apart(labels, pair.0, pair.1) }
+    :pairs(pairs) => any at, pair in pairs { pair == (a, b) and parts_pairs(labels, pairs[..at]) }
   }
 }
 

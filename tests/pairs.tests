@@ -53,6 +53,14 @@ test "pairs that can't be parted are refused" {
   expect separate_pairs(graph, [(0, -1)]) fails UnknownNode { node: -1 }
 }
 
+test "of several pairs that can't be parted, the first is shown" {
+  graph = Graph(4, [Edge.uncuttable(0, 1), Edge.uncuttable(2, 3)])
+  expect separate_pairs(graph, [(0, 2), (3, 2), (1, 1), (0, 1)]) fails Inseparable {
+    nodes: [3, 2],
+    edges: [1],
+  }
+}
+
 fn compare_with_model(graph: Graph, pairs: [(Int, Int)]) {
   answer = separate_pairs(graph, pairs) catch Inseparable(chain) {
     model.expect_real_chain(graph, pairs, chain)

@@ -54,6 +54,11 @@ test "terminals that can't be parted are refused" {
   expect separate_terminals(graph, [0, 3]) fails UnknownNode { node: 3 }
 }
 
+test "the first terminal that's joined to an earlier one is shown" {
+  graph = Graph(4, [Edge.uncuttable(0, 1), Edge.uncuttable(2, 3)])
+  expect separate_terminals(graph, [0, 3, 2, 1]) fails Inseparable { nodes: [3, 2], edges: [1] }
+}
+
 fn compare_with_model(graph: Graph, terminals: [Int]) {
   forbidden = terminals.flat_map(a => terminals.filter(b => b != a).map(b => (a, b)))
   answer = separate_terminals(graph, terminals) catch Inseparable(chain) {
