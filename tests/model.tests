@@ -18,6 +18,23 @@ pub fn random_graph(edit rng: random.Rng) -> Graph {
   Graph(node_count, edges)
 }
 
+// Most edges join nodes that are near in number, so paths are long and flows have to be rerouted.
+// The costs are all tiny, all moderate, or so large that they come near the limit.
+pub fn random_mesh(edit rng: random.Rng, node_count: Size) -> Graph {
+  edge_count = node_count + rng.below(2 * node_count + 1)
+  cost_limit = [3, 100, (1 << 62) / edge_count][rng.below(3)]
+  var edges = List<Edge>()
+  for _ in 0..edge_count {
+    from = rng.below(node_count)
+    to = (from + if rng.below(6) == 0 { rng.below(node_count) } else { 1 + rng.below(3) })
+      % node_count
+    cost = rng.below(cost_limit)
+    edges.push(if rng.below(12) == 0 { Edge.uncuttable(from, to) } else { Edge(from, to, cost) })
+  }
+
+  Graph(node_count, edges)
+}
+
 // For each node, the lowest node that it can still reach.
 fn lowest_reachable(graph: Graph, cut: [Int]) -> List<Int> {
   var lowest = List.filled_by(graph.node_count, node => node), has_changed = true
@@ -41,7 +58,7 @@ fn separates(graph: Graph, cut: [Int], forbidden: [(Int, Int)]) -> Bool {
 }
 
 // Tries every set of cuttable edges, and returns none if no set will do.
-pub fn best_cost(graph: Graph, forbidden: [(Int, Int)]) -> Int? {
+fn best_cost(graph: Graph, forbidden: [(Int, Int)]) -> Int? {
   var cuts: List<(List<Int>, Int)> = [([], 0)]
   for index, edge in graph.edges {
     cost = edge.cost else continue
@@ -52,7 +69,58 @@ pub fn best_cost(graph: Graph, forbidden: [(Int, Int)]) -> Int? {
   cuts.first_where(((cut, _)) => separates(graph, cut, forbidden)).map(((_, total)) => total)
 }
 
-pub fn expect_sound_answer(graph: Graph, forbidden: [(Int, Int)], answer: Separation, best: Int) {
+// Tries every way of putting the nodes into groups, which reaches larger graphs than `best_cost`.
+fn best_grouping_cost(graph: Graph, forbidden: [(Int, Int)]) -> Int? {
+  var group_of = List<Int>(), best: Int? = none
+  try_groupings(graph, forbidden, edit group_of, 0, edit best)
+  best
+}
+
+// Places the nodes that `group_of` doesn't have yet. Those that it has cost `cost` between them.
+fn try_groupings(
+  graph: Graph,
+  forbidden: [(Int, Int)],
+  edit group_of: List<Int>,
+  cost: Int,
+  edit best: Int?,
+) {
+  if best is some(least) and cost >= least { return }
+  node = group_of.size
+  if node == graph.node_count {
+    best = cost
+    return
+  }
+
+  edges = graph.edges.filter(edge => max(edge.from, edge.to) == node)
+  pairs = forbidden.filter(((a, b)) => max(a, b) == node)
+  for group in 0..=(group_of.max() else -1) + 1 {
+    group_of.push(group)
+    cut = edges.filter(edge => group_of[edge.from] != group_of[edge.to])
+    if cut.all(edge => edge.cost is not none)
+        and pairs.all(((a, b)) => group_of[a] != group_of[b]) {
+      try_groupings(
+        graph,
+        forbidden,
+        edit group_of,
+        cost + cut.sum(edge => edge.cost else 0),
+        edit best,
+      )
+    }
+
+    group_of.truncate(node)
+  }
+}
+
+// The least that any answer costs. It panics if there's none, and returns none if the graph is too
+// large to search.
+fn known_best_cost(graph: Graph, forbidden: [(Int, Int)]) -> Int? {
+  if graph.node_count > 12 { return none }
+  best = best_grouping_cost(graph, forbidden) else panic("an impossible request was answered")
+  if graph.edges.size <= 10 { expect best_cost(graph, forbidden) == best }
+  best
+}
+
+pub fn expect_sound_answer(graph: Graph, forbidden: [(Int, Int)], answer: Separation) {
   expect separates(graph, answer.cut, forbidden)
   for restored in answer.cut {
     expect not separates(graph, answer.cut.filter(edge => edge != restored), forbidden)
@@ -61,7 +129,10 @@ pub fn expect_sound_answer(graph: Graph, forbidden: [(Int, Int)], answer: Separa
 
   expect answer.cut == Set.of(answer.cut).keys().sorted()
   expect answer.cost == answer.cut.sum(edge => graph.edges[edge].cost else 0)
-  expect 0 <= answer.lower_bound <= best <= answer.cost
+  expect 0 <= answer.lower_bound <= answer.cost
+  if known_best_cost(graph, forbidden) is some(best) {
+    expect answer.lower_bound <= best <= answer.cost
+  }
 
   lowest = lowest_reachable(graph, answer.cut)
   nodes = List.filled_by(graph.node_count, node => node)
@@ -70,9 +141,26 @@ pub fn expect_sound_answer(graph: Graph, forbidden: [(Int, Int)], answer: Separa
   expect answer.piece_of.map(piece => firsts[piece]) == lowest
 }
 
+// The fewest uncuttable edges that lead from one node to another, if any do.
+fn chain_size(graph: Graph, from: Int, to: Int) -> Int? {
+  var reached = Set.of([from])
+  for size in 0..graph.node_count {
+    if reached.has(to) { return size }
+    touching = graph.edges.filter(
+      edge => edge.cost is none and (reached.has(edge.from) or reached.has(edge.to))
+    )
+    for edge in touching { reached.extend([edge.from, edge.to]) }
+  }
+
+  none
+}
+
+// `forbidden` is in the order in which the pairs turn up in the request.
 pub fn expect_real_chain(graph: Graph, forbidden: [(Int, Int)], chain: Inseparable) {
   expect chain.nodes.size == chain.edges.size + 1
-  expect forbidden.has((chain.nodes[0], chain.nodes[chain.edges.size]))
+  (first, last) = (chain.nodes[0], chain.nodes[chain.edges.size])
+  expect forbidden.first_where(((a, b)) => chain_size(graph, a, b) is not none) == (first, last)
+  expect chain_size(graph, first, last) == chain.edges.size
   for at, index in chain.edges {
     (a, b) = (chain.nodes[at], chain.nodes[at + 1])
     expect [Edge.uncuttable(a, b), Edge.uncuttable(b, a)].has(graph.edges[index])

@@ -67,9 +67,8 @@ fn compare_with_model(graph: Graph, pairs: [(Int, Int)]) {
     return
   }
 
-  best = model.best_cost(graph, pairs) else panic("an impossible request was answered")
-  model.expect_sound_answer(graph, pairs, answer, best)
-  expect answer.cost <= pairs.size * answer.lower_bound
+  model.expect_sound_answer(graph, pairs, answer)
+  expect answer.cost <= pairs.size * i128(answer.lower_bound)
 }
 
 test "small graphs agree with a search of every cut" (seed: u32) {
@@ -79,6 +78,18 @@ test "small graphs agree with a search of every cut" (seed: u32) {
     count = graph.node_count
     pairs = List.filled_by(rng.below(7), _ => (Int(rng.below(count)), Int(rng.below(count))))
     compare_with_model(graph, pairs)
+    compare_with_model(graph, pairs.filter(((a, b)) => a != b))
+  }
+}
+
+test "meshes follow the rules, and the smaller ones agree with a search of every grouping" (
+  seed: u32,
+) {
+  var rng = random.new(seed)
+  for count in [8 + rng.below(5), 13 + rng.below(68)] {
+    graph = model.random_mesh(edit rng, count)
+    pairs = List.filled_by(1 + rng.below(8), _ => (Int(rng.below(count)), Int(rng.below(count))))
+    compare_with_model(graph, pairs[..1])
     compare_with_model(graph, pairs.filter(((a, b)) => a != b))
   }
 }

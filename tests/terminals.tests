@@ -60,18 +60,21 @@ test "the first terminal that's joined to an earlier one is shown" {
 }
 
 fn compare_with_model(graph: Graph, terminals: [Int]) {
-  forbidden = terminals.flat_map(a => terminals.filter(b => b != a).map(b => (a, b)))
+  var forbidden = List<(Int, Int)>()
+  for at, b in terminals {
+    forbidden.append(terminals[..at].filter(a => a != b).map(a => (a, b)))
+  }
+
   answer = separate_terminals(graph, terminals) catch Inseparable(chain) {
     model.expect_real_chain(graph, forbidden, chain)
     return
   }
 
-  best = model.best_cost(graph, forbidden) else panic("an impossible request was answered")
-  model.expect_sound_answer(graph, forbidden, answer, best)
+  model.expect_sound_answer(graph, forbidden, answer)
 
   // This is the heuristic's own guarantee, which is a little better than twice the best.
   count = Set.of(terminals).size
-  expect answer.cost * count <= 2 * (count - 1) * answer.lower_bound
+  expect i128(answer.cost) * count <= 2 * (count - 1) * i128(answer.lower_bound)
 }
 
 test "small graphs agree with a search of every cut" (seed: u32) {
@@ -79,5 +82,17 @@ test "small graphs agree with a search of every cut" (seed: u32) {
   for _ in 0..10 {
     graph = model.random_graph(edit rng)
     compare_with_model(graph, List.filled_by(rng.below(7), _ => Int(rng.below(graph.node_count))))
+  }
+}
+
+test "meshes follow the rules, and the smaller ones agree with a search of every grouping" (
+  seed: u32,
+) {
+  var rng = random.new(seed)
+  for count in [8 + rng.below(5), 13 + rng.below(68)] {
+    graph = model.random_mesh(edit rng, count)
+    terminals = List.filled_by(3 + rng.below(4), _ => Int(rng.below(count)))
+    compare_with_model(graph, terminals[..2])
+    compare_with_model(graph, terminals)
   }
 }
