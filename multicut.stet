@@ -12,7 +12,8 @@ import ./src/graphs
 import ./src/isolating
 import ./src/pairing
 import ./src/rules {
-  cost_of, is_blocking_chain, is_lower_bound, is_minimal, is_solution, is_unknown, names_only_nodes,
+  cost_of, is_blocking_chain, is_first_blocked, is_lower_bound, is_minimal, is_solution, is_unknown,
+  names_only_nodes,
 }
 
 pub type Edge = graphs.Edge
@@ -32,6 +33,7 @@ pub fn separate_terminals(graph: Graph, terminals: [Int]) -> Separation
   claim (fails UnknownNode) == not names_only_nodes(wanted, graph)
   claim if fails UnknownNode(unknown) { is_unknown(unknown.node, wanted, graph) }
   claim if fails Inseparable(chain) { is_blocking_chain(chain.nodes, chain.edges, graph, wanted) }
+  claim if fails Inseparable(chain) { is_first_blocked(chain.nodes, graph, wanted) }
   claim if succeeds {
     is_solution(result.piece_of, graph, wanted) and is_minimal(result.piece_of, graph, wanted)
   }
@@ -65,6 +67,7 @@ pub fn separate_pairs(graph: Graph, pairs: [(Int, Int)]) -> Separation
   claim (fails UnknownNode) == not names_only_nodes(wanted, graph)
   claim if fails UnknownNode(unknown) { is_unknown(unknown.node, wanted, graph) }
   claim if fails Inseparable(chain) { is_blocking_chain(chain.nodes, chain.edges, graph, wanted) }
+  claim if fails Inseparable(chain) { is_first_blocked(chain.nodes, graph, wanted) }
   claim if succeeds {
     is_solution(result.piece_of, graph, wanted) and is_minimal(result.piece_of, graph, wanted)
   }

@@ -5,7 +5,8 @@ import ./graphs { Graph }
 import ./pieces { Pieces }
 import ./restoring
 import ./rules {
-  cost_of, cuts, has_connected_pieces, is_minimal, is_solution, lists_cut, lists_members, meets,
+  are_in_order, cost_of, cuts, has_connected_pieces, is_minimal, is_solution, lists_cut,
+  lists_members, meets,
 }
 
 // A cut that meets the goal but may have needless edges, as a flag for each edge.
@@ -32,10 +33,12 @@ pub spec fn Separation.is_consistent(self, graph: Graph) -> Bool {
   lists_cut(@cut, @piece_of, graph.edges)
     and @cost == cost_of(@piece_of, graph.edges)
     and lists_members(@pieces, @piece_of)
+    and are_in_order(@pieces)
     and has_connected_pieces(@piece_of, graph)
 }
 
 pub fn finish(graph: Graph, goal: Goal, draft: Draft) -> Separation {
+  proved require draft.is_cut.size == graph.edges.size
   claim is_solution(result.piece_of, graph, goal) and is_minimal(result.piece_of, graph, goal)
   claim result.is_consistent(graph) and result.lower_bound == draft.lower_bound
 
@@ -61,6 +64,7 @@ pub fn finish(graph: Graph, goal: Goal, draft: Draft) -> Separation {
 // Returns the pieces that a cut leaves, and panics unless it meets the goal and needs every edge.
 // Nothing is proved about how the cut was chosen, so the claims rest on these checks.
 fn checked_pieces(graph: Graph, goal: Goal, is_cut: [Bool]) -> Pieces {
+  proved require is_cut.size == graph.edges.size
   claim result.piece_of.size == graph.node_count and meets(result.piece_of, goal)
   claim has_connected_pieces(result.piece_of, graph) and is_minimal(result.piece_of, graph, goal)
 

@@ -5,7 +5,10 @@ import graph { Network }
 import ./goals { Goal }
 import ./graphs { Graph }
 import ./pieces { Pieces }
-import ./rules { is_blocking_chain, spares_uncuttable }
+import ./rules {
+  is_blocking_chain, is_first_blocked, is_solution, names_only_nodes, parts_all_before,
+  spares_uncuttable,
+}
 
 // A chain of uncuttable edges that joins a forbidden pair, which are its first and last nodes. The
 // edge `edges[i]` joins `nodes[i]` and `nodes[i + 1]`. If a node was paired with itself, the chain
@@ -22,24 +25,36 @@ Inseparable is Shown {
 
 // Returns the clusters, or fails if one of them holds a forbidden pair.
 pub fn find_clusters(graph: Graph, goal: Goal) -> Pieces fails Inseparable {
+  proved require names_only_nodes(goal, graph)
   claim if fails Inseparable(chain) { is_blocking_chain(chain.nodes, chain.edges, graph, goal) }
-  claim if succeeds { are_clusters(result, graph) }
+  claim if fails Inseparable(chain) { is_first_blocked(chain.nodes, graph, goal) }
+  claim if succeeds { are_clusters(result, graph, goal) }
 
   clusters = pieces.find(graph, graph.edges.map(edge => edge.cost is not none))
   if goal.joined_pair(clusters.piece_of) is some((a, b)) {
     chain = shortest_chain(graph, a, b)
     if not chain.joins(graph, a, b) { panic("a chain's uncuttable edges join its two ends") }
+    prove spares_uncuttable(clusters.piece_of, graph)
+      and parts_all_before(
+        clusters.piece_of,
+        goal,
+        chain.nodes[0],
+        chain.nodes[chain.nodes.size - 1],
+      )
     fail chain
   }
 
   clusters
 }
 
-// Whether every node stays with its leader in any answer that spares the uncuttable edges.
-pub spec fn are_clusters(clusters: Pieces, graph: Graph) -> Bool {
-  every rival: List<Int> {
-    if spares_uncuttable(rival, graph) { clusters.stays_with_leaders(rival) }
-  }
+// Whether the clusters are themselves an answer to a valid request, and every node stays with its
+// leader in any answer that spares the uncuttable edges.
+pub spec fn are_clusters(clusters: Pieces, graph: Graph, goal: Goal) -> Bool {
+  names_only_nodes(goal, graph)
+    and is_solution(clusters.piece_of, graph, goal)
+    and every rival: List<Int> {
+      if spares_uncuttable(rival, graph) { clusters.stays_with_leaders(rival) }
+    }
 }
 
 fn Inseparable.joins(self, graph: Graph, from: Int, to: Int) -> Bool {

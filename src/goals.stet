@@ -18,6 +18,8 @@ UnknownNode is Shown {
 pub fn Goal.check_nodes(self, graph: Graph) fails UnknownNode {
   claim succeeds == names_only_nodes(self, graph)
   claim if fails UnknownNode(unknown) { is_unknown(unknown.node, self, graph) }
+  claim never panics
+  claim terminates
 
   match self {
     :terminals(terminals) => for node in terminals { check_node(graph, node) }

@@ -18,7 +18,7 @@ import ./rules { are_apart, is_lower_bound, is_solution, meets }
 // Any answer isolates every terminal, and each edge that it cuts borders at most two of their
 // pieces. So it costs at least half of what these cuts add up to.
 pub fn isolate_terminals(graph: Graph, clusters: Pieces, terminals: [Int]) -> Draft {
-  proved require are_clusters(clusters, graph)
+  proved require are_clusters(clusters, graph, Goal.terminals(terminals))
   claim is_lower_bound(result.lower_bound, graph, Goal.terminals(terminals))
 
   sources = distinct_leaders(clusters, terminals)

@@ -11,7 +11,7 @@ import ./rules { cost_of, is_lower_bound, is_solution }
 
 // Gives each pair a minimum cut of what the earlier pairs have left.
 pub fn cut_pairs(graph: Graph, clusters: Pieces, pairs: [(Int, Int)]) -> Draft {
-  proved require are_clusters(clusters, graph)
+  proved require are_clusters(clusters, graph, Goal.pairs(pairs))
   claim is_lower_bound(result.lower_bound, graph, Goal.pairs(pairs))
 
   var flow = Flow(graph, clusters, [])
@@ -40,7 +40,7 @@ fn route_together(
   pairs: [(Int, Int)],
   order: [Int],
 ) -> Int {
-  proved require are_clusters(clusters, graph)
+  proved require are_clusters(clusters, graph, Goal.pairs(pairs))
   claim is_lower_bound(result, graph, Goal.pairs(pairs))
 
   var flow = Flow(graph, clusters, []), total = 0

@@ -1,73 +1,100 @@
 // Finds the connected pieces that are left when some of a graph's edges are cut.
 
+import ./forests { Forest }
 import ./graphs { Graph }
-import ./rules { are_apart, cuts, lists_members }
+import ./rules { are_apart, are_in_order, cuts, is_rising, lists_members }
 
 // Pieces are numbered in the order of their lowest nodes, which `first_nodes` holds.
-pub data Pieces { piece_of: List<Int>, first_nodes: List<Int> }
+pub type Pieces { pub readonly piece_of: List<Int>, pub readonly first_nodes: List<Int> }
+  claim are_numbered(@piece_of, @first_nodes)
+
+spec fn are_numbered(piece_of: [Int], first_nodes: [Int]) -> Bool {
+  (every node, piece in piece_of { 0 <= piece < first_nodes.size and first_nodes[piece] <= node })
+    and (every piece, first in first_nodes { piece_of.get(first) == piece })
+    and every piece in 1..first_nodes.size { first_nodes[piece - 1] < first_nodes[piece] }
+}
 
 // `is_cut` has a flag for each edge.
 pub fn find(graph: Graph, is_cut: [Bool]) -> Pieces {
+  proved require is_cut.size == graph.edges.size
   claim result.piece_of.size == graph.node_count
-  claim every piece in result.piece_of { 0 <= piece < result.first_nodes.size }
 
-  // Nodes only share a piece if uncut edges join them.
+  // Nodes share a piece exactly if uncut edges join them.
+  claim cuts_only(result.piece_of, graph, is_cut)
   claim every rival: List<Int> {
     if cuts_only(rival, graph, is_cut) { result.stays_with_leaders(rival) }
   }
 
-  var parents = List.filled_by(graph.node_count, node => node)
-  for index, edge in graph.edges {
-    invariant every rival: List<Int> {
-      if cuts_only(rival, graph, is_cut) { stays_with_parents(rival, parents) }
-    }
+  claim never panics
+  claim terminates
 
-    if is_cut[index] { continue }
-    a = find_root(edit parents, edge.from)
-    b = find_root(edit parents, edge.to)
-    parents[max(a, b)] = min(a, b)
-  }
+  var forest = join_uncut(graph, is_cut)
+  spec roots = forest.roots
 
-  // A parent is lower than its children, so it gets its piece before they do.
+  // A root is the lowest node of its tree, so it gets its piece before the others do.
   var piece_of = List<Int>(), first_nodes = List<Int>()
-  for node, parent in parents {
-    if parent == node {
+  for node in 0..graph.node_count {
+    invariant forest.roots == roots and piece_of.size == node
+    invariant are_numbered(piece_of, first_nodes)
+    invariant every done, piece in piece_of { first_nodes[piece] == roots[done] }
+
+    root = forest.find_root(node)
+    if root == node {
       piece_of.push(first_nodes.size)
       first_nodes.push(node)
     } else {
-      piece_of.push(piece_of[parent])
+      piece_of.push(piece_of[root])
     }
   }
 
   Pieces { piece_of, first_nodes }
 }
 
-// The "find" of a union-find forest, in which a root is its own parent. It halves the path as it
-// goes.
-pub fn find_root(edit parents: List<Int>, start: Int) -> Int {
-  claim parents.size == (old parents).size
+fn join_uncut(graph: Graph, is_cut: [Bool]) -> Forest {
+  proved require is_cut.size == graph.edges.size
+  claim result.roots.size == graph.node_count and every node, root in result.roots { root <= node }
+  claim cuts_only(result.roots, graph, is_cut)
   claim every rival: List<Int> {
-    if stays_with_parents(rival, old parents) {
-      stays_with_parents(rival, parents) and not are_apart(rival, start, result)
+    if cuts_only(rival, graph, is_cut) { stays_with_roots(rival, result.roots) }
+  }
+
+  claim never panics
+  claim terminates
+
+  var forest = Forest(graph.node_count)
+  for index, edge in graph.edges {
+    invariant forest.roots.size == graph.node_count
+    invariant every node, root in forest.roots { root <= node }
+    invariant every at in 0..index { is_cut[at] or not cuts(forest.roots, graph.edges[at]) }
+    invariant every rival: List<Int> {
+      if cuts_only(rival, graph, is_cut) { stays_with_roots(rival, forest.roots) }
     }
+
+    if is_cut[index] { continue }
+    a = forest.find_root(edge.from)
+    b = forest.find_root(edge.to)
+    forest.join(max(a, b), min(a, b))
   }
 
-  var node = start
-  while parents[node] != node {
-    grandparent = parents[parents[node]]
-    parents[node] = grandparent
-    node = grandparent
-  }
-
-  node
+  forest
 }
 
 // The nodes of each piece, in rising order.
 pub fn Pieces.members(self) -> List<List<Int>> {
-  claim lists_members(result, @piece_of)
+  claim lists_members(result, @piece_of) and are_in_order(result)
+  claim never panics
+  claim terminates
 
   var members = List.filled(@first_nodes.size, List<Int>())
-  for node, piece in @piece_of { members[piece].push(node) }
+  for node, piece in @piece_of {
+    invariant members.size == @first_nodes.size and lists_members(members, @piece_of[..node])
+    invariant every nodes in members { is_rising(nodes) }
+    invariant every its_piece, first in @first_nodes {
+      if first < node { members[its_piece].get(0) == first } else { members[its_piece].size == 0 }
+    }
+
+    members[piece].push(node)
+  }
 
   members
 }
@@ -88,6 +115,6 @@ pub spec fn cuts_only(rival: [Int], graph: Graph, is_cut: [Bool]) -> Bool {
   }
 }
 
-spec fn stays_with_parents(rival: [Int], parents: [Int]) -> Bool {
-  every node, parent in parents { not are_apart(rival, node, parent) }
+spec fn stays_with_roots(rival: [Int], roots: [Int]) -> Bool {
+  every node, root in roots { not are_apart(rival, node, root) }
 }

@@ -1,5 +1,6 @@
 // Puts back every cut edge that isn't needed.
 
+import ./forests { Forest }
 import ./goals { Goal }
 import ./graphs { Graph }
 import ./pieces { Pieces }
@@ -10,19 +11,22 @@ import ./pieces { Pieces }
 // Neighboring pieces merge unless that would join a forbidden pair. One pass is enough, since
 // pieces only grow, and so a merge that's refused would be refused later too.
 pub fn restore(graph: Graph, goal: Goal, is_cut: [Bool]) -> List<Bool> {
+  proved require is_cut.size == graph.edges.size
+  claim result.size == graph.edges.size
+
   start = pieces.find(graph, is_cut)
-  var parents = List.filled_by(start.first_nodes.size, piece => piece)
+  var forest = Forest(start.first_nodes.size)
   var marks = conflict_marks(goal, start)
   for (a, b) in borders_by_cost(graph, start) {
-    var large = pieces.find_root(edit parents, a), small = pieces.find_root(edit parents, b)
+    var large = forest.find_root(a), small = forest.find_root(b)
     if marks[large].size < marks[small].size { swap(edit large, edit small) }
     if large == small or marks[small].any(mark => marks[large].has(mark)) { continue }
-    parents[small] = large
+    forest.join(small, large)
     moved = replace(edit marks[small], Set())
     marks[large].add_all(moved)
   }
 
-  merged = start.piece_of.map(piece => pieces.find_root(edit parents, piece))
+  merged = start.piece_of.map(piece => forest.find_root(piece))
   graph.edges.map(edge => merged[edge.from] != merged[edge.to])
 }
 
@@ -44,8 +48,16 @@ fn conflict_marks(goal: Goal, start: Pieces) -> List<Set<Int>> {
 // The pairs of neighboring pieces, costliest first. A merge restores all of the edges between two
 // pieces, so it's their total that counts.
 fn borders_by_cost(graph: Graph, start: Pieces) -> List<(Int, Int)> {
+  claim every border in result {
+    0 <= border.0 < start.first_nodes.size and 0 <= border.1 < start.first_nodes.size
+  }
+
   var costs = Map<(Int, Int), Int>()
   for edge in graph.edges {
+    invariant every border, _ in costs {
+      0 <= border.0 < start.first_nodes.size and 0 <= border.1 < start.first_nodes.size
+    }
+
     a = start.piece_of[edge.from]
     b = start.piece_of[edge.to]
     if a == b { continue }

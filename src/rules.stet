@@ -129,6 +129,14 @@ pub spec fn is_blocking_chain(nodes: [Int], edges: [Int], graph: Graph, goal: Go
     }
 }
 
+// Whether some answer parts all of the pairs that turn up before the two ends of this chain.
+pub spec fn is_first_blocked(nodes: [Int], graph: Graph, goal: Goal) -> Bool {
+  nodes.size > 0 and any labels: List<Int> {
+    spares_uncuttable(labels, graph)
+      and parts_all_before(labels, goal, nodes[0], nodes[nodes.size - 1])
+  }
+}
+
 // Whether each node is listed under its own label, and under no other.
 pub spec fn lists_members(members: [List<Int>], labels: [Int]) -> Bool {
   (every node, label in labels { 0 <= label < members.size and members[label].has(node) })
@@ -137,11 +145,21 @@ pub spec fn lists_members(members: [List<Int>], labels: [Int]) -> Bool {
     }
 }
 
+pub spec fn is_rising(numbers: [Int]) -> Bool {
+  every at in 1..numbers.size { numbers[at - 1] < numbers[at] }
+}
+
+// Whether each piece has some nodes, in rising order, and the pieces rise by their lowest nodes.
+pub spec fn are_in_order(members: [List<Int>]) -> Bool {
+  (every nodes in members { nodes.size > 0 and is_rising(nodes) })
+    and every at in 1..members.size { members[at - 1][0] < members[at][0] }
+}
+
 // Whether `cut` has the positions of exactly the edges that `labels` cuts, in rising order.
 pub spec fn lists_cut(cut: [Int], labels: [Int], edges: [Edge]) -> Bool {
   (every index in cut { 0 <= index < edges.size and cuts(labels, edges[index]) })
     and (every index, edge in edges {
       if cuts(labels, edge) { cut.has(index) }
     })
-    and every at in 1..cut.size { cut[at - 1] < cut[at] }
+    and is_rising(cut)
 }
