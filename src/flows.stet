@@ -18,6 +18,18 @@ pub fn Link.other_end(self, node: Int) -> Int {
   if node == @from { @to } else { @from }
 }
 
+pub spec fn have_known_ends(links: [Link], node_count: Int) -> Bool {
+  every link in links { 0 <= link.from < node_count and 0 <= link.to < node_count }
+}
+
+// Whether the link at `index` joins these two different nodes.
+pub spec fn leads(links: [Link], index: Int, a: Int, b: Int) -> Bool {
+  0 <= index < links.size
+    and a != b
+    and ((links[index].from == a and links[index].to == b)
+      or (links[index].from == b and links[index].to == a))
+}
+
 // Where a flow may end.
 pub type Sinks = node(Int) | other_terminals
 
@@ -32,6 +44,7 @@ pub type Flow {
   // The links that may carry something, so that a small flow is quick to clear.
   used: List<Int> = [],
 }
+  claim have_known_ends(@links, @is_terminal.size)
   claim fits(@carried, @links)
   claim every link, amount in @carried { amount == 0 or @used.has(link) }
 
@@ -83,6 +96,7 @@ pub proof fn fits_through_border(flow: Flow, rival: List<Int>) {
 
 // `terminals` are the leaders of their clusters.
 pub fn Flow.new(graph: Graph, clusters: Pieces, terminals: [Int]) -> Flow {
+  proved require clusters.piece_of.size == graph.node_count
   claim every node, flag in result.is_terminal {
     if flag { terminals.has(node) }
   }

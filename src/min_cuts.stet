@@ -1,12 +1,10 @@
 // Finds minimum cuts by Dinic's algorithm. One Search serves for many cuts in the same graph, and
 // each of them only costs as much as the part of the graph that it looks at.
 
+import ./arcs { Arc, Arcs }
 import ./flows { Flow }
 
 const unreached = 0
-
-// A link, as seen from one of its ends.
-data Arc { link: Int, target: Int }
 
 // Where a breadth-first search starts.
 table Side | sign: Int {
@@ -25,9 +23,7 @@ data Wave {
 }
 
 pub type Search {
-  // A node's arcs are those from its `first_arc` up to the next node's.
-  arcs: List<Arc>,
-  first_arc: List<Int>,
+  arcs: Arcs,
   // A reached node's level is 1, 2, 3 and so on from the source, or -1, -2, -3 from the sink.
   level: List<Int>,
   // The first of a reached node's arcs that may still lead to a sink in this round.
@@ -38,26 +34,11 @@ pub type Search {
 
 pub fn Search.new(flow: Flow) -> Search {
   node_count = flow.is_terminal.size
-  var first_arc = List.filled(node_count + 1, 0)
-  for link in flow.links {
-    if link.from == link.to { continue }
-    first_arc[link.from + 1] += 1
-    first_arc[link.to + 1] += 1
+  Search {
+    arcs: Arcs(node_count, flow.links),
+    level: List.filled(node_count, unreached),
+    next_arc: List.filled(node_count, 0),
   }
-
-  for node in 0..node_count { first_arc[node + 1] += first_arc[node] }
-
-  var arcs = List.filled(first_arc[node_count], Arc { link: 0, target: 0 })
-  var next_arc = copy first_arc
-  for index, link in flow.links {
-    if link.from == link.to { continue }
-    for node in [link.from, link.to] {
-      arcs[next_arc[node]] = Arc { link: index, target: link.other_end(node) }
-      next_arc[node] += 1
-    }
-  }
-
-  Search { arcs, first_arc, level: List.filled(node_count, unreached), next_arc }
 }
 
 // Raises the flow to its maximum, and returns the links of a cheapest cut between its source and
@@ -102,8 +83,8 @@ fn Search.wave(self, side: Side) -> edit Wave {
 
 fn Search.reach(edit self, side: Side, node: Int, level: Int) {
   @level[node] = level
-  @next_arc[node] = @first_arc[node]
-  arc_count = @first_arc[node + 1] - @first_arc[node]
+  @next_arc[node] = @arcs.first[node]
+  arc_count = @arcs.first[node + 1] - @arcs.first[node]
   @wave(side).reached.push(node)
   @wave(side).front_arcs += arc_count
 }
@@ -115,8 +96,8 @@ fn Search.advance(edit self, flow: Flow, side: Side) -> Bool {
   @wave(side).front_arcs = 0
   for position in @wave(side).front_start..front_end {
     node = @wave(side).reached[position]
-    for at in @first_arc[node]..@first_arc[node + 1] {
-      arc = @arcs[at]
+    for at in @arcs.first[node]..@arcs.first[node + 1] {
+      arc = @arcs.list[at]
       if @is_on(side, arc.target) { continue }
       if flow.room(arc.link, if side == :source { node } else { arc.target }) == 0 { continue }
       if @level[arc.target] != unreached or flow.is_sink(arc.target) { return true }
@@ -135,7 +116,7 @@ fn Search.is_on(self, side: Side, node: Int) -> Bool { @level[node].sign() == si
 fn Search.border(self, side: Side) -> List<Int> {
   var links = List<Int>()
   for node in @wave(side).reached {
-    for arc in @arcs[@first_arc[node]..@first_arc[node + 1]] {
+    for arc in @arcs.list[@arcs.first[node]..@arcs.first[node + 1]] {
       if not @is_on(side, arc.target) { links.push(arc.link) }
     }
   }
@@ -172,8 +153,8 @@ fn Search.fill_shortest_paths(edit self, edit flow: Flow) {
 fn Search.onward_arc(edit self, flow: Flow, node: Int, step: Int) -> Arc? {
   steps_left = @path_size() - step
   level = if step <= @from_source.depth { step + 1 } else { -(steps_left + 1) }
-  while @next_arc[node] < @first_arc[node + 1] {
-    arc = @arcs[@next_arc[node]]
+  while @next_arc[node] < @arcs.first[node + 1] {
+    arc = @arcs.list[@next_arc[node]]
     is_onward = if steps_left == 0 { flow.is_sink(arc.target) } else { @level[arc.target] == level }
     if is_onward and flow.room(arc.link, node) > 0 { return arc }
     @next_arc[node] += 1
