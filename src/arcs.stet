@@ -15,6 +15,12 @@ spec fn are_offsets(first: [Int], size: Int) -> Bool {
   }
 }
 
+pub spec fn Arcs.start(self, node: Int) -> Int {
+  if 0 <= node < @first.size { @first[node] } else { 0 }
+}
+
+pub spec fn Arcs.count_at(self, node: Int) -> Int { @start(node + 1) - @start(node) }
+
 // Whether each arc is one of these links, and each link has an arc at both of its ends.
 pub spec fn Arcs.are_of(self, node_count: Int, links: [Link]) -> Bool {
   @first.size == node_count + 1

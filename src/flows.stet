@@ -6,7 +6,7 @@
 
 part proofs/flows
 
-import ./graphs { Edge, Graph }
+import ./graphs { Edge, Graph, max_total_cost, total_cost }
 import ./pieces { Pieces }
 import ./rules { are_apart, cost_of, cuts }
 
@@ -45,7 +45,10 @@ pub type Flow {
   used: List<Int> = [],
 }
   claim have_known_ends(@links, @is_terminal.size)
+  claim every link in @links { 0 <= link.capacity <= max_total_cost }
+  claim total_capacity(@links) <= max_total_cost
   claim fits(@carried, @links)
+  claim every link in @used { 0 <= link < @links.size }
   claim every link, amount in @carried { amount == 0 or @used.has(link) }
 
   // The whole flow leaves any piece that has the source and no sink.
@@ -62,6 +65,26 @@ pub spec fn shuts_out_sinks(rival: [Int], source: Int, sinks: Sinks, is_terminal
     :other_terminals => every node, flag in is_terminal {
       if flag and node != source { are_apart(rival, source, node) }
     }
+  }
+}
+
+pub spec fn total_capacity(links: [Link]) -> Int { links.sum(link => link.capacity) }
+
+// Whether these are the same links as before, though they may have less capacity.
+pub spec fn are_narrowed(links: [Link], before: [Link]) -> Bool {
+  links.size == before.size and every index, link in links {
+    link.from == before[index].from
+      and link.to == before[index].to
+      and link.capacity <= before[index].capacity
+  }
+}
+
+// Whether each of these links stands for the edge at the same position.
+pub spec fn are_links_of(links: [Link], graph: Graph, clusters: Pieces) -> Bool {
+  links.size == graph.edges.size and every index, link in links {
+    link.from == clusters.leader_of(graph.edges[index].from)
+      and link.to == clusters.leader_of(graph.edges[index].to)
+      and link.capacity == (graph.edges[index].cost else 0)
   }
 }
 
@@ -94,18 +117,62 @@ pub proof fn fits_through_border(flow: Flow, rival: List<Int>) {
   outflow_fits(rival, flow.source, flow.links, flow.carried)
 }
 
+// Whether the source and any one sink are different nodes of the graph.
+pub spec fn Flow.has_ends(self) -> Bool {
+  0 <= @source < @is_terminal.size
+    and if @sinks is :node(sink) { 0 <= sink < @is_terminal.size and sink != @source } else { true }
+}
+
+pub spec fn Flow.may_end_at(self, node: Int) -> Bool {
+  match @sinks {
+    :node(sink) => node == sink
+    :other_terminals => @is_terminal.get(node) == true and node != @source
+  }
+}
+
+pub spec fn Flow.room_from(self, link: Int, node: Int) -> Int {
+  if not 0 <= link < min(@links.size, @carried.size) { return 0 }
+  @links[link].capacity - if node == @links[link].from { @carried[link] } else { -@carried[link] }
+}
+
+// Whether `sides` parts the source from the sinks by a cut that costs just what the flow carries.
+// No cut can cost less, and no flow can carry more.
+pub spec fn Flow.fills(self, sides: [Int]) -> Bool {
+  shuts_out_sinks(sides, @source, @sinks, @is_terminal) and cut_capacity(sides, @links) == @total
+}
+
+pub proof fn full_cut_is_filled(flow: Flow, sides: List<Int>) {
+  require flow.has_ends()
+  require sides.size == flow.is_terminal.size, every label in sides { 0 <= label <= 1 }
+  require shuts_out_sinks(sides, flow.source, flow.sinks, flow.is_terminal)
+  require every index, link in flow.links {
+    if are_apart(sides, link.from, link.to) {
+      flow.room_from(
+        index,
+        if are_apart(sides, flow.source, link.to) { link.from } else { link.to },
+      ) == 0
+    }
+  }
+
+  claim flow.fills(sides)
+
+  full_outflow(sides, flow.source, flow.links, flow.carried)
+}
+
 // `terminals` are the leaders of their clusters.
 pub fn Flow.new(graph: Graph, clusters: Pieces, terminals: [Int]) -> Flow {
   proved require clusters.piece_of.size == graph.node_count
-  claim every node, flag in result.is_terminal {
-    if flag { terminals.has(node) }
-  }
-
+  proved require every terminal in terminals { 0 <= terminal < graph.node_count }
+  claim are_links_of(result.links, graph, clusters) and result.is_terminal.size == graph.node_count
+  claim every node, flag in result.is_terminal { flag == terminals.has(node) }
   claim every rival: List<Int> {
     if clusters.stays_with_leaders(rival) {
       cut_capacity(rival, result.links) == cost_of(rival, graph.edges)
     }
   }
+
+  claim never panics
+  claim terminates
 
   links = graph.edges.map(edge => Link {
     from: clusters.leader(edge.from),
@@ -131,6 +198,8 @@ pub fn Flow.new(graph: Graph, clusters: Pieces, terminals: [Int]) -> Flow {
 pub fn Flow.restart(edit self, source: Int, sinks: Sinks) {
   claim @source == source and @sinks == sinks
   claim @links == old @links and @is_terminal == old @is_terminal
+  claim never panics
+  claim terminates
 
   @clear()
   @source = source
@@ -203,6 +272,10 @@ pub fn Flow.use_up(edit self) {
     }
   }
 
+  claim are_narrowed(@links, old @links) and @is_terminal == old @is_terminal
+  claim never panics
+  claim terminates
+
   for at, link in @used {
     invariant every other, amount in @carried {
       if amount == 0 {
@@ -231,6 +304,15 @@ pub fn Flow.use_up(edit self) {
 
 // Leaves some links out of later flows, as if they'd been cut.
 pub fn Flow.close(edit self, links: [Int]) {
+  proved require every link in links { 0 <= link < @links.size }
+  claim are_narrowed(@links, old @links) and @is_terminal == old @is_terminal
+  claim every index, link in @links {
+    link.capacity == if links.has(index) { 0 } else { (old @links)[index].capacity }
+  }
+
+  claim never panics
+  claim terminates
+
   @clear()
   for link in links { @links[link].capacity = 0 }
 }

@@ -27,6 +27,7 @@ pub fn isolate_terminals(graph: Graph, clusters: Pieces, terminals: [Int]) -> Dr
   var search = Search(flow)
   var cuts = List<List<Int>>(), costs = List<Int>()
   for at, source in sources {
+    invariant search.suits(flow)
     invariant flow.links == start.links and flow.is_terminal == start.is_terminal
     invariant every rival: List<Int> {
       if are_all_apart(rival, sources) {
@@ -35,7 +36,7 @@ pub fn isolate_terminals(graph: Graph, clusters: Pieces, terminals: [Int]) -> Dr
     }
 
     flow.restart(source, :other_terminals)
-    cuts.push(search.min_cut(edit flow))
+    cuts.push(search.min_cut(edit flow).links)
     costs.push(flow.total)
     prove every rival: List<Int> {
       if are_all_apart(rival, sources) {
@@ -64,6 +65,7 @@ pub fn isolate_terminals(graph: Graph, clusters: Pieces, terminals: [Int]) -> Dr
 }
 
 fn distinct_leaders(clusters: Pieces, terminals: [Int]) -> List<Int> {
+  claim every leader in result { 0 <= leader < clusters.piece_of.size }
   claim every rival: List<Int> {
     if clusters.stays_with_leaders(rival) and meets(rival, Goal.terminals(terminals)) {
       are_all_apart(rival, result)

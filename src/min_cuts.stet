@@ -1,8 +1,11 @@
 // Finds minimum cuts by Dinic's algorithm. One Search serves for many cuts in the same graph, and
 // each of them only costs as much as the part of the graph that it looks at.
 
+part proofs/min_cuts
+
 import ./arcs { Arc, Arcs }
-import ./flows { Flow }
+import ./flows { Flow, Link }
+import ./rules { are_apart }
 
 const unreached = 0
 
@@ -32,7 +35,35 @@ pub type Search {
   from_sink: Wave = Wave {},
 }
 
+// The links of a cut, and a label for each node that says which side of it the node is on.
+pub data Cut { links: List<Int>, sides: ProofOnly<List<Int>> }
+
+// Whether the cut has exactly those of these links that join its two sides.
+pub spec fn Cut.is_border(self, links: [Link]) -> Bool { lists_border(@links, @sides, links) }
+
+spec fn lists_border(cut: [Int], sides: [Int], links: [Link]) -> Bool {
+  (every index in cut {
+    0 <= index < links.size and are_apart(sides, links[index].from, links[index].to)
+  })
+    and every index, link in links {
+      if are_apart(sides, link.from, link.to) { cut.has(index) }
+    }
+}
+
+// Whether this search was made for links with the same ends as this flow's.
+pub spec fn Search.suits(self, flow: Flow) -> Bool {
+  @level.size == flow.is_terminal.size
+    and @next_arc.size == @level.size
+    and @arcs.are_of(@level.size, flow.links)
+    and @lists_reached(:source)
+    and @lists_reached(:sink)
+}
+
 pub fn Search.new(flow: Flow) -> Search {
+  claim result.suits(flow)
+  claim never panics
+  claim terminates
+
   node_count = flow.is_terminal.size
   Search {
     arcs: Arcs(node_count, flow.links),
@@ -43,13 +74,20 @@ pub fn Search.new(flow: Flow) -> Search {
 
 // Raises the flow to its maximum, and returns the links of a cheapest cut between its source and
 // its sinks. Their capacities add up to the flow's total.
-pub fn Search.min_cut(edit self, edit flow: Flow) -> List<Int> {
-  claim flow.has_same_setup(old flow)
+pub fn Search.min_cut(edit self, edit flow: Flow) -> Cut {
+  proved require @suits(flow) and flow.has_ends()
+  claim flow.has_same_setup(old flow) and @suits(flow)
+  claim flow.fills(result.sides) and result.is_border(flow.links)
 
   loop {
+    invariant flow.has_same_setup(old flow) and @suits(flow)
+
     match @find_levels(flow) {
       :met => @fill_shortest_paths(edit flow)
-      :enclosed(side) => return @border(side)
+      :enclosed(side) => {
+        proof enclosed_wave_is_a_min_cut(self, flow, side)
+        return Cut { links: @border(side, proof_only(flow)), sides: proof_only(@sides(side)) }
+      }
     }
   }
 }
@@ -60,18 +98,48 @@ type Outcome = met | enclosed(Side)
 // Searches breadth first along links that have room. If there's one sink, it searches from both
 // ends, which in a well-connected graph reaches only a small share of the nodes.
 fn Search.find_levels(edit self, flow: Flow) -> Outcome {
-  for side in Side.all {
-    for node in replace(edit @wave(side), Wave {}).reached { @level[node] = unreached }
-  }
+  proved require @suits(flow) and flow.has_ends()
+  claim @is_searching(flow)
+  claim if result is :enclosed(side) { @is_enclosed(flow, side) }
+  claim never panics
+  claim terminates
 
-  @reach(:source, flow.source, 1)
-  if flow.sinks is :node(sink) { @reach(:sink, sink, -1) }
+  @start_waves(flow)
   loop {
+    invariant @is_searching(flow) and @is_at_rest(flow, :source) and @is_at_rest(flow, :sink)
+    decreases 2 * Size.largest() - @from_source.depth - @from_sink.depth
+
     is_sink_cheaper = flow.sinks is :node(_) and @from_sink.front_arcs < @from_source.front_arcs
     side: Side = if is_sink_cheaper { :sink } else { :source }
     if @wave(side).front_arcs == 0 { return :enclosed(side) }
     if @advance(flow, side) { return :met }
   }
+}
+
+fn Search.start_waves(edit self, flow: Flow) {
+  proved require @suits(flow) and flow.has_ends()
+  claim @is_searching(flow) and @is_at_rest(flow, :source) and @is_at_rest(flow, :sink)
+  claim never panics
+  claim terminates
+
+  unreach(edit @level, @from_source.reached)
+  unreach(edit @level, @from_sink.reached)
+  prove every level in @level { level == unreached }
+  @from_source = Wave {}
+  @from_sink = Wave {}
+
+  @reach(:source, flow.source, 1)
+  if flow.sinks is :node(sink) { @reach(:sink, sink, -1) }
+}
+
+fn unreach(edit level: List<Int>, nodes: [Int]) {
+  proved require every node in nodes { 0 <= node < level.size }
+  claim level.size == (old level).size
+  claim every node, now in level {
+    now == if nodes.has(node) { unreached } else { (old level)[node] }
+  }
+
+  for node in nodes { level[node] = unreached }
 }
 
 fn Search.wave(self, side: Side) -> edit Wave {
@@ -82,6 +150,22 @@ fn Search.wave(self, side: Side) -> edit Wave {
 }
 
 fn Search.reach(edit self, side: Side, node: Int, level: Int) {
+  proved require @next_arc.size == @level.size and @arcs.first.size == @level.size + 1
+  proved require @level.get(node) == unreached and level != unreached
+  proved require @wave(side).front_arcs <= reached_arcs(@arcs, @level, @level.size)
+  claim @arcs == old @arcs and @level == (old @level).with_item_at(node, level)
+  claim @next_arc == (old @next_arc).with_item_at(node, @arcs.start(node))
+  claim @wave(side.other()) == (old self).wave(side.other())
+  claim @wave(side).reached == (old self).wave(side).reached + [node]
+  claim @wave(side).front_arcs == (old self).wave(side).front_arcs + @arcs.count_at(node)
+  claim @wave(side).front_start == (old self).wave(side).front_start
+  claim @wave(side).depth == (old self).wave(side).depth
+  claim reached_arcs(@arcs, @level, @level.size)
+    == reached_arcs(@arcs, old @level, @level.size) + @arcs.count_at(node)
+  claim never panics
+  claim terminates
+
+  proof reaching_adds_arcs(@arcs, @level, node, level, @level.size)
   @level[node] = level
   @next_arc[node] = @arcs.first[node]
   arc_count = @arcs.first[node + 1] - @arcs.first[node]
@@ -91,12 +175,48 @@ fn Search.reach(edit self, side: Side, node: Int, level: Int) {
 
 // Moves a wave's front one link further. If it meets the other side, it returns true instead.
 fn Search.advance(edit self, flow: Flow, side: Side) -> Bool {
+  proved require @is_searching(flow) and @is_at_rest(flow, side) and @is_at_rest(flow, side.other())
+  proved require @wave(side).front_arcs != 0 and (side == :source or flow.sinks is :node(_))
+  spec depth = (old self).wave(side).depth
+
+  claim @is_searching(flow) and @wave(side.other()) == (old self).wave(side.other())
+  claim @wave(side).depth == depth + Int(not result)
+  claim result or (@is_at_rest(flow, side) and @is_at_rest(flow, side.other()))
+  claim never panics
+  claim terminates
+
   front_end = @wave(side).reached.size
   level = (@wave(side).depth + 2) * side.sign
   @wave(side).front_arcs = 0
   for position in @wave(side).front_start..front_end {
+    invariant @is_searching(flow)
+    invariant @has_grown_from(old self, side)
+    invariant @is_layered(side, front_end) and @counts_arcs(side, front_end)
+    invariant every done in 0..position {
+      @has_followed(
+        flow,
+        side,
+        @wave(side).reached[done],
+        @arcs.start(@wave(side).reached[done] + 1),
+      )
+    }
+
     node = @wave(side).reached[position]
     for at in @arcs.first[node]..@arcs.first[node + 1] {
+      invariant @is_searching(flow)
+      invariant @has_grown_from(old self, side)
+      invariant @is_layered(side, front_end) and @counts_arcs(side, front_end)
+      invariant every done in 0..position {
+        @has_followed(
+          flow,
+          side,
+          @wave(side).reached[done],
+          @arcs.start(@wave(side).reached[done] + 1),
+        )
+      }
+
+      invariant @has_followed(flow, side, node, at)
+
       arc = @arcs.list[at]
       if @is_on(side, arc.target) { continue }
       if flow.room(arc.link, if side == :source { node } else { arc.target }) == 0 { continue }
@@ -113,10 +233,28 @@ fn Search.advance(edit self, flow: Flow, side: Side) -> Bool {
 fn Search.is_on(self, side: Side, node: Int) -> Bool { @level[node].sign() == side.sign }
 
 // The links that lead out of what a wave has reached.
-fn Search.border(self, side: Side) -> List<Int> {
+fn Search.border(self, side: Side, flow: ProofOnly<Flow>) -> List<Int> {
+  proved require @suits(flow)
+  claim lists_border(result, @sides(side), flow.links)
+  claim never panics
+  claim terminates
+
   var links = List<Int>()
-  for node in @wave(side).reached {
-    for arc in @arcs.list[@arcs.first[node]..@arcs.first[node + 1]] {
+  for position, node in @wave(side).reached {
+    invariant every link in links { @leaves(flow, side, link) }
+    invariant every done in @wave(side).reached[..position] {
+      @has_listed(links, side, done, @arcs.start(done + 1))
+    }
+
+    for at in @arcs.first[node]..@arcs.first[node + 1] {
+      invariant every link in links { @leaves(flow, side, link) }
+      invariant every done in @wave(side).reached[..position] {
+        @has_listed(links, side, done, @arcs.start(done + 1))
+      }
+
+      invariant @has_listed(links, side, node, at)
+
+      arc = @arcs.list[at]
       if not @is_on(side, arc.target) { links.push(arc.link) }
     }
   }

@@ -14,7 +14,7 @@ fn empty_flow(graph: Graph, source: Int, sinks: [Int]) -> Flow {
 fn cut_and_total(graph: Graph, source: Int, sinks: [Int]) -> (List<Int>, Int) {
   var flow = empty_flow(graph, source, sinks)
   var search = Search(flow)
-  cut = search.min_cut(edit flow)
+  cut = search.min_cut(edit flow).links
   (cut.sorted(), flow.total)
 }
 
@@ -47,7 +47,7 @@ test "a search that's used again and again agrees with the graph library" (seed:
   var search = Search(flow)
   for source in 0..10 {
     flow.restart(source, if source % 2 == 0 { :node(29) } else { :other_terminals })
-    cut = search.min_cut(edit flow)
+    cut = search.min_cut(edit flow).links
     expect flow.total == reference.max_flow(source, 29, costs).total
     expect cut.sum(edge => Int(costs[edge])) == flow.total
     left = pieces.find(graph, List.filled_by(ends.size, edge => cut.has(edge)))

@@ -102,6 +102,10 @@ pub fn Pieces.members(self) -> List<List<Int>> {
 // The node that stands for a node's whole piece.
 pub fn Pieces.leader(self, node: Int) -> Int { @first_nodes[@piece_of[node]] }
 
+pub spec fn Pieces.leader_of(self, node: Int) -> Int {
+  if 0 <= node < @piece_of.size { @first_nodes[@piece_of[node]] } else { node }
+}
+
 pub spec fn Pieces.stays_with_leaders(self, rival: [Int]) -> Bool {
   every node, piece in @piece_of {
     @first_nodes.get(piece) is some(leader) and not are_apart(rival, node, leader)

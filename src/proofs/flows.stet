@@ -35,6 +35,18 @@ proof fn outflow_fits(rival: [Int], source: Int, links: [Link], carried: [Int]) 
   if links.size > 0 { outflow_fits(rival, source, links[1..], carried[1..]) }
 }
 
+proof fn full_outflow(sides: [Int], source: Int, links: [Link], carried: [Int]) {
+  require carried.size == links.size
+  require every index, link in links {
+    leaving(sides, source, link, carried[index])
+      == if are_apart(sides, link.from, link.to) { link.capacity } else { 0 }
+  }
+
+  claim outflow(sides, source, links, carried) == cut_capacity(sides, links)
+
+  if links.size > 0 { full_outflow(sides, source, links[1..], carried[1..]) }
+}
+
 // Whether a link is as it was before, less the capacity that this amount took.
 spec fn is_drained(link: Link, before: Link, amount: Int) -> Bool {
   link.from == before.from
