@@ -46,7 +46,7 @@ pub type Flow {
 }
   claim have_known_ends(@links, @is_terminal.size)
   claim every link in @links { 0 <= link.capacity <= max_total_cost }
-  claim total_capacity(@links) <= max_total_cost
+  claim total_capacity(@links) <= max_total_cost and 0 <= @total <= max_total_cost
   claim fits(@carried, @links)
   claim every link in @used { 0 <= link < @links.size }
   claim every link, amount in @carried { amount == 0 or @used.has(link) }
@@ -230,12 +230,32 @@ pub fn Flow.room(self, link: Int, node: Int) -> Int {
   @links[link].capacity - leaving
 }
 
+// Whether these links lead from the source through these nodes, and each has room for the amount.
+pub spec fn Flow.has_room(self, path: [Int], nodes: [Int], amount: Int) -> Bool {
+  nodes.size == path.size + 1 and nodes[0] == @source and every step, link in path {
+    leads(@links, link, nodes[step], nodes[step + 1]) and @room_from(link, nodes[step]) >= amount
+  }
+}
+
 // Sends an amount along a path of links, which has to lead from the source to a sink and have room.
-pub fn Flow.send(edit self, path: [Int], amount: Int) {
-  claim @has_same_setup(old self)
+pub fn Flow.send(edit self, path: [Int], nodes: ProofOnly<List<Int>>, amount: Int) {
+  proved require @has_ends() and amount > 0
+  proved require @has_room(path, nodes, amount) and @may_end_at(nodes[path.size])
+  proved require every later in 0..nodes.size {
+    every step in 0..later { nodes[step] != nodes[later] }
+  }
+
+  claim @has_same_setup(old self) and @total == old @total + amount
+  claim never panics
+  claim terminates
 
   var node = @source
-  for index in path {
+  for step, index in path {
+    invariant node == nodes[step]
+    invariant every later in step..path.size {
+      @carried[path[later]] == (old @carried)[path[later]]
+    }
+
     // The new amount counts as having left the source's piece while `node` is outside it.
     invariant every rival: List<Int> {
       if shuts_out_sinks(rival, @source, @sinks, @is_terminal) {
@@ -261,6 +281,11 @@ pub fn Flow.send(edit self, path: [Int], amount: Int) {
   }
 
   if not is_sink_of(node, @source, @sinks, @is_terminal) { panic("a path ends at a sink") }
+
+  // The total can't overflow, since it all crosses the cut that leaves each node by itself.
+  spec alone = range_list(0, @is_terminal.size)
+  prove shuts_out_sinks(alone, @source, @sinks, @is_terminal)
+  proof outflow_fits(alone, @source, @links, @carried)
   @total += amount
 }
 

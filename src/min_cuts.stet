@@ -1,10 +1,11 @@
 // Finds minimum cuts by Dinic's algorithm. One Search serves for many cuts in the same graph, and
 // each of them only costs as much as the part of the graph that it looks at.
 
-part proofs/min_cuts
+part proofs/filling, proofs/min_cuts
 
 import ./arcs { Arc, Arcs }
-import ./flows { Flow, Link }
+import ./flows { Flow, Link, leads }
+import ./graphs { max_total_cost }
 import ./rules { are_apart }
 
 const unreached = 0
@@ -78,6 +79,7 @@ pub fn Search.min_cut(edit self, edit flow: Flow) -> Cut {
   proved require @suits(flow) and flow.has_ends()
   claim flow.has_same_setup(old flow) and @suits(flow)
   claim flow.fills(result.sides) and result.is_border(flow.links)
+  claim never panics
 
   loop {
     invariant flow.has_same_setup(old flow) and @suits(flow)
@@ -100,6 +102,7 @@ type Outcome = met | enclosed(Side)
 fn Search.find_levels(edit self, flow: Flow) -> Outcome {
   proved require @suits(flow) and flow.has_ends()
   claim @is_searching(flow)
+  claim @is_filling(flow)
   claim if result is :enclosed(side) { @is_enclosed(flow, side) }
   claim never panics
   claim terminates
@@ -268,20 +271,32 @@ fn Search.path_size(self) -> Int { @from_source.depth + 1 + @from_sink.depth }
 // Sends flow along shortest paths until none of them has room. The search is depth first, with a
 // stack of its own, since a path may be as long as the graph is large.
 fn Search.fill_shortest_paths(edit self, edit flow: Flow) {
-  claim flow.has_same_setup(old flow)
+  proved require @is_filling(flow) and flow.has_ends()
+  claim flow.has_same_setup(old flow) and @suits(flow)
+  claim never panics
+  claim terminates
 
   var path = List<Int>(), node = flow.source
+  spec var nodes: List<Int> = [node]
   loop {
+    invariant flow.has_same_setup(old flow) and @has_same_levels(old self) and @is_filling(flow)
+    invariant @is_following(flow, path, nodes) and node == nodes[path.size]
+    invariant flow.has_room(path, nodes, 1)
+    decreases (max_total_cost - flow.total, arcs_left(@next_arc), Size.largest() - path.size)
+
     if path.size == @path_size() {
-      flow.send(path, bottleneck(flow, path))
+      flow.send(path, proof_only(nodes), bottleneck(flow, path, proof_only(nodes)))
       path.clear()
       node = flow.source
+      spec nodes = [node]
     } else if @onward_arc(flow, node, path.size + 1) is some(arc) {
       path.push(arc.link)
       node = arc.target
+      spec nodes = nodes + [node]
     } else {
       dead_end = path.pop() else return
       node = flow.links[dead_end].other_end(node)
+      spec nodes = nodes[..path.size + 1]
       @next_arc[node] += 1
     }
   }
@@ -289,9 +304,30 @@ fn Search.fill_shortest_paths(edit self, edit flow: Flow) {
 
 // Returns the node's next arc that has room and can be step number `step` of a shortest path.
 fn Search.onward_arc(edit self, flow: Flow, node: Int, step: Int) -> Arc? {
+  proved require @is_filling(flow) and @step_of(flow, node) == step - 1
+  proved require 1 <= step <= @from_source.depth + 1 + @from_sink.depth
+  claim @has_same_levels(old self) and @is_filling(flow)
+  claim @next_arc == (old @next_arc).with_item_at(node, @next_arc[node])
+  claim @next_arc[node] >= (old @next_arc)[node]
+  claim arcs_left(@next_arc) <= arcs_left(old @next_arc)
+  claim (result is none) == (@next_arc[node] == @arcs.start(node + 1))
+  claim if result is some(arc) {
+    arc == @arcs.list[@next_arc[node]]
+      and leads(flow.links, arc.link, node, arc.target)
+      and @step_of(flow, arc.target) == step
+      and flow.room_from(arc.link, node) > 0
+  }
+
+  claim never panics
+  claim terminates
+
   steps_left = @path_size() - step
   level = if step <= @from_source.depth { step + 1 } else { -(steps_left + 1) }
   while @next_arc[node] < @arcs.first[node + 1] {
+    invariant @has_same_levels(old self) and @is_filling(flow)
+    invariant @next_arc == (old @next_arc).with_item_at(node, @next_arc[node])
+    decreases @arcs.start(node + 1) - @next_arc[node]
+
     arc = @arcs.list[@next_arc[node]]
     is_onward = if steps_left == 0 { flow.is_sink(arc.target) } else { @level[arc.target] == level }
     if is_onward and flow.room(arc.link, node) > 0 { return arc }
@@ -302,9 +338,17 @@ fn Search.onward_arc(edit self, flow: Flow, node: Int, step: Int) -> Arc? {
 }
 
 // The most that a path from the source has room for.
-fn bottleneck(flow: Flow, path: [Int]) -> Int {
+fn bottleneck(flow: Flow, path: [Int], nodes: ProofOnly<List<Int>>) -> Int {
+  proved require flow.has_room(path, nodes, 1)
+  claim result > 0 and flow.has_room(path, nodes, result)
+  claim never panics
+  claim terminates
+
   var least = Int.max_value(), node = flow.source
-  for link in path {
+  for step, link in path {
+    invariant node == nodes[step] and least > 0
+    invariant every done in 0..step { flow.room_from(path[done], nodes[done]) >= least }
+
     least = min(least, flow.room(link, node))
     node = flow.links[link].other_end(node)
   }

@@ -31,6 +31,7 @@ proof fn empty_flow_has_no_outflow(rival: [Int], source: Int, links: [Link], car
 proof fn outflow_fits(rival: [Int], source: Int, links: [Link], carried: [Int]) {
   require fits(carried, links)
   claim outflow(rival, source, links, carried) <= border_capacity(rival, source, links)
+  claim border_capacity(rival, source, links) <= total_capacity(links)
 
   if links.size > 0 { outflow_fits(rival, source, links[1..], carried[1..]) }
 }

@@ -117,7 +117,11 @@ spec fn Search.has_grown_from(self, before: Search, side: Side) -> Bool {
 }
 
 // What's true all through a breadth-first search.
-spec fn Search.is_searching(self, flow: Flow) -> Bool { @suits(flow) and @is_anchored(flow) }
+spec fn Search.is_searching(self, flow: Flow) -> Bool {
+  @suits(flow)
+    and @is_anchored(flow)
+    and every node, level in @level { level == unreached or @next_arc[node] == @arcs.start(node) }
+}
 
 // Whether a wave has started, and has nowhere left to go.
 spec fn Search.is_enclosed(self, flow: Flow, side: Side) -> Bool {
