@@ -1,7 +1,7 @@
 // Finds minimum cuts by Dinic's algorithm. One Search serves for many cuts in the same graph, and
 // each of them only costs as much as the part of the graph that it looks at.
 
-part proofs/filling, proofs/min_cuts
+part proofs/filling, proofs/min_cuts, proofs/progress
 
 import ./arcs { Arc, Arcs }
 import ./flows { Flow, Link, leads }
@@ -80,9 +80,11 @@ pub fn Search.min_cut(edit self, edit flow: Flow) -> Cut {
   claim flow.has_same_setup(old flow) and @suits(flow)
   claim flow.fills(result.sides) and result.is_border(flow.links)
   claim never panics
+  claim terminates
 
   loop {
     invariant flow.has_same_setup(old flow) and @suits(flow)
+    decreases max_total_cost - flow.total
 
     match @find_levels(flow) {
       :met => @fill_shortest_paths(edit flow)
@@ -103,6 +105,8 @@ fn Search.find_levels(edit self, flow: Flow) -> Outcome {
   proved require @suits(flow) and flow.has_ends()
   claim @is_searching(flow)
   claim @is_filling(flow)
+  claim @is_connected(flow, :source) and @is_connected(flow, :sink)
+  claim if result is :met { @has_met(flow) }
   claim if result is :enclosed(side) { @is_enclosed(flow, side) }
   claim never panics
   claim terminates
@@ -110,6 +114,7 @@ fn Search.find_levels(edit self, flow: Flow) -> Outcome {
   @start_waves(flow)
   loop {
     invariant @is_searching(flow) and @is_at_rest(flow, :source) and @is_at_rest(flow, :sink)
+    invariant @is_connected(flow, :source) and @is_connected(flow, :sink)
     decreases 2 * Size.largest() - @from_source.depth - @from_sink.depth
 
     is_sink_cheaper = flow.sinks is :node(_) and @from_sink.front_arcs < @from_source.front_arcs
@@ -122,6 +127,7 @@ fn Search.find_levels(edit self, flow: Flow) -> Outcome {
 fn Search.start_waves(edit self, flow: Flow) {
   proved require @suits(flow) and flow.has_ends()
   claim @is_searching(flow) and @is_at_rest(flow, :source) and @is_at_rest(flow, :sink)
+  claim @is_connected(flow, :source) and @is_connected(flow, :sink)
   claim never panics
   claim terminates
 
@@ -180,10 +186,13 @@ fn Search.reach(edit self, side: Side, node: Int, level: Int) {
 fn Search.advance(edit self, flow: Flow, side: Side) -> Bool {
   proved require @is_searching(flow) and @is_at_rest(flow, side) and @is_at_rest(flow, side.other())
   proved require @wave(side).front_arcs != 0 and (side == :source or flow.sinks is :node(_))
+  proved require @is_connected(flow, side) and @is_connected(flow, side.other())
   spec depth = (old self).wave(side).depth
 
   claim @is_searching(flow) and @wave(side.other()) == (old self).wave(side.other())
   claim @wave(side).depth == depth + Int(not result)
+  claim @is_connected(flow, side) and @is_connected(flow, side.other())
+  claim if result { @has_met(flow) }
   claim result or (@is_at_rest(flow, side) and @is_at_rest(flow, side.other()))
   claim never panics
   claim terminates
@@ -192,7 +201,7 @@ fn Search.advance(edit self, flow: Flow, side: Side) -> Bool {
   level = (@wave(side).depth + 2) * side.sign
   @wave(side).front_arcs = 0
   for position in @wave(side).front_start..front_end {
-    invariant @is_searching(flow)
+    invariant @is_searching(flow) and @is_connected(flow, side)
     invariant @has_grown_from(old self, side)
     invariant @is_layered(side, front_end) and @counts_arcs(side, front_end)
     invariant every done in 0..position {
@@ -206,7 +215,7 @@ fn Search.advance(edit self, flow: Flow, side: Side) -> Bool {
 
     node = @wave(side).reached[position]
     for at in @arcs.first[node]..@arcs.first[node + 1] {
-      invariant @is_searching(flow)
+      invariant @is_searching(flow) and @is_connected(flow, side)
       invariant @has_grown_from(old self, side)
       invariant @is_layered(side, front_end) and @counts_arcs(side, front_end)
       invariant every done in 0..position {
@@ -223,7 +232,20 @@ fn Search.advance(edit self, flow: Flow, side: Side) -> Bool {
       arc = @arcs.list[at]
       if @is_on(side, arc.target) { continue }
       if flow.room(arc.link, if side == :source { node } else { arc.target }) == 0 { continue }
-      if @level[arc.target] != unreached or flow.is_sink(arc.target) { return true }
+      prove leads(flow.links, arc.link, node, arc.target)
+        and leads(flow.links, arc.link, arc.target, node)
+      prove can_spread(flow, side, node, arc.target)
+      if @level[arc.target] != unreached or flow.is_sink(arc.target) {
+        proof spreads_no_further(old self, flow, side.other(), arc.target, node)
+        prove if side == :source {
+          @is_bridge(flow, node, arc.target)
+        } else {
+          @is_bridge(flow, arc.target, node)
+        }
+
+        return true
+      }
+
       @reach(side, arc.target, level)
     }
   }
@@ -271,7 +293,9 @@ fn Search.path_size(self) -> Int { @from_source.depth + 1 + @from_sink.depth }
 // Sends flow along shortest paths until none of them has room. The search is depth first, with a
 // stack of its own, since a path may be as long as the graph is large.
 fn Search.fill_shortest_paths(edit self, edit flow: Flow) {
-  proved require @is_filling(flow) and flow.has_ends()
+  proved require @is_searching(flow) and @is_filling(flow) and flow.has_ends()
+  proved require @is_connected(flow, :source) and @is_connected(flow, :sink) and @has_met(flow)
+  claim flow.total > old flow.total
   claim flow.has_same_setup(old flow) and @suits(flow)
   claim never panics
   claim terminates
@@ -282,6 +306,8 @@ fn Search.fill_shortest_paths(edit self, edit flow: Flow) {
     invariant flow.has_same_setup(old flow) and @has_same_levels(old self) and @is_filling(flow)
     invariant @is_following(flow, path, nodes) and node == nodes[path.size]
     invariant flow.has_room(path, nodes, 1)
+    invariant flow.total > old flow.total
+      or (identical(flow, old flow) and @skips_only_dead_ends(old flow))
     decreases (max_total_cost - flow.total, arcs_left(@next_arc), Size.largest() - path.size)
 
     if path.size == @path_size() {
@@ -294,6 +320,7 @@ fn Search.fill_shortest_paths(edit self, edit flow: Flow) {
       node = arc.target
       spec nodes = nodes + [node]
     } else {
+      proof if flow.total == old flow.total { source_is_no_dead_end(self, old flow) }
       dead_end = path.pop() else return
       node = flow.links[dead_end].other_end(node)
       spec nodes = nodes[..path.size + 1]
@@ -309,6 +336,7 @@ fn Search.onward_arc(edit self, flow: Flow, node: Int, step: Int) -> Arc? {
   claim @has_same_levels(old self) and @is_filling(flow)
   claim @next_arc == (old @next_arc).with_item_at(node, @next_arc[node])
   claim @next_arc[node] >= (old @next_arc)[node]
+  claim every at in (old @next_arc)[node]..@next_arc[node] { not @goes_onward(flow, node, at) }
   claim arcs_left(@next_arc) <= arcs_left(old @next_arc)
   claim (result is none) == (@next_arc[node] == @arcs.start(node + 1))
   claim if result is some(arc) {
