@@ -1,5 +1,6 @@
 // Turns a cut into the answer that a caller gets.
 
+import ./drafts { Draft }
 import ./goals { Goal }
 import ./graphs { Graph }
 import ./pieces { Pieces }
@@ -8,9 +9,6 @@ import ./rules {
   are_in_order, cost_of, cuts, has_connected_pieces, is_minimal, is_solution, lists_cut,
   lists_members, meets,
 }
-
-// A cut that meets the goal but may have needless edges, as a flag for each edge.
-pub data Draft { is_cut: List<Bool>, lower_bound: Int }
 
 pub data Separation {
   // The positions of the edges to remove, in rising order, and what they cost together.

@@ -3,14 +3,14 @@
 
 part proofs/isolating
 
-import ./answers { Draft }
 import ./chains { are_clusters }
-import ./flows { Flow, Link, border_capacity, cut_capacity }
+import ./drafts { Draft, flags_only_cuttable, has_cut, is_enough, parts }
+import ./flows { Flow, Link, are_links_of, border_capacity, cut_capacity }
 import ./goals { Goal }
 import ./graphs { Graph }
-import ./min_cuts { Search }
+import ./min_cuts { Cut, Search }
 import ./pieces { Pieces }
-import ./rules { are_apart, is_lower_bound, is_solution, meets }
+import ./rules { are_apart, is_forbidden, is_lower_bound, is_solution, meets }
 
 // Finds the cheapest cut between each terminal and all the others, and combines them. The costliest
 // is left out, since the others already isolate its terminal.
@@ -19,15 +19,17 @@ import ./rules { are_apart, is_lower_bound, is_solution, meets }
 // pieces. So it costs at least half of what these cuts add up to.
 pub fn isolate_terminals(graph: Graph, clusters: Pieces, terminals: [Int]) -> Draft {
   proved require are_clusters(clusters, graph, Goal.terminals(terminals))
+  claim is_enough(result.is_cut, graph, Goal.terminals(terminals))
   claim is_lower_bound(result.lower_bound, graph, Goal.terminals(terminals))
 
   sources = distinct_leaders(clusters, terminals)
   var flow = Flow(graph, clusters, sources)
   spec start = flow
   var search = Search(flow)
-  var cuts = List<List<Int>>(), costs = List<Int>()
+  var cuts = List<Cut>(), costs = List<Int>()
   for at, source in sources {
-    invariant search.suits(flow)
+    invariant search.suits(flow) and cuts.size == at and costs.size == at
+    invariant every done, cut in cuts { isolates(cut, sources[done], sources, start.links) }
     invariant flow.links == start.links and flow.is_terminal == start.is_terminal
     invariant every rival: List<Int> {
       if are_all_apart(rival, sources) {
@@ -36,7 +38,7 @@ pub fn isolate_terminals(graph: Graph, clusters: Pieces, terminals: [Int]) -> Dr
     }
 
     flow.restart(source, :other_terminals)
-    cuts.push(search.min_cut(edit flow).links)
+    cuts.push(search.min_cut(edit flow))
     costs.push(flow.total)
     prove every rival: List<Int> {
       if are_all_apart(rival, sources) {
@@ -55,16 +57,40 @@ pub fn isolate_terminals(graph: Graph, clusters: Pieces, terminals: [Int]) -> Dr
     borders_count_twice(rival, sources, start.links)
   }
 
-  if costs.find_max_by(cost => cost) is some(costliest) { _ = cuts.swap_remove(costliest) }
+  costliest = costs.find_max_by(cost => cost)
   var is_cut = List.filled(graph.edges.size, false)
-  for cut in cuts {
-    for edge in cut { is_cut[edge] = true }
+  for at, cut in cuts {
+    invariant flags_only_cuttable(is_cut, graph)
+    invariant every done in 0..at { done == costliest or has_cut(is_cut, cuts[done]) }
+
+    if at != costliest { drafts.add_cut(edit is_cut, cut) }
+  }
+
+  // Of any two terminals, at least one has had its cut added.
+  prove every a in terminals {
+    every b in terminals {
+      if a != b { parts(is_cut, graph, a, b) }
+    }
+  } by {
+    if sources.find(clusters.leader_of(a)) is some(i)
+        and sources.find(clusters.leader_of(b)) is some(j) {
+      drafts.cut_parts_clusters(
+        is_cut,
+        graph,
+        clusters,
+        start.links,
+        cuts[if i == costliest { j } else { i }],
+        a,
+        b,
+      )
+    }
   }
 
   Draft { is_cut, lower_bound: costs.sum().ceil_div(2) }
 }
 
 fn distinct_leaders(clusters: Pieces, terminals: [Int]) -> List<Int> {
+  claim every terminal in terminals { result.has(clusters.leader_of(terminal)) }
   claim every leader in result { 0 <= leader < clusters.piece_of.size }
   claim every rival: List<Int> {
     if clusters.stays_with_leaders(rival) and meets(rival, Goal.terminals(terminals)) {

@@ -1,7 +1,7 @@
 // Parts listed pairs, by cutting them in turn.
 
-import ./answers { Draft }
 import ./chains { are_clusters }
+import ./drafts { Draft, flags_only_cuttable, is_enough, parts }
 import ./flows { Flow, are_links_of, are_narrowed, cut_capacity }
 import ./goals { Goal }
 import ./graphs { Graph }
@@ -12,21 +12,24 @@ import ./rules { cost_of, is_lower_bound, is_solution }
 // Gives each pair a minimum cut of what the earlier pairs have left.
 pub fn cut_pairs(graph: Graph, clusters: Pieces, pairs: [(Int, Int)]) -> Draft {
   proved require are_clusters(clusters, graph, Goal.pairs(pairs))
+  claim is_enough(result.is_cut, graph, Goal.pairs(pairs))
   claim is_lower_bound(result.lower_bound, graph, Goal.pairs(pairs))
 
   var flow = Flow(graph, clusters, [])
   spec start = flow
   var search = Search(flow)
   var is_cut = List.filled(graph.edges.size, false), costs = List<Int>()
-  for (a, b) in pairs {
+  for at, (a, b) in pairs {
     invariant search.suits(flow) and flow.is_terminal == start.is_terminal
-    invariant are_narrowed(flow.links, start.links)
+    invariant are_narrowed(flow.links, start.links) and flags_only_cuttable(is_cut, graph)
+    invariant every done in pairs[..at] { parts(is_cut, graph, done.0, done.1) }
 
     flow.restart(clusters.leader(a), :node(clusters.leader(b)))
-    cut = search.min_cut(edit flow).links
+    cut = search.min_cut(edit flow)
     costs.push(flow.total)
-    flow.close(cut)
-    for edge in cut { is_cut[edge] = true }
+    flow.close(cut.links)
+    drafts.add_cut(edit is_cut, cut)
+    proof drafts.cut_parts_clusters(is_cut, graph, clusters, start.links, cut, a, b)
   }
 
   // The first pair to be routed has the whole graph to itself. So if that's the costliest, the

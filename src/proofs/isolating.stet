@@ -37,3 +37,9 @@ proof fn borders_count_twice(rival: [Int], sources: [Int], links: [Link]) {
 
   if links.size > 0 { borders_count_twice(rival, sources, links[1..]) }
 }
+
+// Whether a cut parts one of the sources from all the others.
+spec fn isolates(cut: Cut, source: Int, sources: [Int], links: [Link]) -> Bool {
+  cut.is_border(links)
+    and every other in sources { other == source or are_apart(cut.sides, source, other) }
+}
