@@ -1,13 +1,13 @@
 // Turns a cut into the answer that a caller gets.
 
-import ./drafts { Draft }
-import ./goals { Goal }
-import ./graphs { Graph }
-import ./pieces { Pieces }
-import ./restoring
+import ./drafts { Draft, is_enough }
+import ./goals { Goal, needs_border }
+import ./graphs { Graph, total_cost }
+import ./pieces { Pieces, are_pieces_of, cuts_only }
+import ./restoring { is_finished }
 import ./rules {
   are_in_order, cost_of, cuts, has_connected_pieces, is_minimal, is_solution, lists_cut,
-  lists_members, meets,
+  lists_members, meets, names_only_nodes,
 }
 
 pub data Separation {
@@ -36,15 +36,19 @@ pub spec fn Separation.is_consistent(self, graph: Graph) -> Bool {
 }
 
 pub fn finish(graph: Graph, goal: Goal, draft: Draft) -> Separation {
-  proved require draft.is_cut.size == graph.edges.size
+  proved require names_only_nodes(goal, graph) and is_enough(draft.is_cut, graph, goal)
   claim is_solution(result.piece_of, graph, goal) and is_minimal(result.piece_of, graph, goal)
   claim result.is_consistent(graph) and result.lower_bound == draft.lower_bound
+  claim never panics
+  claim terminates
 
   left = checked_pieces(graph, goal, restoring.restore(graph, goal, draft.is_cut))
   var cut = List<Int>(), cost = 0
   for index, edge in graph.edges {
     invariant lists_cut(cut, left.piece_of, graph.edges[..index])
+    invariant 0 <= cost <= total_cost(graph.edges[..index])
 
+    prove total_cost(graph.edges[..index + 1]) <= total_cost(graph.edges)
     if left.piece_of[edge.from] == left.piece_of[edge.to] { continue }
     cut.push(index)
     cost += (edge.cost else panic("an uncuttable edge is never cut"))
@@ -60,17 +64,25 @@ pub fn finish(graph: Graph, goal: Goal, draft: Draft) -> Separation {
 }
 
 // Returns the pieces that a cut leaves, and panics unless it meets the goal and needs every edge.
-// Nothing is proved about how the cut was chosen, so the claims rest on these checks.
+// The checks are proved to pass. They stay so that no answer rests on the search's proofs alone.
 fn checked_pieces(graph: Graph, goal: Goal, is_cut: [Bool]) -> Pieces {
-  proved require is_cut.size == graph.edges.size
+  proved require is_cut.size == graph.edges.size and names_only_nodes(goal, graph)
+  proved require every labels: List<Int> {
+    if are_pieces_of(labels, graph, is_cut) { is_finished(labels, graph, goal, is_cut) }
+  }
+
   claim result.piece_of.size == graph.node_count and meets(result.piece_of, goal)
   claim has_connected_pieces(result.piece_of, graph) and is_minimal(result.piece_of, graph, goal)
+  claim never panics
+  claim terminates
 
   left = pieces.find(graph, is_cut)
+  prove is_finished(left.piece_of, graph, goal, is_cut)
   if goal.joined_pair(left.piece_of) is not none { panic("a cut parts every forbidden pair") }
 
   var borders = List<(Int, Int)>()
   for index, edge in graph.edges {
+    invariant every border in borders { needs_border(goal, left.piece_of, border.0, border.1) }
     invariant every at, done in graph.edges[..index] {
       is_cut.get(at) == cuts(left.piece_of, done)
         and (not is_cut[at] or borders.has((left.piece_of[done.from], left.piece_of[done.to])))

@@ -2,7 +2,8 @@
 
 import ./graphs { Graph }
 import ./rules {
-  are_apart, is_forbidden, is_unknown, meets, names_only_nodes, parts_all_before, parts_terminals,
+  are_apart, is_forbidden, is_unknown, meets, names_only_nodes, names_only_nodes_below,
+  parts_all_before, parts_terminals,
 }
 
 // Either every two different terminals are a forbidden pair, or the pairs are listed.
@@ -36,10 +37,14 @@ fn check_node(graph: Graph, node: Int) fails UnknownNode {
 
 // Returns the first forbidden pair whose nodes are in the same piece, if there is one.
 pub fn Goal.joined_pair(self, piece_of: [Int]) -> (Int, Int)? {
+  proved require names_only_nodes_below(self, piece_of.size)
   claim if result is some((a, b)) { is_forbidden(self, a, b) } else { meets(piece_of, self) }
   claim if result is some((a, b)) {
     not are_apart(piece_of, a, b) and parts_all_before(piece_of, self, a, b)
   }
+
+  claim never panics
+  claim terminates
 
   match self {
     :terminals(terminals) => joined_terminals(terminals, piece_of)
@@ -48,6 +53,7 @@ pub fn Goal.joined_pair(self, piece_of: [Int]) -> (Int, Int)? {
 }
 
 fn joined_terminals(terminals: [Int], piece_of: [Int]) -> (Int, Int)? {
+  proved require every node in terminals { 0 <= node < piece_of.size }
   claim if result is some((a, b)) { a != b and terminals.has(a) and terminals.has(b) }
   claim if result is some((a, b)) {
     not are_apart(piece_of, a, b) and parts_all_before(piece_of, Goal.terminals(terminals), a, b)
@@ -75,11 +81,10 @@ fn joined_terminals(terminals: [Int], piece_of: [Int]) -> (Int, Int)? {
 
 // Says whether each of these pairs of different pieces holds a forbidden pair between them.
 pub fn Goal.needs_borders(self, piece_of: [Int], borders: [(Int, Int)]) -> Bool {
-  claim if result {
-    every border in borders {
-      border.0 == border.1 or needs_border(self, piece_of, border.0, border.1)
-    }
-  }
+  proved require names_only_nodes_below(self, piece_of.size)
+  claim result == every border in borders { needs_border(self, piece_of, border.0, border.1) }
+  claim never panics
+  claim terminates
 
   match self {
     :terminals(terminals) => {

@@ -2,7 +2,7 @@
 
 import ./forests { Forest }
 import ./graphs { Graph }
-import ./rules { are_apart, are_in_order, cuts, is_rising, lists_members }
+import ./rules { are_apart, are_in_order, cuts, is_rising, keeps_whole, lists_members }
 
 // Pieces are numbered in the order of their lowest nodes, which `first_nodes` holds.
 pub type Pieces { pub readonly piece_of: List<Int>, pub readonly first_nodes: List<Int> }
@@ -20,7 +20,7 @@ pub fn find(graph: Graph, is_cut: [Bool]) -> Pieces {
   claim result.piece_of.size == graph.node_count
 
   // Nodes share a piece exactly if uncut edges join them.
-  claim cuts_only(result.piece_of, graph, is_cut)
+  claim are_pieces_of(result.piece_of, graph, is_cut)
   claim every rival: List<Int> {
     if cuts_only(rival, graph, is_cut) { result.stays_with_leaders(rival) }
   }
@@ -116,6 +116,13 @@ pub spec fn Pieces.stays_with_leaders(self, rival: [Int]) -> Bool {
 pub spec fn cuts_only(rival: [Int], graph: Graph, is_cut: [Bool]) -> Bool {
   every index, edge in graph.edges {
     if cuts(rival, edge) { is_cut.get(index) == true }
+  }
+}
+
+// Whether two nodes have the same label exactly if edges that aren't flagged join them.
+pub spec fn are_pieces_of(labels: [Int], graph: Graph, is_cut: [Bool]) -> Bool {
+  labels.size == graph.node_count and cuts_only(labels, graph, is_cut) and every rival: List<Int> {
+    if cuts_only(rival, graph, is_cut) { keeps_whole(rival, labels) }
   }
 }
 

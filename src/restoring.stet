@@ -1,42 +1,136 @@
 // Puts back every cut edge that isn't needed.
 
+part proofs/restoring
+
+import ./drafts { is_enough }
 import ./forests { Forest }
-import ./goals { Goal }
-import ./graphs { Graph }
-import ./pieces { Pieces }
+import ./goals { Goal, needs_border }
+import ./graphs { Edge, Graph, total_cost }
+import ./pieces { Pieces, are_pieces_of, cuts_only }
+import ./rules {
+  are_apart, cuts, cuts_within, has_connected_pieces, is_forbidden, is_solution, keeps_whole, meets,
+  names_only_nodes, names_only_nodes_below, spares_uncuttable,
+}
+
+// Whether the flagged edges are those between these pieces, which meet the goal and can't be
+// merged.
+pub spec fn is_finished(labels: [Int], graph: Graph, goal: Goal, is_cut: [Bool]) -> Bool {
+  meets(labels, goal)
+    and needs_every_border(labels, graph, goal)
+    and every index, edge in graph.edges { is_cut.get(index) == cuts(labels, edge) }
+}
+
+spec fn needs_every_border(labels: [Int], graph: Graph, goal: Goal) -> Bool {
+  labels.size == graph.node_count and every edge in graph.edges {
+    if cuts(labels, edge) {
+      needs_border(goal, labels, labels[edge.from], labels[edge.to])
+    }
+  }
+}
 
 // Takes a flag for each edge of a cut that meets the goal, and returns those of a minimal cut
 // within it.
-//
-// Neighboring pieces merge unless that would join a forbidden pair. One pass is enough, since
-// pieces only grow, and so a merge that's refused would be refused later too.
 pub fn restore(graph: Graph, goal: Goal, is_cut: [Bool]) -> List<Bool> {
-  proved require is_cut.size == graph.edges.size
-  claim result.size == graph.edges.size
+  proved require names_only_nodes(goal, graph) and is_enough(is_cut, graph, goal)
+  claim result.size == is_cut.size and every index, flag in result { is_cut[index] or not flag }
+  claim every labels: List<Int> {
+    if are_pieces_of(labels, graph, result) { is_finished(labels, graph, goal, result) }
+  }
+
+  claim never panics
+  claim terminates
 
   start = pieces.find(graph, is_cut)
+  prove every a in 0..graph.node_count {
+    every b in 0..graph.node_count {
+      if is_forbidden(goal, a, b) { are_apart(start.piece_of, a, b) }
+    }
+  }
+
+  merged = merge_pieces(graph, goal, start)
+  stays_cut = graph.edges.map(edge => merged[edge.from] != merged[edge.to])
+  prove every labels: List<Int> {
+    if are_pieces_of(labels, graph, stays_cut) { is_finished(labels, graph, goal, stays_cut) }
+  } by {
+    numbering_is_ignored(merged, labels, graph, goal, stays_cut)
+  }
+
+  stays_cut
+}
+
+// Returns a label for each node. Neighboring pieces merge unless that would join a forbidden pair.
+// One pass is enough, since pieces only grow, and so a merge that's refused would be refused later
+// too.
+fn merge_pieces(graph: Graph, goal: Goal, start: Pieces) -> List<Int> {
+  proved require names_only_nodes(goal, graph) and is_solution(start.piece_of, graph, goal)
+  proved require has_connected_pieces(start.piece_of, graph)
+  claim meets(result, goal) and needs_every_border(result, graph, goal)
+  claim cuts_within(result, start.piece_of, graph) and has_connected_pieces(result, graph)
+  claim never panics
+  claim terminates
+
   var forest = Forest(start.first_nodes.size)
   var marks = conflict_marks(goal, start)
-  for (a, b) in borders_by_cost(graph, start) {
+  spec var labels = start.piece_of
+  borders = borders_by_cost(graph, start)
+  for at, (a, b) in borders {
+    invariant forest.roots.size == start.first_nodes.size and marks.size == forest.roots.size
+    invariant labels.size == graph.node_count
+    invariant every node, piece in start.piece_of { labels[node] == forest.roots[piece] }
+    invariant are_marks_of(marks, goal, labels)
+    invariant meets(labels, goal) and has_connected_pieces(labels, graph)
+    invariant every done in borders[..at] {
+      forest.roots[done.0] == forest.roots[done.1]
+        or needs_border(goal, labels, forest.roots[done.0], forest.roots[done.1])
+    }
+
     var large = forest.find_root(a), small = forest.find_root(b)
     if marks[large].size < marks[small].size { swap(edit large, edit small) }
+    proof shared_marks_are_conflicts(marks, goal, labels, small, large)
     if large == small or marks[small].any(mark => marks[large].has(mark)) { continue }
+    proof neighbors_merge_into_one_piece(labels, graph, small, large)
+    proof merging_keeps_conflicts(goal, labels, small, large)
+    spec labels = merged_labels(labels, small, large)
     forest.join(small, large)
     moved = replace(edit marks[small], Set())
     marks[large].add_all(moved)
   }
 
-  merged = start.piece_of.map(piece => forest.find_root(piece))
-  graph.edges.map(edge => merged[edge.from] != merged[edge.to])
+  spec roots = forest.roots
+  var merged = copy start.piece_of
+  for node, piece in start.piece_of {
+    invariant forest.roots == roots and merged.size == labels.size
+    invariant every done in 0..node { merged[done] == labels[done] }
+
+    merged[node] = forest.find_root(piece)
+  }
+
+  prove merged == labels
+  merged
 }
 
 // Gives each piece some marks, so that two pieces share one exactly if they must stay apart. All
 // terminals have the same mark, and each listed pair has its own.
 fn conflict_marks(goal: Goal, start: Pieces) -> List<Set<Int>> {
+  proved require names_only_nodes_below(goal, start.piece_of.size)
+  claim result.size == start.first_nodes.size and are_marks_of(result, goal, start.piece_of)
+  claim never panics
+  claim terminates
+
   var marks = List.filled(start.first_nodes.size, Set<Int>())
   match goal {
-    :terminals(terminals) => for node in terminals { marks[start.piece_of[node]].add(0) }
+    :terminals(terminals) => for at, node in terminals {
+      invariant are_marks_of(marks, Goal.terminals(terminals[..at]), start.piece_of)
+
+      marks[start.piece_of[node]].add(0)
+    }
     :pairs(pairs) => for mark, (a, b) in pairs {
+      invariant every piece, set in marks {
+        every other: Int {
+          set.has(other) == (other < mark and has_mark(goal, start.piece_of, piece, other))
+        }
+      }
+
       marks[start.piece_of[a]].add(mark)
       marks[start.piece_of[b]].add(mark)
     }
@@ -48,16 +142,27 @@ fn conflict_marks(goal: Goal, start: Pieces) -> List<Set<Int>> {
 // The pairs of neighboring pieces, costliest first. A merge restores all of the edges between two
 // pieces, so it's their total that counts.
 fn borders_by_cost(graph: Graph, start: Pieces) -> List<(Int, Int)> {
-  claim every border in result {
-    0 <= border.0 < start.first_nodes.size and 0 <= border.1 < start.first_nodes.size
+  proved require start.piece_of.size == graph.node_count
+    and spares_uncuttable(start.piece_of, graph)
+  claim every border in result { is_border(start, graph, border) }
+  claim every edge in graph.edges {
+    if cuts(start.piece_of, edge) { result.has(border_at(start, edge)) }
   }
 
+  claim never panics
+  claim terminates
+
   var costs = Map<(Int, Int), Int>()
-  for edge in graph.edges {
-    invariant every border, _ in costs {
-      0 <= border.0 < start.first_nodes.size and 0 <= border.1 < start.first_nodes.size
+  for index, edge in graph.edges {
+    invariant every border, total in costs {
+      is_border(start, graph, border) and 0 <= total <= total_cost(graph.edges[..index])
     }
 
+    invariant every done in graph.edges[..index] {
+      if cuts(start.piece_of, done) { costs.has(border_at(start, done)) }
+    }
+
+    prove total_cost(graph.edges[..index + 1]) <= total_cost(graph.edges)
     a = start.piece_of[edge.from]
     b = start.piece_of[edge.to]
     if a == b { continue }

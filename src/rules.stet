@@ -18,11 +18,13 @@ pub spec fn is_forbidden(goal: Goal, a: Int, b: Int) -> Bool {
 }
 
 pub spec fn names_only_nodes(goal: Goal, graph: Graph) -> Bool {
+  names_only_nodes_below(goal, graph.node_count)
+}
+
+pub spec fn names_only_nodes_below(goal: Goal, count: Int) -> Bool {
   match goal {
-    :terminals(terminals) => every node in terminals { 0 <= node < graph.node_count }
-    :pairs(pairs) => every pair in pairs {
-      0 <= pair.0 < graph.node_count and 0 <= pair.1 < graph.node_count
-    }
+    :terminals(terminals) => every node in terminals { 0 <= node < count }
+    :pairs(pairs) => every pair in pairs { 0 <= pair.0 < count and 0 <= pair.1 < count }
   }
 }
 
