@@ -1,6 +1,6 @@
 // Turns a cut into the answer that a caller gets.
 
-import ./drafts { Draft, is_enough }
+import ./drafts { Draft, flagged_cost, is_enough }
 import ./goals { Goal, needs_border }
 import ./graphs { Graph, total_cost }
 import ./pieces { Pieces, are_pieces_of, cuts_only }
@@ -39,6 +39,7 @@ pub fn finish(graph: Graph, goal: Goal, draft: Draft) -> Separation {
   proved require names_only_nodes(goal, graph) and is_enough(draft.is_cut, graph, goal)
   claim is_solution(result.piece_of, graph, goal) and is_minimal(result.piece_of, graph, goal)
   claim result.is_consistent(graph) and result.lower_bound == draft.lower_bound
+  claim 0 <= result.cost <= flagged_cost(draft.is_cut, graph.edges)
   claim never panics
   claim terminates
 
@@ -54,6 +55,7 @@ pub fn finish(graph: Graph, goal: Goal, draft: Draft) -> Separation {
     cost += (edge.cost else panic("an uncuttable edge is never cut"))
   }
 
+  proof drafts.fewer_edges_cost_less(left.piece_of, draft.is_cut, graph.edges)
   Separation {
     cut,
     cost,

@@ -1,12 +1,12 @@
 // A draft is a cut that's put together from minimum cuts, as a flag for each edge. It meets the
 // goal, but may have needless edges.
 
-import ./flows { Link, are_links_of }
+import ./flows { Link, are_links_of, cut_capacity }
 import ./goals { Goal }
-import ./graphs { Graph }
+import ./graphs { Edge, Graph }
 import ./min_cuts { Cut }
 import ./pieces { Pieces, cuts_only }
-import ./rules { are_apart, is_forbidden }
+import ./rules { are_apart, cost_of, cuts, is_forbidden }
 
 pub data Draft { is_cut: List<Bool>, lower_bound: Int }
 
@@ -60,4 +60,45 @@ pub proof fn cut_parts_clusters(
   labels = range_list(0, graph.node_count)
     .map(node => Int(are_apart(cut.sides, clusters.leader_of(a), clusters.leader_of(node))))
   prove cuts_only(labels, graph, is_cut) and are_apart(labels, a, b)
+}
+
+pub spec fn flagged_cost(is_cut: [Bool], edges: [Edge]) -> Int {
+  claim if (every flag in is_cut { not flag }) { result == 0 }
+
+  if is_cut.size == 0 or edges.size == 0 { return 0 }
+  flagged_cost(is_cut[1..], edges[1..]) + if is_cut[0] { edges[0].cost else 0 } else { 0 }
+}
+
+// An answer that cuts only flagged edges costs no more than they do.
+pub proof fn fewer_edges_cost_less(labels: [Int], is_cut: [Bool], edges: [Edge]) {
+  require is_cut.size == edges.size
+  require every index, edge in edges {
+    (edge.cost else 0) >= 0 and (is_cut[index] or not cuts(labels, edge))
+  }
+
+  claim cost_of(labels, edges) <= flagged_cost(is_cut, edges)
+
+  if edges.size > 0 { fewer_edges_cost_less(labels, is_cut[1..], edges[1..]) }
+}
+
+// Adding a cut to a draft costs no more than the cut's capacity.
+pub proof fn cut_adds_its_capacity(
+  is_cut: [Bool],
+  before: [Bool],
+  edges: [Edge],
+  sides: [Int],
+  links: [Link],
+) {
+  require is_cut.size == edges.size, before.size == edges.size, links.size == edges.size
+  require every index, link in links {
+    link.capacity >= 0
+      and (is_cut[index] == before[index]
+        or (are_apart(sides, link.from, link.to) and link.capacity == (edges[index].cost else 0)))
+  }
+
+  claim flagged_cost(is_cut, edges) <= flagged_cost(before, edges) + cut_capacity(sides, links)
+
+  if edges.size > 0 {
+    cut_adds_its_capacity(is_cut[1..], before[1..], edges[1..], sides, links[1..])
+  }
 }

@@ -4,13 +4,13 @@
 part proofs/isolating
 
 import ./chains { are_clusters }
-import ./drafts { Draft, flags_only_cuttable, has_cut, is_enough, parts }
-import ./flows { Flow, Link, are_links_of, border_capacity, cut_capacity }
+import ./drafts { Draft, flagged_cost, flags_only_cuttable, has_cut, is_enough, parts }
+import ./flows { Flow, Link, are_links_of, border_capacity, cut_capacity, total_capacity }
 import ./goals { Goal }
-import ./graphs { Graph }
+import ./graphs { Graph, max_total_cost }
 import ./min_cuts { Cut, Search }
 import ./pieces { Pieces }
-import ./rules { are_apart, is_forbidden, is_lower_bound, is_solution, meets }
+import ./rules { are_apart, is_forbidden, is_lower_bound, is_solution, is_within_ratio, meets }
 
 // Finds the cheapest cut between each terminal and all the others, and combines them. The costliest
 // is left out, since the others already isolate its terminal.
@@ -21,6 +21,14 @@ pub fn isolate_terminals(graph: Graph, clusters: Pieces, terminals: [Int]) -> Dr
   proved require are_clusters(clusters, graph, Goal.terminals(terminals))
   claim is_enough(result.is_cut, graph, Goal.terminals(terminals))
   claim is_lower_bound(result.lower_bound, graph, Goal.terminals(terminals))
+  claim 0 <= result.lower_bound <= max_total_cost
+  claim is_within_ratio(
+    flagged_cost(result.is_cut, graph.edges),
+    result.lower_bound,
+    Set.of(terminals).size,
+  )
+  claim never panics
+  claim terminates
 
   sources = distinct_leaders(clusters, terminals)
   var flow = Flow(graph, clusters, sources)
@@ -30,6 +38,10 @@ pub fn isolate_terminals(graph: Graph, clusters: Pieces, terminals: [Int]) -> Dr
   for at, source in sources {
     invariant search.suits(flow) and cuts.size == at and costs.size == at
     invariant every done, cut in cuts { isolates(cut, sources[done], sources, start.links) }
+    invariant every done, cut in cuts {
+      0 <= costs[done] and costs[done] == cut_capacity(cut.sides, start.links)
+    }
+
     invariant flow.links == start.links and flow.is_terminal == start.is_terminal
     invariant every rival: List<Int> {
       if are_all_apart(rival, sources) {
@@ -57,13 +69,15 @@ pub fn isolate_terminals(graph: Graph, clusters: Pieces, terminals: [Int]) -> Dr
     borders_count_twice(rival, sources, start.links)
   }
 
-  costliest = costs.find_max_by(cost => cost)
-  var is_cut = List.filled(graph.edges.size, false)
-  for at, cut in cuts {
-    invariant flags_only_cuttable(is_cut, graph)
-    invariant every done in 0..at { done == costliest or has_cut(is_cut, cuts[done]) }
+  // The clusters are an answer too, so the total can't overflow.
+  prove costs.sum() <= 2 * cut_capacity(clusters.piece_of, start.links)
+  prove cut_capacity(clusters.piece_of, start.links) <= total_capacity(start.links)
+  lower_bound = costs.sum().ceil_div(2)
 
-    if at != costliest { drafts.add_cut(edit is_cut, cut) }
+  costliest = costs.find_max_by(cost => cost)
+  is_cut = combine(graph, cuts, costliest, proof_only(costs), proof_only(start.links))
+  proof if costliest is some(left_out) {
+    leaving_out_the_most(costs, left_out, flagged_cost(is_cut, graph.edges), lower_bound)
   }
 
   // Of any two terminals, at least one has had its cut added.
@@ -86,10 +100,51 @@ pub fn isolate_terminals(graph: Graph, clusters: Pieces, terminals: [Int]) -> Dr
     }
   }
 
-  Draft { is_cut, lower_bound: costs.sum().ceil_div(2) }
+  Draft { is_cut, lower_bound }
+}
+
+// Flags the edges of all of the cuts but one.
+fn combine(
+  graph: Graph,
+  cuts: [Cut],
+  left_out: Int?,
+  costs: ProofOnly<List<Int>>,
+  links: ProofOnly<List<Link>>,
+) -> List<Bool> {
+  proved require links.size == graph.edges.size and costs.size == cuts.size
+  proved require every index, link in links {
+    link.capacity == (graph.edges[index].cost else 0)
+      and (graph.edges[index].cost is not none or link.from == link.to)
+  }
+
+  proved require every at, cut in cuts {
+    cut.is_border(links) and costs[at] == cut_capacity(cut.sides, links)
+  }
+
+  claim flags_only_cuttable(result, graph)
+  claim every at, cut in cuts { at == left_out or has_cut(result, cut) }
+  claim flagged_cost(result, graph.edges) <= total_without(costs, left_out)
+  claim never panics
+  claim terminates
+
+  var is_cut = List.filled(graph.edges.size, false)
+  for at, cut in cuts {
+    invariant flags_only_cuttable(is_cut, graph)
+    invariant every done in 0..at { done == left_out or has_cut(is_cut, cuts[done]) }
+    invariant flagged_cost(is_cut, graph.edges) <= total_without(costs[..at], left_out)
+
+    if at == left_out { continue }
+    spec before = is_cut
+    drafts.add_cut(edit is_cut, cut)
+    proof drafts.cut_adds_its_capacity(is_cut, before, graph.edges, cut.sides, links)
+  }
+
+  is_cut
 }
 
 fn distinct_leaders(clusters: Pieces, terminals: [Int]) -> List<Int> {
+  proved require every terminal in terminals { 0 <= terminal < clusters.piece_of.size }
+  claim result.size == Set.of(terminals).size
   claim every terminal in terminals { result.has(clusters.leader_of(terminal)) }
   claim every leader in result { 0 <= leader < clusters.piece_of.size }
   claim every rival: List<Int> {
@@ -98,5 +153,8 @@ fn distinct_leaders(clusters: Pieces, terminals: [Int]) -> List<Int> {
     }
   }
 
-  Set.of(terminals.map(terminal => clusters.leader(terminal))).keys()
+  claim never panics
+  claim terminates
+
+  Set.of(terminals).keys().map(terminal => clusters.leader(terminal))
 }

@@ -86,6 +86,11 @@ pub spec fn is_lower_bound(bound: Int, graph: Graph, goal: Goal) -> Bool {
   }
 }
 
+// Whether a cost is at most twice the bound, and for k terminals at most 2 - 2/k times it.
+pub spec fn is_within_ratio(cost: Int, bound: Int, terminal_count: Int) -> Bool {
+  cost <= 2 * bound and cost * terminal_count <= 2 * (terminal_count - 1) * bound
+}
+
 // Whether `rival` cuts no edge that `labels` doesn't.
 pub spec fn cuts_within(rival: [Int], labels: [Int], graph: Graph) -> Bool {
   every edge in graph.edges {

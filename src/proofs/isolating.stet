@@ -43,3 +43,18 @@ spec fn isolates(cut: Cut, source: Int, sources: [Int], links: [Link]) -> Bool {
   cut.is_border(links)
     and every other in sources { other == source or are_apart(cut.sides, source, other) }
 }
+
+spec fn total_without(costs: [Int], left_out: Int?) -> Int {
+  costs.sum() - (costs.get(left_out else -1) else 0)
+}
+
+// The costliest of k cuts is at least 1/k of their total.
+proof fn leaving_out_the_most(costs: [Int], left_out: Int, cost: Int, bound: Int) {
+  require 0 <= left_out < costs.size, every other in costs { 0 <= other <= costs[left_out] }
+  require cost <= costs.sum() - costs[left_out], costs.sum() <= 2 * bound
+  claim is_within_ratio(cost, bound, costs.size)
+
+  prove costs.sum() <= costs[left_out] * costs.size
+  prove cost * costs.size <= (costs.sum() - costs[left_out]) * costs.size
+  prove (costs.size - 1) * costs.sum() <= (costs.size - 1) * (2 * bound)
+}
