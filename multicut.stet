@@ -82,6 +82,11 @@ pub fn separate_pairs(graph: Graph, pairs: [(Int, Int)]) -> Separation
     result.is_consistent(graph) and is_lower_bound(result.lower_bound, graph, wanted)
   }
 
+  claim if succeeds { result.cost <= pairs.size * result.lower_bound }
+
+  // With one pair, the answer is the best.
+  claim if succeeds and pairs.size == 1 { result.cost == result.lower_bound }
+
   goal = Goal.pairs(pairs)
   goal.check_nodes(graph)
   clusters = chains.find_clusters(graph, goal)

@@ -79,6 +79,13 @@ pub spec fn are_narrowed(links: [Link], before: [Link]) -> Bool {
   }
 }
 
+pub proof fn narrowing_lowers_cut(rival: [Int], links: [Link], before: [Link]) {
+  require are_narrowed(links, before)
+  claim cut_capacity(rival, links) <= cut_capacity(rival, before)
+
+  if links.size > 0 { narrowing_lowers_cut(rival, links[1..], before[1..]) }
+}
+
 // Whether each of these links stands for the edge at the same position.
 pub spec fn are_links_of(links: [Link], graph: Graph, clusters: Pieces) -> Bool {
   links.size == graph.edges.size and every index, link in links {

@@ -78,6 +78,7 @@ pub fn Search.new(flow: Flow) -> Search {
 pub fn Search.min_cut(edit self, edit flow: Flow) -> Cut {
   proved require @suits(flow) and flow.has_ends()
   claim flow.has_same_setup(old flow) and @suits(flow)
+  claim result.sides.size == flow.is_terminal.size
   claim flow.fills(result.sides) and result.is_border(flow.links)
   claim never panics
   claim terminates

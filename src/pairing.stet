@@ -1,19 +1,23 @@
 // Parts listed pairs, by cutting them in turn.
 
 import ./chains { are_clusters }
-import ./drafts { Draft, flags_only_cuttable, is_enough, parts }
-import ./flows { Flow, are_links_of, are_narrowed, cut_capacity }
+import ./drafts { Draft, flagged_cost, flags_only_cuttable, is_enough, parts }
+import ./flows { Flow, Link, are_narrowed, border_capacity, cut_capacity }
 import ./goals { Goal }
-import ./graphs { Graph }
+import ./graphs { Graph, total_cost }
 import ./min_cuts { Search }
 import ./pieces { Pieces }
-import ./rules { cost_of, is_lower_bound, is_solution }
+import ./rules { are_apart, cost_of, is_lower_bound, is_solution }
 
 // Gives each pair a minimum cut of what the earlier pairs have left.
 pub fn cut_pairs(graph: Graph, clusters: Pieces, pairs: [(Int, Int)]) -> Draft {
   proved require are_clusters(clusters, graph, Goal.pairs(pairs))
   claim is_enough(result.is_cut, graph, Goal.pairs(pairs))
   claim is_lower_bound(result.lower_bound, graph, Goal.pairs(pairs))
+  claim flagged_cost(result.is_cut, graph.edges) <= pairs.size * result.lower_bound
+  claim result.lower_bound >= 0
+  claim never panics
+  claim terminates
 
   var flow = Flow(graph, clusters, [])
   spec start = flow
@@ -23,22 +27,60 @@ pub fn cut_pairs(graph: Graph, clusters: Pieces, pairs: [(Int, Int)]) -> Draft {
     invariant search.suits(flow) and flow.is_terminal == start.is_terminal
     invariant are_narrowed(flow.links, start.links) and flags_only_cuttable(is_cut, graph)
     invariant every done in pairs[..at] { parts(is_cut, graph, done.0, done.1) }
+    invariant every index, link in flow.links {
+      is_cut[index] or link.capacity == start.links[index].capacity
+    }
+
+    invariant costs.size == at and flagged_cost(is_cut, graph.edges) <= costs.sum()
+    invariant every done, cost in costs {
+      cost >= 0 and costs_at_least(pairs[done], cost, clusters, start.links)
+    }
 
     flow.restart(clusters.leader(a), :node(clusters.leader(b)))
     cut = search.min_cut(edit flow)
     costs.push(flow.total)
-    flow.close(cut.links)
+    proof flow_fits_whole_graph(flow, (a, b), clusters, start.links)
+
+    spec before = is_cut
     drafts.add_cut(edit is_cut, cut)
+    proof drafts.cut_adds_its_capacity(is_cut, before, graph.edges, cut.sides, flow.links)
     proof drafts.cut_parts_clusters(is_cut, graph, clusters, start.links, cut, a, b)
+    flow.close(cut.links)
   }
 
   // The first pair to be routed has the whole graph to itself. So if that's the costliest, the
   // bound is at least the total cost divided by the number of pairs.
   order = List.filled_by(pairs.size, index => index).sorted_by(index => -costs[index])
   var fresh = Flow(graph, clusters, [])
-  Draft {
-    is_cut,
-    lower_bound: route_together(edit search, edit fresh, proof_only(graph), clusters, pairs, order),
+  lower_bound = route_together(edit search, edit fresh, proof_only(graph), clusters, pairs, order)
+  prove every index, cost in costs { order.has(index) and cost <= lower_bound }
+  proof sum_bounds(costs, cost => cost, 0, lower_bound)
+  Draft { is_cut, lower_bound }
+}
+
+// Whether every cut between a pair's clusters costs at least this much.
+spec fn costs_at_least(pair: (Int, Int), cost: Int, clusters: Pieces, links: [Link]) -> Bool {
+  every rival: List<Int> {
+    if are_apart(rival, clusters.leader_of(pair.0), clusters.leader_of(pair.1)) {
+      cost <= cut_capacity(rival, links)
+    }
+  }
+}
+
+// What flows between a pair once some links are closed could flow before, too.
+proof fn flow_fits_whole_graph(flow: Flow, pair: (Int, Int), clusters: Pieces, links: [Link]) {
+  require are_narrowed(flow.links, links), flow.source == clusters.leader_of(pair.0)
+  require flow.sinks is :node(sink) and sink == clusters.leader_of(pair.1)
+  claim costs_at_least(pair, flow.total, clusters, links)
+
+  prove every rival: List<Int> {
+    if are_apart(rival, flow.source, clusters.leader_of(pair.1)) {
+      flow.total <= cut_capacity(rival, links)
+    }
+  } by {
+    flows.fits_through_border(flow, rival)
+    prove border_capacity(rival, flow.source, flow.links) <= cut_capacity(rival, flow.links)
+    flows.narrowing_lowers_cut(rival, flow.links, links)
   }
 }
 
@@ -60,10 +102,26 @@ fn route_together(
     }
   }
 
-  claim is_lower_bound(result, graph, Goal.pairs(pairs))
+  proved require every index in order { 0 <= index < pairs.size }
+  claim result >= 0 and is_lower_bound(result, graph, Goal.pairs(pairs))
+  claim every cost: Int {
+    if order.size > 0 and costs_at_least(pairs[order[0]], cost, clusters, old flow.links) {
+      cost <= result
+    }
+  }
+
+  claim never panics
+  claim terminates
 
   var total = 0
-  for index in order {
+  for at, index in order {
+    invariant total >= 0 and (at > 0 or flow.links == old flow.links)
+    invariant every cost: Int {
+      if at > 0 and costs_at_least(pairs[order[0]], cost, clusters, old flow.links) {
+        cost <= total
+      }
+    }
+
     invariant search.suits(flow) and flow.is_terminal.size == graph.node_count
     invariant every rival: List<Int> {
       if is_solution(rival, graph, Goal.pairs(pairs)) {
@@ -74,8 +132,13 @@ fn route_together(
     (a, b) = pairs[index]
     flow.restart(clusters.leader(a), :node(clusters.leader(b)))
     _ = search.min_cut(edit flow)
-    total += flow.total
+    routed = flow.total
     flow.use_up()
+
+    // The clusters are an answer too, so the total can't overflow.
+    prove cut_capacity(clusters.piece_of, flow.links) >= 0
+    prove total + routed <= cost_of(clusters.piece_of, graph.edges) <= total_cost(graph.edges)
+    total += routed
   }
 
   total
