@@ -21,7 +21,7 @@
 - A terminal that's listed twice counts once. Fewer than two terminals, or no pairs, give an empty cut.
 - A node that's paired with itself is refused as `Inseparable`, with a chain of that one node.
 - If several pairs can't be parted, the first to turn up in the list is shown, by its shortest chain.
-  Tracing a chain panics in a graph of more than 2^30 nodes or uncuttable edges.
+  Two terminals turn up as a pair with the later of them.
 - Where restoring one border between pieces would rule out another, the costlier is restored.
 - `cut` and each piece are in rising order, and the pieces are in the order of their lowest nodes.
 - The same input always gives the same answer.

@@ -12,8 +12,8 @@ import ./src/graphs
 import ./src/isolating
 import ./src/pairing
 import ./src/rules {
-  cost_of, is_blocking_chain, is_first_blocked, is_lower_bound, is_minimal, is_solution, is_unknown,
-  is_within_ratio, names_only_nodes,
+  can_be_met, cost_of, is_blocking_chain, is_first_blocked, is_lower_bound, is_minimal,
+  is_shortest_chain, is_solution, is_unknown, is_within_ratio, names_only_nodes,
 }
 
 pub type Edge = graphs.Edge
@@ -34,6 +34,7 @@ pub fn separate_terminals(graph: Graph, terminals: [Int]) -> Separation
   claim if fails UnknownNode(unknown) { is_unknown(unknown.node, wanted, graph) }
   claim if fails Inseparable(chain) { is_blocking_chain(chain.nodes, chain.edges, graph, wanted) }
   claim if fails Inseparable(chain) { is_first_blocked(chain.nodes, graph, wanted) }
+  claim if fails Inseparable(chain) { is_shortest_chain(chain.nodes, chain.edges, graph) }
   claim if succeeds {
     is_solution(result.piece_of, graph, wanted) and is_minimal(result.piece_of, graph, wanted)
   }
@@ -55,6 +56,11 @@ pub fn separate_terminals(graph: Graph, terminals: [Int]) -> Separation
     }
   }
 
+  // A valid request is answered if any answer exists.
+  claim if names_only_nodes(wanted, graph) and can_be_met(wanted, graph) { succeeds }
+  claim never panics
+  claim terminates
+
   goal = Goal.terminals(terminals)
   goal.check_nodes(graph)
   clusters = chains.find_clusters(graph, goal)
@@ -74,6 +80,7 @@ pub fn separate_pairs(graph: Graph, pairs: [(Int, Int)]) -> Separation
   claim if fails UnknownNode(unknown) { is_unknown(unknown.node, wanted, graph) }
   claim if fails Inseparable(chain) { is_blocking_chain(chain.nodes, chain.edges, graph, wanted) }
   claim if fails Inseparable(chain) { is_first_blocked(chain.nodes, graph, wanted) }
+  claim if fails Inseparable(chain) { is_shortest_chain(chain.nodes, chain.edges, graph) }
   claim if succeeds {
     is_solution(result.piece_of, graph, wanted) and is_minimal(result.piece_of, graph, wanted)
   }
@@ -86,6 +93,11 @@ pub fn separate_pairs(graph: Graph, pairs: [(Int, Int)]) -> Separation
 
   // With one pair, the answer is the best.
   claim if succeeds and pairs.size == 1 { result.cost == result.lower_bound }
+
+  // A valid request is answered if any answer exists.
+  claim if names_only_nodes(wanted, graph) and can_be_met(wanted, graph) { succeeds }
+  claim never panics
+  claim terminates
 
   goal = Goal.pairs(pairs)
   goal.check_nodes(graph)

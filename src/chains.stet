@@ -1,14 +1,14 @@
 // Deals with uncuttable edges. The nodes that they join form a cluster, which no answer can split.
 
-import graph { Network }
-
+import ./flows { Link, leads }
 import ./goals { Goal }
 import ./graphs { Graph }
-import ./pieces { Pieces }
+import ./pieces { Pieces, cuts_only }
 import ./rules {
-  is_blocking_chain, is_first_blocked, is_solution, names_only_nodes, parts_all_before,
-  spares_uncuttable,
+  are_apart, is_chain, is_shortest_chain, is_blocking_chain, is_first_blocked, is_solution,
+  names_only_nodes, parts_all_before, spares_uncuttable,
 }
+import ./routes { are_close }
 
 // A chain of uncuttable edges that joins a forbidden pair, which are its first and last nodes. The
 // edge `edges[i]` joins `nodes[i]` and `nodes[i + 1]`. If a node was paired with itself, the chain
@@ -28,7 +28,10 @@ pub fn find_clusters(graph: Graph, goal: Goal) -> Pieces fails Inseparable {
   proved require names_only_nodes(goal, graph)
   claim if fails Inseparable(chain) { is_blocking_chain(chain.nodes, chain.edges, graph, goal) }
   claim if fails Inseparable(chain) { is_first_blocked(chain.nodes, graph, goal) }
+  claim if fails Inseparable(chain) { is_shortest_chain(chain.nodes, chain.edges, graph) }
   claim if succeeds { are_clusters(result, graph, goal) }
+  claim never panics
+  claim terminates
 
   clusters = pieces.find(graph, graph.edges.map(edge => edge.cost is not none))
   if goal.joined_pair(clusters.piece_of) is some((a, b)) {
@@ -74,19 +77,65 @@ fn Inseparable.joins(self, graph: Graph, from: Int, to: Int) -> Bool {
 }
 
 fn shortest_chain(graph: Graph, from: Int, to: Int) -> Inseparable {
-  var indexes = List<Int>(), ends = List<(Int, Int)>()
-  for index, edge in graph.edges {
-    if edge.cost is not none { continue }
-    indexes.push(index)
-    ends.push((edge.from, edge.to))
+  proved require 0 <= from < graph.node_count and 0 <= to < graph.node_count
+  proved require every rival: List<Int> {
+    if spares_uncuttable(rival, graph) { not are_apart(rival, from, to) }
   }
 
-  network = Network.undirected(graph.node_count, ends)
-    else panic("a chain can't be traced among more than 2^30 nodes or uncuttable edges")
-  path = network.shortest_path(from, to, List.filled(ends.size, u32(1)))
-    else panic("the nodes of a cluster are joined by uncuttable edges")
-  Inseparable {
-    nodes: path.nodes.map(node => Int(node)),
-    edges: path.edges.map(edge => indexes[edge]),
+  claim is_shortest_chain(result.nodes, result.edges, graph)
+    and result.nodes[0] == from
+    and result.nodes[result.edges.size] == to
+  claim never panics
+  claim terminates
+
+  // A cuttable edge becomes a loop, which no route uses.
+  links = graph.edges.map(edge => Link {
+    from: edge.from,
+    to: if edge.cost is none { edge.to } else { edge.from },
+    capacity: 0,
+  })
+
+  found = routes.find(graph.node_count, links, from)
+  prove has_no_shortcut(found.distance, graph)
+
+  // `to` was reached, or else an answer could part the reached nodes from the rest.
+  spec sides = found.distance.map(far => Int(far < 0))
+  prove spares_uncuttable(sides, graph) and not are_apart(sides, from, to)
+
+  size = found.distance[to]
+  var nodes = List.filled(size + 1, to), edges = List.filled(size, 0)
+  for at in reverse 0..size {
+    invariant found.distance.get(nodes[at]) == at and nodes[size] == to
+    invariant every step in at..size { leads(links, edges[step], nodes[step], nodes[step + 1]) }
+
+    edges[at] = found.last_link[nodes[at + 1]]
+    nodes[at] = links[edges[at]].other_end(nodes[at + 1])
   }
+
+  prove every rival_nodes: List<Int> {
+    every rival_edges: List<Int> {
+      if is_chain(rival_nodes, rival_edges, graph)
+          and rival_nodes[0] == from
+          and rival_nodes[rival_edges.size] == to {
+        size <= rival_edges.size
+      }
+    }
+  } by {
+    no_chain_is_shorter(found.distance, graph, rival_nodes, rival_edges)
+  }
+
+  Inseparable { nodes, edges }
+}
+
+spec fn has_no_shortcut(distance: [Int], graph: Graph) -> Bool {
+  every edge in graph.edges {
+    edge.cost is not none or are_close(distance, edge.from, edge.to)
+  }
+}
+
+proof fn no_chain_is_shorter(distance: [Int], graph: Graph, nodes: [Int], edges: [Int]) {
+  require has_no_shortcut(distance, graph),
+    is_chain(nodes, edges, graph),
+    distance.get(nodes[0]) == 0
+  claim every at in 0..nodes.size { (distance.get(nodes[at]) else 0) <= at }
 }

@@ -76,6 +76,10 @@ pub spec fn is_solution(labels: [Int], graph: Graph, goal: Goal) -> Bool {
   labels.size == graph.node_count and meets(labels, goal) and spares_uncuttable(labels, graph)
 }
 
+pub spec fn can_be_met(goal: Goal, graph: Graph) -> Bool {
+  any labels: List<Int> { is_solution(labels, graph, goal) }
+}
+
 pub spec fn cost_of(labels: [Int], edges: [Edge]) -> Int {
   edges.sum(edge => if cuts(labels, edge) { edge.cost else 0 } else { 0 })
 }
@@ -126,14 +130,28 @@ pub spec fn is_minimal(labels: [Int], graph: Graph, goal: Goal) -> Bool {
 // Whether these edges are uncuttable, and lead through these nodes from one of a forbidden pair to
 // the other.
 pub spec fn is_blocking_chain(nodes: [Int], edges: [Int], graph: Graph, goal: Goal) -> Bool {
-  nodes.size == edges.size + 1
-    and is_forbidden(goal, nodes[0], nodes[edges.size])
-    and every at, index in edges {
-      graph.edges.get(index) is some(edge)
-        and edge.cost is none
-        and ((edge.from == nodes[at] and edge.to == nodes[at + 1])
-          or (edge.to == nodes[at] and edge.from == nodes[at + 1]))
+  is_chain(nodes, edges, graph) and is_forbidden(goal, nodes[0], nodes[edges.size])
+}
+
+pub spec fn is_shortest_chain(nodes: [Int], edges: [Int], graph: Graph) -> Bool {
+  is_chain(nodes, edges, graph) and every rival_nodes: List<Int> {
+    every rival_edges: List<Int> {
+      if is_chain(rival_nodes, rival_edges, graph)
+          and rival_nodes[0] == nodes[0]
+          and rival_nodes[rival_edges.size] == nodes[edges.size] {
+        edges.size <= rival_edges.size
+      }
     }
+  }
+}
+
+pub spec fn is_chain(nodes: [Int], edges: [Int], graph: Graph) -> Bool {
+  nodes.size == edges.size + 1 and every at, index in edges {
+    graph.edges.get(index) is some(edge)
+      and edge.cost is none
+      and ((edge.from == nodes[at] and edge.to == nodes[at + 1])
+        or (edge.to == nodes[at] and edge.from == nodes[at + 1]))
+  }
 }
 
 // Whether some answer parts all of the pairs that turn up before the two ends of this chain.

@@ -1,7 +1,7 @@
 // Runs large graphs of several shapes through the package, and prints how long each takes. An
 // argument sets the number of nodes.
 
-import multicut { Edge, Graph, Separation }
+import multicut { Edge, Graph, Inseparable, Separation }
 import random
 
 fn grid(edit rng: random.Rng, side: Size) -> Graph {
@@ -71,6 +71,18 @@ fn run_goals(shape: Str, graph: Graph) {
   run_pairs(shape, graph, spread_nodes(graph, 200))
 }
 
+fn run_chain(node_count: Size) {
+  path = Graph(node_count, List.filled_by(node_count - 1, node => Edge.uncuttable(node, node + 1)))
+  started = Clock.monotonic()
+  _ = multicut.separate_terminals(path, [0, node_count - 1]) catch Inseparable(chain) {
+    Console.print("chain of {chain.edges.size} edges: {(Clock.monotonic() - started).ms()} ms")
+    if chain.nodes.size != node_count { panic("the chain is the whole path") }
+    return
+  }
+
+  panic("an impossible request was answered")
+}
+
 fn main() {
   node_count = match Env.args() {
     [count] => Size(count.to_int() else panic("the argument is a number of nodes"))
@@ -89,4 +101,6 @@ fn main() {
 
   star = List.filled_by(node_count - 1, leaf => Edge(0, leaf + 1, 1 + rng.below(100)))
   run_terminals("star", Graph(node_count, star), star.map(edge => edge.to))
+
+  run_chain(node_count)
 }

@@ -1,0 +1,6 @@
+test "each route goes the short way round a ring, and a loop leads nowhere" {
+  ends = [(0, 1), (1, 2), (2, 3), (3, 4), (4, 0), (5, 5)]
+  routes = find(6, ends.map(((from, to)) => Link { from, to, capacity: 0 }), 0)
+  expect routes.distance == [0, 1, 2, 2, 1, unreached]
+  expect routes.last_link[1..5] == [0, 1, 3, 4]
+}
