@@ -6,7 +6,8 @@ import ./flows { Link, have_known_ends, leads }
 
 const unreached = -1
 
-// For each node, the number of links in its route, and the last of them.
+// For each node, the number of links in its route, and the last of them. If routes tie, that
+// link comes from the lowest node that it can.
 pub data Routes { distance: List<Int>, last_link: List<Int> }
 
 // Whether each reached node's last link comes from a node that's one nearer to the start.
@@ -53,10 +54,14 @@ pub fn find(node_count: Size, links: [Link], start: Int) -> Routes {
       invariant distance.count(far => far == unreached) + queue.size == left
 
       arc = arcs.list[at]
-      if distance[arc.target] != unreached { continue }
-      distance[arc.target] = distance[node] + 1
-      last_link[arc.target] = arc.link
-      queue.push(arc.target)
+      if distance[arc.target] == unreached {
+        distance[arc.target] = distance[node] + 1
+        last_link[arc.target] = arc.link
+        queue.push(arc.target)
+      } else if distance[arc.target] == distance[node] + 1
+          and node < links[last_link[arc.target]].other_end(arc.target) {
+        last_link[arc.target] = arc.link
+      }
     }
 
     position += 1

@@ -4,3 +4,8 @@ test "each route goes the short way round a ring, and a loop leads nowhere" {
   expect routes.distance == [0, 1, 2, 2, 1, unreached]
   expect routes.last_link[1..5] == [0, 1, 3, 4]
 }
+
+test "of two routes that tie, the one from the lower node is kept" {
+  ends = [(0, 2), (0, 1), (2, 3), (1, 3), (3, 1)]
+  expect find(4, ends.map(((from, to)) => Link { from, to, capacity: 0 }), 0).last_link[3] == 3
+}
