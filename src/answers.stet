@@ -3,7 +3,7 @@
 import ./drafts { Draft, flagged_cost, is_enough }
 import ./goals { Goal, needs_border }
 import ./graphs { Graph, total_cost }
-import ./pieces { Pieces, are_pieces_of, cuts_only }
+import ./pieces { Pieces, are_pieces_of }
 import ./restoring { is_finished }
 import ./rules {
   are_in_order, cost_of, cuts, has_connected_pieces, is_minimal, is_solution, lists_cut,

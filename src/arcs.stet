@@ -53,7 +53,6 @@ pub fn Arcs.new(node_count: Size, links: [Link]) -> Arcs {
   spec var from_at = List<Int>()
   spec var to_at = List<Int>()
   for index, link in links {
-    invariant next.size == first.size and list.size == first[node_count]
     invariant every node in 0..node_count {
       next[node] == first[node] + degree(links[..index], node)
     }
@@ -76,9 +75,8 @@ pub fn Arcs.new(node_count: Size, links: [Link]) -> Arcs {
 
     spec from_at = from_at + [next[link.from]]
     spec to_at = to_at + [next[link.to]]
-    proof { degree_grows(links, index) }
+    proof degree_grows(links, index)
     if link.from == link.to { continue }
-    prove next[link.from] < first[link.from + 1] and next[link.to] < first[link.to + 1]
     list[next[link.from]] = Arc { link: index, target: link.to }
     list[next[link.to]] = Arc { link: index, target: link.from }
     next[link.from] += 1
@@ -98,10 +96,8 @@ fn first_arcs(node_count: Size, links: [Link]) -> List<Int> {
   var first = List.filled(node_count + 1, 0)
   for index, link in links {
     invariant first.size == node_count + 1 and first.sum() <= 2 * index
-    invariant every count in first { 0 <= count <= index }
     invariant every node in 0..node_count { first[node + 1] == degree(links[..index], node) }
 
-    proof { degree_grows(links, index) }
     if link.from == link.to { continue }
     first[link.from + 1] += 1
     first[link.to + 1] += 1
@@ -116,7 +112,6 @@ fn first_arcs(node_count: Size, links: [Link]) -> List<Int> {
       every done in 0..later + 1 { 0 <= first[done] <= first[later] }
     }
 
-    prove counts[..node + 2].sum() <= counts.sum()
     first[node + 1] += first[node]
   }
 

@@ -3,10 +3,10 @@
 import ./flows { Link, leads }
 import ./goals { Goal }
 import ./graphs { Graph }
-import ./pieces { Pieces, cuts_only }
+import ./pieces { Pieces }
 import ./rules {
-  are_apart, is_chain, is_shortest_chain, is_blocking_chain, is_first_blocked, is_solution,
-  names_only_nodes, parts_all_before, spares_uncuttable,
+  are_apart, is_blocking_chain, is_chain, is_first_blocked, is_shortest_chain, is_solution,
+  names_only_nodes, spares_uncuttable,
 }
 import ./routes { are_close }
 
@@ -37,13 +37,6 @@ pub fn find_clusters(graph: Graph, goal: Goal) -> Pieces fails Inseparable {
   if goal.joined_pair(clusters.piece_of) is some((a, b)) {
     chain = shortest_chain(graph, a, b)
     if not chain.joins(graph, a, b) { panic("a chain's uncuttable edges join its two ends") }
-    prove spares_uncuttable(clusters.piece_of, graph)
-      and parts_all_before(
-        clusters.piece_of,
-        goal,
-        chain.nodes[0],
-        chain.nodes[chain.nodes.size - 1],
-      )
     fail chain
   }
 

@@ -6,7 +6,7 @@
 
 part proofs/flows
 
-import ./graphs { Edge, Graph, max_total_cost, total_cost }
+import ./graphs { Edge, Graph, max_total_cost }
 import ./pieces { Pieces }
 import ./rules { are_apart, cost_of, cuts }
 
@@ -77,13 +77,6 @@ pub spec fn are_narrowed(links: [Link], before: [Link]) -> Bool {
       and link.to == before[index].to
       and link.capacity <= before[index].capacity
   }
-}
-
-pub proof fn narrowing_lowers_cut(rival: [Int], links: [Link], before: [Link]) {
-  require are_narrowed(links, before)
-  claim cut_capacity(rival, links) <= cut_capacity(rival, before)
-
-  if links.size > 0 { narrowing_lowers_cut(rival, links[1..], before[1..]) }
 }
 
 // Whether each of these links stands for the edge at the same position.
@@ -291,7 +284,6 @@ pub fn Flow.send(edit self, path: [Int], nodes: ProofOnly<List<Int>>, amount: In
 
   // The total can't overflow, since it all crosses the cut that leaves each node by itself.
   spec alone = range_list(0, @is_terminal.size)
-  prove shuts_out_sinks(alone, @source, @sinks, @is_terminal)
   proof outflow_fits(alone, @source, @links, @carried)
   @total += amount
 }

@@ -38,7 +38,6 @@ pub fn Forest.find_root(edit self, start: Int) -> Int {
 
   var node = start
   while @parents[node] != node {
-    invariant 0 <= node < @parents.size and @roots[node] == @roots[start]
     decreases @depths.of[node]
 
     grandparent = @parents[@parents[node]]

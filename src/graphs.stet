@@ -75,8 +75,6 @@ pub fn Graph.new(node_count: Size, take edges: List<Edge>) -> Graph fails Invali
 
   var total = 0
   for index, edge in edges {
-    invariant total == total_cost(edges[..index]) and are_valid(edges[..index], node_count)
-
     if not (0 <= edge.from < node_count and 0 <= edge.to < node_count) { fail :unknown_end(index) }
     cost = edge.cost else continue
     if cost < 0 { fail :negative_cost(index) }

@@ -5,12 +5,12 @@ part proofs/isolating
 
 import ./chains { are_clusters }
 import ./drafts { Draft, flagged_cost, flags_only_cuttable, has_cut, is_enough, parts }
-import ./flows { Flow, Link, are_links_of, border_capacity, cut_capacity, total_capacity }
+import ./flows { Flow, Link, border_capacity, cut_capacity, total_capacity }
 import ./goals { Goal }
 import ./graphs { Graph, max_total_cost }
 import ./min_cuts { Cut, Search }
 import ./pieces { Pieces }
-import ./rules { are_apart, is_forbidden, is_lower_bound, is_solution, is_within_ratio, meets }
+import ./rules { are_apart, is_lower_bound, is_within_ratio, meets }
 
 // Finds the cheapest cut between each terminal and all the others, and combines them. The costliest
 // is left out, since the others already isolate its terminal.
@@ -129,10 +129,6 @@ fn combine(
 
   var is_cut = List.filled(graph.edges.size, false)
   for at, cut in cuts {
-    invariant flags_only_cuttable(is_cut, graph)
-    invariant every done in 0..at { done == left_out or has_cut(is_cut, cuts[done]) }
-    invariant flagged_cost(is_cut, graph.edges) <= total_without(costs[..at], left_out)
-
     if at == left_out { continue }
     spec before = is_cut
     drafts.add_cut(edit is_cut, cut)

@@ -84,7 +84,6 @@ pub fn Search.min_cut(edit self, edit flow: Flow) -> Cut {
   claim terminates
 
   loop {
-    invariant flow.has_same_setup(old flow) and @suits(flow)
     decreases max_total_cost - flow.total
 
     match @find_levels(flow) {
@@ -115,7 +114,6 @@ fn Search.find_levels(edit self, flow: Flow) -> Outcome {
   @start_waves(flow)
   loop {
     invariant @is_searching(flow) and @is_at_rest(flow, :source) and @is_at_rest(flow, :sink)
-    invariant @is_connected(flow, :source) and @is_connected(flow, :sink)
     decreases 2 * Size.largest() - @from_source.depth - @from_sink.depth
 
     is_sink_cheaper = flow.sinks is :node(_) and @from_sink.front_arcs < @from_source.front_arcs
@@ -175,7 +173,6 @@ fn Search.reach(edit self, side: Side, node: Int, level: Int) {
   claim never panics
   claim terminates
 
-  proof reaching_adds_arcs(@arcs, @level, node, level, @level.size)
   @level[node] = level
   @next_arc[node] = @arcs.first[node]
   arc_count = @arcs.first[node + 1] - @arcs.first[node]

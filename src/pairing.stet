@@ -2,7 +2,7 @@
 
 import ./chains { are_clusters }
 import ./drafts { Draft, flagged_cost, flags_only_cuttable, is_enough, parts }
-import ./flows { Flow, Link, are_narrowed, border_capacity, cut_capacity }
+import ./flows { Flow, Link, are_narrowed, cut_capacity }
 import ./goals { Goal }
 import ./graphs { Graph, total_cost }
 import ./min_cuts { Search }
@@ -72,16 +72,6 @@ proof fn flow_fits_whole_graph(flow: Flow, pair: (Int, Int), clusters: Pieces, l
   require are_narrowed(flow.links, links), flow.source == clusters.leader_of(pair.0)
   require flow.sinks is :node(sink) and sink == clusters.leader_of(pair.1)
   claim costs_at_least(pair, flow.total, clusters, links)
-
-  prove every rival: List<Int> {
-    if are_apart(rival, flow.source, clusters.leader_of(pair.1)) {
-      flow.total <= cut_capacity(rival, links)
-    }
-  } by {
-    flows.fits_through_border(flow, rival)
-    prove border_capacity(rival, flow.source, flow.links) <= cut_capacity(rival, flow.links)
-    flows.narrowing_lowers_cut(rival, flow.links, links)
-  }
 }
 
 // Routes as much as possible for each pair, in the capacity that the earlier ones have left, and

@@ -63,12 +63,8 @@ fn join_uncut(graph: Graph, is_cut: [Bool]) -> Forest {
 
   var forest = Forest(graph.node_count)
   for index, edge in graph.edges {
-    invariant forest.roots.size == graph.node_count
-    invariant every node, root in forest.roots { root <= node }
+    // Each uncut edge so far has both of its ends in one tree.
     invariant every at in 0..index { is_cut[at] or not cuts(forest.roots, graph.edges[at]) }
-    invariant every rival: List<Int> {
-      if cuts_only(rival, graph, is_cut) { stays_with_roots(rival, forest.roots) }
-    }
 
     if is_cut[index] { continue }
     a = forest.find_root(edge.from)
@@ -89,9 +85,6 @@ pub fn Pieces.members(self) -> List<List<Int>> {
   for node, piece in @piece_of {
     invariant members.size == @first_nodes.size and lists_members(members, @piece_of[..node])
     invariant every nodes in members { is_rising(nodes) }
-    invariant every its_piece, first in @first_nodes {
-      if first < node { members[its_piece].get(0) == first } else { members[its_piece].size == 0 }
-    }
 
     members[piece].push(node)
   }

@@ -8,8 +8,8 @@ import ./goals { Goal, needs_border }
 import ./graphs { Edge, Graph, total_cost }
 import ./pieces { Pieces, are_pieces_of, cuts_only }
 import ./rules {
-  are_apart, cuts, cuts_within, has_connected_pieces, is_forbidden, is_solution, keeps_whole, meets,
-  names_only_nodes, names_only_nodes_below, spares_uncuttable,
+  cuts, cuts_within, has_connected_pieces, is_solution, meets, names_only_nodes,
+  names_only_nodes_below, spares_uncuttable,
 }
 
 // Whether the flagged edges are those between these pieces, which meet the goal and can't be
@@ -41,12 +41,6 @@ pub fn restore(graph: Graph, goal: Goal, is_cut: [Bool]) -> List<Bool> {
   claim terminates
 
   start = pieces.find(graph, is_cut)
-  prove every a in 0..graph.node_count {
-    every b in 0..graph.node_count {
-      if is_forbidden(goal, a, b) { are_apart(start.piece_of, a, b) }
-    }
-  }
-
   merged = merge_pieces(graph, goal, start)
   stays_cut = graph.edges.map(edge => merged[edge.from] != merged[edge.to])
   prove every labels: List<Int> {
@@ -162,7 +156,6 @@ fn borders_by_cost(graph: Graph, start: Pieces) -> List<(Int, Int)> {
       if cuts(start.piece_of, done) { costs.has(border_at(start, done)) }
     }
 
-    prove total_cost(graph.edges[..index + 1]) <= total_cost(graph.edges)
     a = start.piece_of[edge.from]
     b = start.piece_of[edge.to]
     if a == b { continue }

@@ -55,6 +55,4 @@ proof fn leaving_out_the_most(costs: [Int], left_out: Int, cost: Int, bound: Int
   claim is_within_ratio(cost, bound, costs.size)
 
   prove costs.sum() <= costs[left_out] * costs.size
-  prove cost * costs.size <= (costs.sum() - costs[left_out]) * costs.size
-  prove (costs.size - 1) * costs.sum() <= (costs.size - 1) * (2 * bound)
 }

@@ -75,14 +75,6 @@ spec fn reached_arcs(arcs: Arcs, level: [Int], end: Int) -> Int {
     + if level.get(end - 1) == unreached { 0 } else { arcs.count_at(end - 1) }
 }
 
-proof fn reaching_adds_arcs(arcs: Arcs, level: [Int], node: Int, to: Int, end: Int) {
-  require 0 <= node < level.size, level[node] == unreached, to != unreached
-  claim reached_arcs(arcs, level.with_item_at(node, to), end)
-    == reached_arcs(arcs, level, end) + if node < end { arcs.count_at(node) } else { 0 }
-
-  if end > 0 { reaching_adds_arcs(arcs, level, node, to, end - 1) }
-}
-
 // Whether `front_arcs` is too small to overflow, and is 0 just if the nodes from `start` on have no
 // arcs. Its exact value only matters for speed.
 spec fn Search.counts_arcs(self, side: Side, start: Int) -> Bool {

@@ -19,16 +19,6 @@ spec fn are_marks_of(marks: [Set<Int>], goal: Goal, labels: [Int]) -> Bool {
 proof fn shared_marks_are_conflicts(marks: [Set<Int>], goal: Goal, labels: [Int], p: Int, q: Int) {
   require are_marks_of(marks, goal, labels), 0 <= p < marks.size, 0 <= q < marks.size
   claim p == q or needs_border(goal, labels, p, q) == any mark in marks[p] { marks[q].has(mark) }
-
-  if goal is :pairs(pairs) {
-    prove every mark, pair in pairs {
-      marks[p].has(mark) == (labels.get(pair.0) == p or labels.get(pair.1) == p)
-        and marks[q].has(mark) == (labels.get(pair.0) == q or labels.get(pair.1) == q)
-    }
-  } else {
-    prove marks[p].has(0) == has_mark(goal, labels, p, 0)
-      and marks[q].has(0) == has_mark(goal, labels, q, 0)
-  }
 }
 
 spec fn are_neighbors(labels: [Int], graph: Graph, p: Int, q: Int) -> Bool {
@@ -95,5 +85,4 @@ proof fn numbering_is_ignored(
   claim is_finished(other, graph, goal, is_cut)
 
   prove cuts_only(labels, graph, is_cut) and cuts_within(other, labels, graph)
-  prove keeps_whole(labels, other) and keeps_whole(other, labels)
 }
