@@ -11,13 +11,14 @@
 1. No two nodes that I asked to keep apart can still reach each other.
 2. Nothing is cut needlessly: putting back any one cut edge would reconnect such a pair.
 3. An uncuttable edge is never cut.
-4. A valid request is refused only when uncuttable edges join such a pair, and I'm shown that chain.
+4. A valid request gets an answer unless uncuttable edges join such a pair, and then I'm shown that chain.
 5. No answer at all costs less than the lower bound.
 6. When all terminals are parted, I pay at most twice the best.
 7. The cut, its cost and the pieces describe the same answer.
 
 ## Other rules that a user would notice
 - Loops, parallel edges and edges that cost 0 are allowed. A needless edge is restored even if it's free.
+- A graph with several faults is refused for the first, in the order of its edges.
 - A terminal that's listed twice counts once. Fewer than two terminals, or no pairs, give an empty cut.
 - A node that's paired with itself is refused as `Inseparable`, with a chain of that one node.
 - If several pairs can't be parted, the first to turn up in the list is shown, by its shortest chain.

@@ -57,26 +57,33 @@ test/large.stet, on one core.
 A long cut through a mesh is the slowest. Parting two opposite sides of a grid takes 0.1 s at 100
 by 100, and a minute at 500 by 500.
 
-## What's proved, checked and tested
-**Proved,** for every call that returns an answer:
-- No answer costs less than `lower_bound`. The bound is made of flows, whose paths are checked as
-  they're added.
-- `cut` is exactly the edges between different pieces, and `cost` is their total. `pieces` lists each
-  node in the piece that `piece_of` gives, and in no other.
+## What's proved and what's tested
+**Proved,** for every input:
+- `Graph` accepts exactly the valid graphs. If it names an edge, that's the first one at fault.
+- `Graph`, `separate_terminals` and `separate_pairs` always finish, and never panic.
+- `UnknownNode` comes exactly when you name a node that isn't in the graph, and holds such a node.
+- Any other request gets an answer if it has one. If it has none, it gets `Inseparable`, with a
+  shortest chain of uncuttable edges between the first pair that can't be parted.
 
-It's also proved that `UnknownNode` comes exactly when you name a node that isn't in the graph.
-
-**Checked on every call.** It's proved that whatever passes the checks follows these rules, so a bug
-in the search would cause a panic and not a wrong answer:
-- No forbidden pair remains connected, and each piece is connected.
+**Proved,** of every answer:
+- No forbidden pair remains connected, and no uncuttable edge is cut.
 - Restoring any one cut edge would reconnect a forbidden pair.
-- No uncuttable edge is cut.
-- The chain in an `Inseparable` is real, so that request has no answer.
-- Parting all terminals costs at most twice `lower_bound`, and so at most twice the best.
+- No answer costs less than `lower_bound`.
+- Parting k different terminals costs at most 2 - 2/k times `lower_bound`, and so at most twice the
+  best. Parting k pairs costs at most k times `lower_bound`. With two terminals or one pair, the
+  answer is the best.
+- `cut` is exactly the edges between different pieces, in rising order, and `cost` is their total.
+- Each piece is connected. `pieces` lists each node once, in the piece that `piece_of` gives. It's in
+  order, and has no empty piece.
 
-**Only tested,** mostly against a search of every cut in small random graphs:
-- Calls finish, and the checks pass.
-- `Graph` accepts every valid graph.
-- With two terminals or one pair, the answer is the best. With k terminals it costs at most 2 - 2/k
-  times the bound, and with k pairs at most k times the bound.
-- `pieces` is in order, with no repeats and no empty piece.
+The proofs assume that memory doesn't run out, and that Stet's standard library does what it says.
+They don't limit how long a call takes. Each call still checks its flows, its cut and any chain as it
+runs, and it's proved that those checks pass.
+
+**Only tested:**
+- Where restoring one border would rule out another, the costlier is restored.
+- Anything better than the ratios above, such as that pairs which don't compete add up in the bound.
+- `max_saving()`, and the wording of the failures.
+
+The tests also try the rules on random graphs of up to 80 nodes, against a slow model. For those of
+up to 12 nodes, it searches for the best answer too. Speed is only measured.

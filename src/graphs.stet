@@ -53,7 +53,7 @@ pub fn Graph.new(node_count: Size, take edges: List<Edge>) -> Graph fails Invali
 
   claim succeeds == are_valid(old edges, node_count)
 
-  // A refusal names the first fault.
+  // An edge that's named is the first one at fault.
   claim if fails :unknown_end(at) {
     (old edges).get(at) is some(edge)
       and not has_known_ends(edge, node_count)
