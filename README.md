@@ -2,7 +2,8 @@
 Removes a light set of edges from an undirected graph, so that chosen nodes can no longer reach each
 other. You get the cut, the pieces that are left, and a cost that no answer can beat.
 
-Add it to your project with `stet add PATH_TO_THIS_FOLDER graphs/multicut`.
+Add it to your project with `stet add PATH_TO_THIS_FOLDER graphs/multicut`. Your first `stet prove`
+then takes about 15 s longer, since it proves some of the package's claims again.
 
 ```stet
 import graphs/multicut { Edge, Graph, Inseparable }

@@ -12,8 +12,8 @@ import ./src/graphs
 import ./src/isolating
 import ./src/pairing
 import ./src/rules {
-  can_be_met, cost_of, is_blocking_chain, is_first_blocked, is_lower_bound, is_minimal,
-  is_shortest_chain, is_solution, is_unknown, is_within_ratio, names_only_nodes,
+  can_be_met, cost_of, distinct_count, is_blocking_chain, is_first_blocked, is_lower_bound,
+  is_minimal, is_shortest_chain, is_solution, is_unknown, is_within_ratio, names_only_nodes,
 }
 
 pub type Edge = graphs.Edge
@@ -45,11 +45,11 @@ pub fn separate_terminals(graph: Graph, terminals: [Int]) -> Separation
 
   claim if succeeds { result.cost <= 2 * result.lower_bound }
   claim if succeeds {
-    is_within_ratio(result.cost, result.lower_bound, Set.of(terminals).size)
+    is_within_ratio(result.cost, result.lower_bound, distinct_count(terminals))
   }
 
   // With two terminals, the answer is the best.
-  claim if succeeds and Set.of(terminals).size == 2 { result.cost == result.lower_bound }
+  claim if succeeds and distinct_count(terminals) == 2 { result.cost == result.lower_bound }
   claim if succeeds {
     every rival: List<Int> {
       if is_solution(rival, graph, wanted) { result.cost <= 2 * cost_of(rival, graph.edges) }

@@ -110,11 +110,14 @@ pub spec fn Flow.has_same_setup(self, other: Flow) -> Bool {
 }
 
 // A flow is no larger than any cut around its source.
-pub proof fn fits_through_border(flow: Flow, rival: List<Int>) {
-  require shuts_out_sinks(rival, flow.source, flow.sinks, flow.is_terminal)
-  claim flow.total <= border_capacity(rival, flow.source, flow.links)
-
-  outflow_fits(rival, flow.source, flow.links, flow.carried)
+pub proof fn fits_through_borders(flow: Flow) {
+  claim every rival: List<Int> {
+    if shuts_out_sinks(rival, flow.source, flow.sinks, flow.is_terminal) {
+      flow.total <= border_capacity(rival, flow.source, flow.links)
+    }
+  } by {
+    outflow_fits(rival, flow.source, flow.links, flow.carried)
+  }
 }
 
 // Whether the source and any one sink are different nodes of the graph.

@@ -10,7 +10,7 @@ import ./goals { Goal }
 import ./graphs { Graph, max_total_cost }
 import ./min_cuts { Cut, Search }
 import ./pieces { Pieces }
-import ./rules { are_apart, is_lower_bound, is_within_ratio, meets }
+import ./rules { are_apart, distinct_count, is_lower_bound, is_within_ratio, meets }
 
 // Finds the cheapest cut between each terminal and all the others, and combines them. The costliest
 // is left out, since the others already isolate its terminal.
@@ -25,7 +25,7 @@ pub fn isolate_terminals(graph: Graph, clusters: Pieces, terminals: [Int]) -> Dr
   claim is_within_ratio(
     flagged_cost(result.is_cut, graph.edges),
     result.lower_bound,
-    Set.of(terminals).size,
+    distinct_count(terminals),
   )
   claim never panics
   claim terminates
@@ -58,7 +58,7 @@ pub fn isolate_terminals(graph: Graph, clusters: Pieces, terminals: [Int]) -> Dr
           <= borders_capacity(rival, sources[..at + 1], start.links)
       }
     } by {
-      flows.fits_through_border(flow, rival)
+      flows.fits_through_borders(flow)
       one_more_border(rival, sources, at, start.links)
     }
   }
@@ -140,7 +140,7 @@ fn combine(
 
 fn distinct_leaders(clusters: Pieces, terminals: [Int]) -> List<Int> {
   proved require every terminal in terminals { 0 <= terminal < clusters.piece_of.size }
-  claim result.size == Set.of(terminals).size
+  claim result.size == distinct_count(terminals)
   claim every terminal in terminals { result.has(clusters.leader_of(terminal)) }
   claim every leader in result { 0 <= leader < clusters.piece_of.size }
   claim every rival: List<Int> {
@@ -152,5 +152,13 @@ fn distinct_leaders(clusters: Pieces, terminals: [Int]) -> List<Int> {
   claim never panics
   claim terminates
 
-  Set.of(terminals).keys().map(terminal => clusters.leader(terminal))
+  var distinct = Set<Int>()
+  for at, terminal in terminals {
+    invariant distinct.size == distinct_count(terminals[..at])
+    invariant every node: Int { distinct.has(node) == terminals[..at].has(node) }
+
+    distinct.add(terminal)
+  }
+
+  distinct.keys().map(terminal => clusters.leader(terminal))
 }

@@ -90,6 +90,14 @@ pub spec fn is_lower_bound(bound: Int, graph: Graph, goal: Goal) -> Bool {
   }
 }
 
+// A claim can't use `Set.of(nodes).size` for this, or it isn't proved in a program that imports
+// the package.
+pub spec fn distinct_count(nodes: [Int]) -> Int {
+  last = nodes.last() else return 0
+  earlier = nodes[..nodes.size - 1]
+  distinct_count(earlier) + Int(not earlier.has(last))
+}
+
 // Whether a cost is at most twice the bound, and for k terminals at most 2 - 2/k times it.
 pub spec fn is_within_ratio(cost: Int, bound: Int, terminal_count: Int) -> Bool {
   cost <= 2 * bound and cost * terminal_count <= 2 * (terminal_count - 1) * bound
