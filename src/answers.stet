@@ -55,6 +55,7 @@ pub fn finish(graph: Graph, goal: Goal, draft: Draft) -> Separation {
     cost += (edge.cost else panic("an uncuttable edge is never cut"))
   }
 
+  // Restoring only takes edges out of the draft.
   proof drafts.fewer_edges_cost_less(left.piece_of, draft.is_cut, graph.edges)
   Separation {
     cut,

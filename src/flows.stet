@@ -116,6 +116,7 @@ pub proof fn fits_through_borders(flow: Flow) {
       flow.total <= border_capacity(rival, flow.source, flow.links)
     }
   } by {
+    // The total is what leaves the source's piece, and no link carries more than its capacity.
     outflow_fits(rival, flow.source, flow.links, flow.carried)
   }
 }
