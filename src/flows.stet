@@ -221,6 +221,8 @@ fn Flow.clear(edit self) {
 
 pub fn Flow.is_sink(self, node: Int) -> Bool { is_sink_of(node, @source, @sinks, @is_terminal) }
 
+pub fn Flow.is_end(self, node: Int) -> Bool { node == @source or @is_sink(node) }
+
 fn is_sink_of(node: Int, source: Int, sinks: Sinks, is_terminal: [Bool]) -> Bool {
   match sinks {
     :node(sink) => node == sink
@@ -290,6 +292,24 @@ pub fn Flow.send(edit self, path: [Int], nodes: ProofOnly<List<Int>>, amount: In
   spec alone = range_list(0, @is_terminal.size)
   proof outflow_fits(alone, @source, @links, @carried)
   @total += amount
+}
+
+// Puts another flow between the same ends in this one's place.
+pub fn Flow.replace(edit self, take carried: List<Int>, total: Int) {
+  proved require fits(carried, @links) and 0 <= total <= max_total_cost
+  proved require every rival: List<Int> {
+    if shuts_out_sinks(rival, @source, @sinks, @is_terminal) {
+      outflow(rival, @source, @links, carried) == total
+    }
+  }
+
+  claim @has_same_setup(old self) and @total == total
+  claim never panics
+  claim terminates
+
+  @carried = carried
+  @used = List.filled_by(@links.size, link => link)
+  @total = total
 }
 
 // Takes what the flow carries out of the links' capacities, so that later flows fit beside it.

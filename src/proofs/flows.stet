@@ -2,7 +2,7 @@
 
 part of flows
 
-spec fn fits(carried: [Int], links: [Link]) -> Bool {
+pub spec fn fits(carried: [Int], links: [Link]) -> Bool {
   carried.size == links.size
     and every index, amount in carried { amount.abs() <= links[index].capacity }
 }
@@ -14,7 +14,7 @@ spec fn leaving(rival: [Int], source: Int, link: Link, amount: Int) -> Int {
 }
 
 // What all of the links take out of the source's piece, less what they bring in.
-spec fn outflow(rival: [Int], source: Int, links: [Link], carried: [Int]) -> Int {
+pub spec fn outflow(rival: [Int], source: Int, links: [Link], carried: [Int]) -> Int {
   if links.size == 0 or carried.size == 0 { return 0 }
   outflow(rival, source, links[1..], carried[1..]) + leaving(rival, source, links[0], carried[0])
 }
