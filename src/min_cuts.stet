@@ -1,14 +1,24 @@
 // Finds minimum cuts by Dinic's algorithm. One Search serves for many cuts in the same graph, and
 // each of them only costs as much as the part of the graph that it looks at.
+//
+// That algorithm is slow where a flow needs many long paths. A flood is usually quick there, but
+// always goes over the whole graph, and has slow cases too. So if a search runs long, they take
+// turns.
 
 part proofs/filling, proofs/min_cuts, proofs/progress
 
 import ./arcs { Arc, Arcs }
+import ./floods
 import ./flows { Flow, Link, leads }
 import ./graphs { max_total_cost }
 import ./rules { are_apart }
 
 const unreached = 0
+
+// How long the search runs before a flood starts, and then between the flood's turns, in sweeps of
+// the whole graph. A search's turn takes about as long as a flood's.
+const head_start = 16
+const turn = 4
 
 // Where a breadth-first search starts.
 table Side | sign: Int {
@@ -83,17 +93,56 @@ pub fn Search.min_cut(edit self, edit flow: Flow) -> Cut {
   claim never panics
   claim terminates
 
+  sweep = @arcs.first.size + @arcs.list.size
+  if @try_min_cut(edit flow, head_start * sweep) is some(cut) { return cut }
+
+  var preflow = floods.start(flow, @arcs)
   loop {
+    invariant flow.has_same_setup(old flow) and @suits(flow) and preflow.suits(flow)
     decreases max_total_cost - flow.total
 
-    match @find_levels(flow) {
-      :met => @fill_shortest_paths(edit flow)
+    floods.advance(edit preflow, edit flow, @arcs)
+    if @try_min_cut(edit flow, turn * sweep) is some(cut) { return cut }
+  }
+}
+
+// Runs Dinic's algorithm, and returns none if it isn't finished after about this many steps.
+fn Search.try_min_cut(edit self, edit flow: Flow, steps: Int) -> Cut? {
+  proved require @suits(flow) and flow.has_ends() and steps > 0
+  claim flow.has_same_setup(old flow) and @suits(flow)
+  claim if result is some(cut) {
+    cut.sides.size == flow.is_terminal.size and flow.fills(cut.sides) and cut.is_border(flow.links)
+  } else {
+    flow.total > old flow.total
+  }
+
+  claim never panics
+  claim terminates
+
+  var budget = Budget { left: steps }
+  loop {
+    invariant flow.total >= old flow.total
+    decreases max_total_cost - flow.total
+
+    match @find_levels(flow, edit budget) {
+      :met => @fill_shortest_paths(edit flow, edit budget)
       :enclosed(side) => {
         proof enclosed_wave_is_a_min_cut(self, flow, side)
         return Cut { links: @border(side, proof_only(flow)), sides: proof_only(@sides(side)) }
       }
     }
+
+    if budget.left == 0 { return none }
   }
+}
+
+// How many more steps the search may take.
+type Budget { left: Int } where left >= 0
+
+fn Budget.spend(edit self, steps: Int) {
+  proved require steps >= 0
+
+  @left -= min(steps, @left)
 }
 
 // Either a path has room, or a wave has stopped short, and so holds one side of a minimum cut.
@@ -101,7 +150,7 @@ type Outcome = met | enclosed(Side)
 
 // Searches breadth first along links that have room. If there's one sink, it searches from both
 // ends, which in a well-connected graph reaches only a small share of the nodes.
-fn Search.find_levels(edit self, flow: Flow) -> Outcome {
+fn Search.find_levels(edit self, flow: Flow, edit budget: Budget) -> Outcome {
   proved require @suits(flow) and flow.has_ends()
   claim @is_searching(flow)
   claim @is_filling(flow)
@@ -119,6 +168,7 @@ fn Search.find_levels(edit self, flow: Flow) -> Outcome {
     is_sink_cheaper = flow.sinks is :node(_) and @from_sink.front_arcs < @from_source.front_arcs
     side: Side = if is_sink_cheaper { :sink } else { :source }
     if @wave(side).front_arcs == 0 { return :enclosed(side) }
+    budget.spend(@wave(side).front_arcs)
     if @advance(flow, side) { return :met }
   }
 }
@@ -288,9 +338,9 @@ fn Search.border(self, side: Side, flow: ProofOnly<Flow>) -> List<Int> {
 // The number of links in a shortest path, once the two sides have met.
 fn Search.path_size(self) -> Int { @from_source.depth + 1 + @from_sink.depth }
 
-// Sends flow along shortest paths until none of them has room. The search is depth first, with a
-// stack of its own, since a path may be as long as the graph is large.
-fn Search.fill_shortest_paths(edit self, edit flow: Flow) {
+// Sends flow along shortest paths until none of them has room, or the budget is spent. The search
+// is depth first, with a stack of its own, since a path may be as long as the graph is large.
+fn Search.fill_shortest_paths(edit self, edit flow: Flow, edit budget: Budget) {
   proved require @is_searching(flow) and @is_filling(flow) and flow.has_ends()
   proved require @is_connected(flow, :source) and @is_connected(flow, :sink) and @has_met(flow)
   claim flow.total > old flow.total
@@ -310,6 +360,8 @@ fn Search.fill_shortest_paths(edit self, edit flow: Flow) {
 
     if path.size == @path_size() {
       flow.send(path, proof_only(nodes), bottleneck(flow, path, proof_only(nodes)))
+      budget.spend(path.size)
+      if budget.left == 0 { return }
       path.clear()
       node = flow.source
       spec nodes = [node]

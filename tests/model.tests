@@ -35,6 +35,18 @@ pub fn random_mesh(edit rng: random.Rng, node_count: Size) -> Graph {
   Graph(node_count, edges)
 }
 
+// A costly chain, each of whose nodes has a light edge to one of the last two nodes. Its flows need
+// paths of so many lengths that a flood takes over from the search.
+pub fn random_fan(edit rng: random.Rng, node_count: Size) -> Graph {
+  var edges = List<Edge>()
+  for node in 1..node_count - 2 {
+    edges.push(Edge(node - 1, node, 100 + rng.below(200)))
+    edges.push(Edge(node, node_count - 1 - rng.below(2), rng.below(4)))
+  }
+
+  Graph(node_count, edges)
+}
+
 // For each node, the lowest node that it can still reach.
 fn lowest_reachable(graph: Graph, cut: [Int]) -> List<Int> {
   var lowest = List.filled_by(graph.node_count, node => node), has_changed = true

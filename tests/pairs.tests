@@ -93,3 +93,9 @@ test "meshes follow the rules, and the smaller ones agree with a search of every
     compare_with_model(graph, pairs.filter(((a, b)) => a != b))
   }
 }
+
+test "fans follow the rules" (seed: u32) {
+  var rng = random.new(seed)
+  graph = model.random_fan(edit rng, 80)
+  compare_with_model(graph, [(0, 79), (78, Int(rng.below(78))), (78, 79)])
+}

@@ -96,3 +96,8 @@ test "meshes follow the rules, and the smaller ones agree with a search of every
     compare_with_model(graph, terminals)
   }
 }
+
+test "fans follow the rules" (seed: u32) {
+  var rng = random.new(seed)
+  compare_with_model(model.random_fan(edit rng, 80), [Int(rng.below(78)), 78, 79])
+}
