@@ -60,7 +60,7 @@ by 100, and a minute at 500 by 500.
 
 ## What's proved and what's tested
 **Proved,** for every input:
-- `Graph` accepts exactly the valid graphs. If it names an edge, that's the first one at fault.
+- `Graph` accepts exactly the valid graphs. It refuses any other for the first edge that's at fault.
 - `Graph`, `separate_terminals` and `separate_pairs` always finish, and never panic.
 - `UnknownNode` comes exactly when you name a node that isn't in the graph, and holds such a node.
 - Any other request gets an answer if it has one. If it has none, it gets `Inseparable`, with a

@@ -53,7 +53,7 @@ pub fn Graph.new(node_count: Size, take edges: List<Edge>) -> Graph fails Invali
 
   claim succeeds == are_valid(old edges, node_count)
 
-  // An edge that's named is the first one at fault.
+  // The fault that's reported is the first one.
   claim if fails :unknown_end(at) {
     (old edges).get(at) is some(edge)
       and not has_known_ends(edge, node_count)
@@ -67,7 +67,9 @@ pub fn Graph.new(node_count: Size, take edges: List<Edge>) -> Graph fails Invali
   }
 
   claim if fails :costs_too_large {
-    any at in 0..(old edges).size { total_cost((old edges)[..at + 1]) >= 1 << 62 }
+    any at in 0..(old edges).size {
+      total_cost((old edges)[..at + 1]) >= 1 << 62 and are_valid((old edges)[..at], node_count)
+    }
   }
 
   claim never panics

@@ -36,6 +36,12 @@ test "the first edge that's at fault is the one that's named" {
   expect Graph(2, [Edge(0, 2, 1), Edge(0, 1, -1)]) fails :unknown_end(0)
 }
 
+test "costs that are too large are only reported if no earlier edge is at fault" {
+  (stray, huge) = (Edge(0, 2, 1), Edge(0, 1, 1 << 62))
+  expect Graph(2, [stray, huge]) fails :unknown_end(0)
+  expect Graph(2, [huge, stray]) fails :costs_too_large
+}
+
 expect "{InvalidGraph.unknown_end(3)}" == "edge 3 ends at a node that isn't in the graph"
 expect "{InvalidGraph.costs_too_large}" == "the costs add up to more than 4611686018427387903"
 expect "{InvalidGraph.negative_cost(3)}" == "edge 3 has a negative cost"
