@@ -69,7 +69,7 @@ by 100, and a minute at 500 by 500.
 **Proved,** of every answer:
 - No forbidden pair remains connected, and no uncuttable edge is cut.
 - Restoring any one cut edge would reconnect a forbidden pair.
-- No answer costs less than `lower_bound`.
+- No answer costs less than `lower_bound`, or saves more than `max_saving()`. Neither is negative.
 - Parting k different terminals costs at most 2 - 2/k times `lower_bound`, and so at most twice the
   best. Parting k pairs costs at most k times `lower_bound`. With two terminals or one pair, the
   answer is the best.
@@ -84,7 +84,8 @@ runs, and it's proved that those checks pass.
 **Only tested:**
 - Where restoring one border would rule out another, the costlier is restored.
 - Anything better than the ratios above, such as that pairs which don't compete add up in the bound.
-- `max_saving()`, and the wording of the failures.
+- That `Edge(…)` and `Edge.uncuttable(…)` fill in the edge that you asked for, and the wording of the
+  failures.
 
 The tests also try the rules on random graphs of up to 80 nodes, against a slow model. For those of
 up to 12 nodes, it searches for the best answer too. Speed is only measured.

@@ -43,6 +43,7 @@ pub fn separate_terminals(graph: Graph, terminals: [Int]) -> Separation
     result.is_consistent(graph) and is_lower_bound(result.lower_bound, graph, wanted)
   }
 
+  claim if succeeds { 0 <= result.lower_bound <= result.cost }
   claim if succeeds { result.cost <= 2 * result.lower_bound }
   claim if succeeds {
     is_within_ratio(result.cost, result.lower_bound, distinct_count(terminals))
@@ -89,6 +90,7 @@ pub fn separate_pairs(graph: Graph, pairs: [(Int, Int)]) -> Separation
     result.is_consistent(graph) and is_lower_bound(result.lower_bound, graph, wanted)
   }
 
+  claim if succeeds { 0 <= result.lower_bound <= result.cost }
   claim if succeeds { result.cost <= pairs.size * result.lower_bound }
 
   // With one pair, the answer is the best.

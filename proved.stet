@@ -1,10 +1,12 @@
-// What the package's claims mean for a caller, in terms of walks through the graph. This file is
-// only here for its proofs, and can't be imported.
+// What the package's claims mean for a caller. This file is only here for its proofs, and can't be
+// imported.
 
 import ./multicut { Separation }
 import ./src/goals { Goal }
 import ./src/graphs { Edge, Graph }
-import ./src/rules { are_apart, is_blocking_chain, is_forbidden, is_solution }
+import ./src/rules {
+  are_apart, cost_of, is_blocking_chain, is_forbidden, is_lower_bound, is_solution,
+}
 
 spec fn joins(edge: Edge, a: Int, b: Int) -> Bool {
   (edge.from == a and edge.to == b) or (edge.from == b and edge.to == a)
@@ -45,4 +47,12 @@ pub proof fn a_chain_rules_out_every_answer(
   if is_solution(rival, graph, goal) {
     prove every at in 0..nodes.size { not are_apart(rival, nodes[0], nodes[at]) }
   }
+}
+
+// No other answer saves more than `max_saving()`, and one that met the bound would save just that.
+pub proof fn no_answer_saves_more(graph: Graph, goal: Goal, answer: Separation, rival: List<Int>) {
+  require is_lower_bound(answer.lower_bound, graph, goal), 0 <= answer.lower_bound <= answer.cost
+  require is_solution(rival, graph, goal)
+  claim answer.cost - cost_of(rival, graph.edges) <= answer.max_saving()
+  claim answer.cost - answer.max_saving() == answer.lower_bound
 }
