@@ -83,7 +83,8 @@ runs, and it's proved that those checks pass.
 
 **Only tested:**
 - Where restoring one border would rule out another, the costlier is restored.
-- Anything better than the ratios above, such as that pairs which don't compete add up in the bound.
+- Anything better than the ratios above, such as that pairs which don't compete add up in the bound,
+  or that listing every pair of some nodes costs at most twice the best.
 - That `Edge(…)` and `Edge.uncuttable(…)` fill in the edge that you asked for, and the wording of the
   failures.
 

@@ -99,3 +99,15 @@ test "fans follow the rules" (seed: u32) {
   graph = model.random_fan(edit rng, 80)
   compare_with_model(graph, [(0, 79), (78, Int(rng.below(78))), (78, 79)])
 }
+
+// The terminals' bound stands in for the best cost, which is at least as much.
+test "listing every pair of some nodes, in any order, costs at most twice the best" (seed: u32) {
+  var rng = random.new(seed), pairs = List<(Int, Int)>()
+  graph = model.random_mesh(edit rng, 8 + rng.below(30))
+  terminals = Set.of(List.filled_by(3 + rng.below(6), _ => Int(rng.below(graph.node_count)))).keys()
+  for at, b in terminals { pairs.append(terminals[..at].map(a => (a, b))) }
+  rng.shuffle(edit pairs)
+
+  as_terminals = multicut.separate_terminals(graph, terminals) catch Inseparable(_) { return }
+  expect separate_pairs(graph, pairs).cost <= 2 * as_terminals.lower_bound
+}
