@@ -20,8 +20,6 @@ pub fn start(flow: Flow, arcs: Arcs) -> Preflow {
 
   var preflow = Preflow(flow)
   for at in arcs.first[flow.source]..arcs.first[flow.source + 1] {
-    invariant preflow.suits(flow)
-
     arc = arcs.list[at]
     preflow.push(arc.link, flow.source, arc.target, room(preflow, :to_sinks, arc.link, flow.source))
   }
@@ -58,9 +56,6 @@ fn drain(edit preflow: Preflow, flow: Flow, arcs: Arcs, direction: Direction) ->
   // For each node, the first arc that may still lead down, and the link that last brought it some.
   var next_arc = copy arcs.first, fed_by = List.filled(preflow.held.size, -1)
   for _ in 0..2 * (arcs.first.size + arcs.list.size) {
-    invariant preflow.suits(flow) and slope.heights.size == preflow.held.size
-    invariant 0 <= node < preflow.held.size and fed_by.size == preflow.held.size
-    invariant next_arc.size == arcs.first.size
     invariant every other, at in next_arc { at >= arcs.first[other] }
 
     if preflow.held[node] <= 0 or slope.heights[node] == stranded {
@@ -133,9 +128,6 @@ fn measure(preflow: Preflow, flow: Flow, arcs: Arcs, direction: Direction) -> Sl
 
   var slope = Slope(preflow.held.size), queue = List<Int>()
   for node in 0..preflow.held.size {
-    invariant slope.heights.size == preflow.held.size
-    invariant every placed in queue { slope.has_way_down(placed) }
-
     is_bottom = match direction {
       :to_sinks => flow.is_sink(node)
       :back_to_source => node == flow.source
@@ -147,14 +139,10 @@ fn measure(preflow: Preflow, flow: Flow, arcs: Arcs, direction: Direction) -> Sl
   }
 
   for position in 0..preflow.held.size {
-    invariant slope.heights.size == preflow.held.size
     invariant every placed in queue { slope.has_way_down(placed) }
 
     node = queue.get(position) else break
     for at in arcs.first[node]..arcs.first[node + 1] {
-      invariant slope.heights.size == preflow.held.size and slope.has_way_down(node)
-      invariant every placed in queue { slope.has_way_down(placed) }
-
       arc = arcs.list[at]
       if slope.heights[arc.target] != stranded or flow.is_end(arc.target) { continue }
       if room(preflow, direction, arc.link, arc.target) == 0 { continue }

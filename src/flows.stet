@@ -192,6 +192,7 @@ pub fn Flow.new(graph: Graph, clusters: Pieces, terminals: [Int]) -> Flow {
       cut_capacity(rival, links) == cost_of(rival, graph.edges)
     }
   } by {
+    // Such an answer cuts a link exactly if it cuts that link's edge.
     links_cost_as_edges(rival, links, graph.edges)
   }
 

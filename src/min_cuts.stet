@@ -98,7 +98,6 @@ pub fn Search.min_cut(edit self, edit flow: Flow) -> Cut {
 
   var preflow = floods.start(flow, @arcs)
   loop {
-    invariant flow.has_same_setup(old flow) and @suits(flow) and preflow.suits(flow)
     decreases max_total_cost - flow.total
 
     floods.advance(edit preflow, edit flow, @arcs)

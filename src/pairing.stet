@@ -54,6 +54,8 @@ pub fn cut_pairs(graph: Graph, clusters: Pieces, pairs: [(Int, Int)]) -> Draft {
   var fresh = Flow(graph, clusters, [])
   lower_bound = route_together(edit search, edit fresh, proof_only(graph), clusters, pairs, order)
   prove every index, cost in costs { order.has(index) and cost <= lower_bound }
+
+  // No one cut costs more than the bound, so k of them cost at most k times it.
   proof sum_bounds(costs, cost => cost, 0, lower_bound)
   Draft { is_cut, lower_bound }
 }
