@@ -3,7 +3,12 @@
 ## Open questions about the spec
 - **How good must the answer for listed pairs be?** SPEC.md promises "at most twice the best" only
   when all terminals are parted. For pairs, the package promises no more than a true lower bound,
-  and a cost of at most that bound times the number of pairs.
+  and a cost of at most that bound times the number of pairs. It can be nearly that bad: if 1,000
+  pairs each have an edge of their own that costs 2, and all share one that costs 3, it pays 2,000.
+  Cutting pairs that share a node together would do better there, but isn't "in turn".
+- **How large a request has to be quick?** SPEC.md doesn't say. README.md gives two kinds whose time
+  grows about as the square of their size. All of the terminals' cuts could be found in about log k
+  flows, and the long chains would need a flow algorithm with dynamic trees.
 - **May a cost be a fraction?** SPEC.md doesn't say. Costs are whole numbers, so that the bound is
   exact. Scale fractions first.
 
@@ -23,6 +28,8 @@
 - A node that's paired with itself is refused as `Inseparable`, with a chain of that one node.
 - If several pairs can't be parted, the first to turn up in the list is shown, by its shortest chain.
   Two terminals turn up as a pair with the later of them.
-- Where restoring one border between pieces would rule out another, the costlier is restored.
+- Borders between pieces are restored costliest first. Each is weighed once, before any is restored,
+  so with pairs, two light borders that have become one can lose to a border that's cheaper than both
+  together.
 - `cut` and each piece are in rising order, and the pieces are in the order of their lowest nodes.
 - The same input always gives the same answer.

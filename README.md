@@ -55,8 +55,12 @@ test/large.stet, on one core.
 | Random, 1 million nodes and 3 million edges | 3 s | 1.5 s | 0.4 s | 0.8 s |
 | Grid, 1,000 by 1,000 | 0.2 s | 0.1 s | 3.5 s | 50 s |
 
-A long cut through a mesh is the slowest. Parting two opposite sides of a grid takes 0.1 s at 100
-by 100, and a minute at 500 by 500.
+Parting two opposite sides of a 500 by 500 grid takes 9 s. Two kinds of request take time that grows
+about as the square of their size:
+- **Very many terminals or pairs,** since each flow may cross the whole graph. Parting half of the
+  leaves of a star of 40,000 nodes takes 1.5 s.
+- **Some graphs with very long chains.** Parting two costly chains of 20,000 nodes each, which light
+  edges join at random places, takes 8 s.
 
 ## What's proved and what's tested
 **Proved,** for every input:
@@ -82,11 +86,12 @@ They don't limit how long a call takes. Each call still checks its flows, its cu
 runs, and it's proved that those checks pass.
 
 **Only tested:**
-- Where restoring one border would rule out another, the costlier is restored.
+- Borders between pieces are restored costliest first.
 - Anything better than the ratios above, such as that pairs which don't compete add up in the bound,
   or that listing every pair of some nodes costs at most twice the best.
 - That `Edge(…)` and `Edge.uncuttable(…)` fill in the edge that you asked for, and the wording of the
   failures.
 
 The tests also try the rules on random graphs of up to 80 nodes, against a slow model. For those of
-up to 12 nodes, it searches for the best answer too. Speed is only measured.
+up to 12 nodes, it searches for the best answer too. Long, thin graphs of 60,000 nodes are tested to
+finish within a limit on steps. Other speeds are only measured.
