@@ -5,8 +5,8 @@ import ./goals { Goal }
 import ./graphs { Graph }
 import ./pieces { Pieces }
 import ./rules {
-  are_apart, is_blocking_chain, is_chain, is_first_blocked, is_shortest_chain, is_solution,
-  names_only_nodes, spares_uncuttable,
+  are_apart, is_blocking_chain, is_chain, is_chain_between, is_first_blocked, is_shortest_between,
+  is_shortest_chain, is_solution, names_only_nodes, parts_groups, spares_uncuttable,
 }
 import ./routes { are_close }
 
@@ -34,11 +34,7 @@ pub fn find_clusters(graph: Graph, goal: Goal) -> Pieces fails Inseparable {
   claim terminates
 
   clusters = pieces.find(graph, graph.edges.map(edge => edge.cost is not none))
-  if goal.joined_pair(clusters.piece_of) is some((a, b)) {
-    chain = shortest_chain(graph, a, b)
-    if not chain.joins(graph, a, b) { panic("a chain's uncuttable edges join its two ends") }
-    fail chain
-  }
+  if goal.joined_pair(clusters.piece_of) is some((a, b)) { fail shortest_chain(graph, [a], [b]) }
 
   clusters
 }
@@ -69,15 +65,15 @@ fn Inseparable.joins(self, graph: Graph, from: Int, to: Int) -> Bool {
   true
 }
 
-fn shortest_chain(graph: Graph, from: Int, to: Int) -> Inseparable {
-  proved require 0 <= from < graph.node_count and 0 <= to < graph.node_count
+// Returns a shortest chain from any node in `from` to any in `to`.
+fn shortest_chain(graph: Graph, from: [Int], to: [Int]) -> Inseparable {
+  proved require every node in from { 0 <= node < graph.node_count }
+  proved require every node in to { 0 <= node < graph.node_count }
   proved require every rival: List<Int> {
-    if spares_uncuttable(rival, graph) { not are_apart(rival, from, to) }
+    if spares_uncuttable(rival, graph) { not parts_groups(rival, from, to) }
   }
 
-  claim is_shortest_chain(result.nodes, result.edges, graph)
-    and result.nodes[0] == from
-    and result.nodes[result.edges.size] == to
+  claim is_shortest_between(result.nodes, result.edges, graph, from, to)
   claim never panics
   claim terminates
 
@@ -91,14 +87,16 @@ fn shortest_chain(graph: Graph, from: Int, to: Int) -> Inseparable {
   found = routes.find(graph.node_count, links, from)
   prove has_no_shortcut(found.distance, graph)
 
-  // `to` was reached, or else an answer could part the reached nodes from the rest.
+  // Some of `to` was reached, or else an answer could part the reached nodes from the rest.
   spec sides = found.distance.map(far => Int(far < 0))
-  prove spares_uncuttable(sides, graph) and not are_apart(sides, from, to)
+  prove spares_uncuttable(sides, graph) and not parts_groups(sides, from, to)
 
-  size = found.distance[to]
-  var nodes = List.filled(size + 1, to), edges = List.filled(size, 0)
+  reached = to.filter(node => found.distance[node] >= 0)
+  end = reached.min_by(node => found.distance[node]) else panic("a chain joins the two ends")
+  size = found.distance[end]
+  var nodes = List.filled(size + 1, end), edges = List.filled(size, 0)
   for at in reverse 0..size {
-    invariant found.distance.get(nodes[at]) == at and nodes[size] == to
+    invariant found.distance.get(nodes[at]) == at and nodes[size] == end
     invariant every step in at..size { leads(links, edges[step], nodes[step], nodes[step + 1]) }
 
     edges[at] = found.last_link[nodes[at + 1]]
@@ -107,17 +105,19 @@ fn shortest_chain(graph: Graph, from: Int, to: Int) -> Inseparable {
 
   prove every rival_nodes: List<Int> {
     every rival_edges: List<Int> {
-      if is_chain(rival_nodes, rival_edges, graph)
-          and rival_nodes[0] == from
-          and rival_nodes[rival_edges.size] == to {
-        size <= rival_edges.size
-      }
+      if is_chain_between(rival_nodes, rival_edges, graph, from, to) { size <= rival_edges.size }
     }
   } by {
     no_chain_is_shorter(found.distance, graph, rival_nodes, rival_edges)
   }
 
-  Inseparable { nodes, edges }
+  start = nodes[0]
+  chain = Inseparable { nodes, edges }
+  if not (from.has(start) and chain.joins(graph, start, end)) {
+    panic("a chain's uncuttable edges join its two ends")
+  }
+
+  chain
 }
 
 spec fn has_no_shortcut(distance: [Int], graph: Graph) -> Bool {

@@ -38,3 +38,10 @@ test "the check of a chain rejects a cuttable edge, a gap and a wrong end" {
   expect not Inseparable { nodes: [0, 1, 3], edges: [1, 3] }.joins(welded_ring(), 0, 3)
   expect not Inseparable { nodes: [0, 1], edges: [1] }.joins(welded_ring(), 0, 3)
 }
+
+test "a chain between two sets of nodes joins the two that are nearest" {
+  expect shortest_chain(welded_ring(), [5, 0, 1], [5, 3]) == Inseparable { nodes: [5], edges: [] }
+  expect shortest_chain(welded_ring(), [0, 1], [5, 3, 2])
+    == Inseparable { nodes: [1, 2], edges: [2] }
+  expect shortest_chain(welded_ring(), [0], [4, 1]) == Inseparable { nodes: [0, 4], edges: [4] }
+}

@@ -1,5 +1,5 @@
-// Finds the routes with the fewest links from one node, by a breadth-first search. The graph
-// library's search would do, but it doesn't claim to find a path wherever there is one.
+// Finds the routes with the fewest links from any of some nodes, by a breadth-first search. The
+// graph library's search would do, but it doesn't claim to find a path wherever there is one.
 
 import ./arcs { Arcs }
 import ./flows { Link, have_known_ends, leads }
@@ -10,15 +10,17 @@ const unreached = -1
 // link comes from the lowest node that it can.
 pub data Routes { distance: List<Int>, last_link: List<Int> }
 
-// Whether each reached node's last link comes from a node that's one nearer to the start.
-pub spec fn lead_back(distance: [Int], last_link: [Int], links: [Link], start: Int) -> Bool {
-  last_link.size == distance.size and distance.get(start) == 0 and every node, far in distance {
-    node == start
-      or far == unreached
-      or (far > 0 and any nearer in 0..distance.size {
-        leads(links, last_link[node], nearer, node) and distance[nearer] == far - 1
-      })
-  }
+// Whether each reached node's last link comes from a node that's one nearer to a start.
+pub spec fn lead_back(distance: [Int], last_link: [Int], links: [Link], starts: [Int]) -> Bool {
+  last_link.size == distance.size
+    and (every start in starts { distance.get(start) == 0 })
+    and every node, far in distance {
+      starts.has(node)
+        or far == unreached
+        or (far > 0 and any nearer in 0..distance.size {
+          leads(links, last_link[node], nearer, node) and distance[nearer] == far - 1
+        })
+    }
 }
 
 // Whether a link between these nodes would neither reach a new node nor shorten a route.
@@ -27,10 +29,11 @@ pub spec fn are_close(distance: [Int], a: Int, b: Int) -> Bool {
   (to_a < 0) == (to_b < 0) and (to_a - to_b).abs() <= 1
 }
 
-pub fn find(node_count: Size, links: [Link], start: Int) -> Routes {
-  proved require have_known_ends(links, node_count) and 0 <= start < node_count
+pub fn find(node_count: Size, links: [Link], starts: [Int]) -> Routes {
+  proved require have_known_ends(links, node_count)
+  proved require every start in starts { 0 <= start < node_count }
   claim result.distance.size == node_count
-    and lead_back(result.distance, result.last_link, links, start)
+    and lead_back(result.distance, result.last_link, links, starts)
   claim every far in result.distance { far <= Size.largest() }
   claim every link in links { are_close(result.distance, link.from, link.to) }
   claim never panics
@@ -38,17 +41,17 @@ pub fn find(node_count: Size, links: [Link], start: Int) -> Routes {
 
   arcs = Arcs(node_count, links)
   var distance = List.filled(node_count, unreached), last_link = List.filled(node_count, 0)
-  distance[start] = 0
-  var queue: List<Int> = [start], position = 0
+  for start in starts { distance[start] = 0 }
+  var queue = Set.of(starts).keys(), position = 0
   while position < queue.size {
-    invariant distance.size == node_count and lead_back(distance, last_link, links, start)
+    invariant distance.size == node_count and lead_back(distance, last_link, links, starts)
     invariant is_queue(queue, position, distance, arcs)
     decreases distance.count(far => far == unreached) + queue.size - position
 
     node = queue[position]
     spec left = distance.count(far => far == unreached) + queue.size
     for at in arcs.first[node]..arcs.first[node + 1] {
-      invariant distance.size == node_count and lead_back(distance, last_link, links, start)
+      invariant distance.size == node_count and lead_back(distance, last_link, links, starts)
       invariant is_queue(queue, position, distance, arcs) and queue.get(position) == node
       invariant has_followed(distance, arcs, node, at)
       invariant distance.count(far => far == unreached) + queue.size == left

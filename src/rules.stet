@@ -48,6 +48,12 @@ pub spec fn parts_pairs(labels: [Int], pairs: [(Int, Int)]) -> Bool {
   every pair in pairs { are_apart(labels, pair.0, pair.1) }
 }
 
+pub spec fn parts_groups(labels: [Int], first: [Int], second: [Int]) -> Bool {
+  every a in first {
+    every b in second { are_apart(labels, a, b) }
+  }
+}
+
 pub spec fn meets(labels: [Int], goal: Goal) -> Bool {
   match goal {
     :terminals(terminals) => parts_terminals(labels, terminals)
@@ -142,15 +148,35 @@ pub spec fn is_blocking_chain(nodes: [Int], edges: [Int], graph: Graph, goal: Go
 }
 
 pub spec fn is_shortest_chain(nodes: [Int], edges: [Int], graph: Graph) -> Bool {
-  is_chain(nodes, edges, graph) and every rival_nodes: List<Int> {
+  is_chain(nodes, edges, graph)
+    and is_shortest_between(nodes, edges, graph, [nodes[0]], [nodes[edges.size]])
+}
+
+// Whether this chain leads from a node in `from` to one in `to`, and no shorter chain does.
+pub spec fn is_shortest_between(
+  nodes: [Int],
+  edges: [Int],
+  graph: Graph,
+  from: [Int],
+  to: [Int],
+) -> Bool {
+  is_chain_between(nodes, edges, graph, from, to) and every rival_nodes: List<Int> {
     every rival_edges: List<Int> {
-      if is_chain(rival_nodes, rival_edges, graph)
-          and rival_nodes[0] == nodes[0]
-          and rival_nodes[rival_edges.size] == nodes[edges.size] {
+      if is_chain_between(rival_nodes, rival_edges, graph, from, to) {
         edges.size <= rival_edges.size
       }
     }
   }
+}
+
+pub spec fn is_chain_between(
+  nodes: [Int],
+  edges: [Int],
+  graph: Graph,
+  from: [Int],
+  to: [Int],
+) -> Bool {
+  is_chain(nodes, edges, graph) and from.has(nodes[0]) and to.has(nodes[edges.size])
 }
 
 pub spec fn is_chain(nodes: [Int], edges: [Int], graph: Graph) -> Bool {
