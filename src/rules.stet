@@ -5,6 +5,7 @@
 
 import ./goals { Goal }
 import ./graphs { Edge, Graph }
+import ./groupings { Grouping }
 
 pub spec fn are_apart(labels: [Int], a: Int, b: Int) -> Bool { labels.get(a) != labels.get(b) }
 
@@ -14,6 +15,30 @@ pub spec fn is_forbidden(goal: Goal, a: Int, b: Int) -> Bool {
   match goal {
     :terminals(terminals) => a != b and terminals.has(a) and terminals.has(b)
     :pairs(pairs) => pairs.has((a, b))
+  }
+}
+
+// Whether there are groups at these two positions, and they must be apart.
+pub spec fn must_part(grouping: Grouping, i: Int, j: Int) -> Bool {
+  0 <= i < grouping.groups.size
+    and 0 <= j < grouping.groups.size
+    and if grouping.pairs is some(pairs) { pairs.has((i, j)) } else { i != j }
+}
+
+pub spec fn has_only_nodes_below(groups: [List<Int>], count: Int) -> Bool {
+  every group in groups {
+    every node in group { 0 <= node < count }
+  }
+}
+
+pub spec fn pairs_only_groups(pairs: [(Int, Int)], group_count: Int) -> Bool {
+  every pair in pairs { 0 <= pair.0 < group_count and 0 <= pair.1 < group_count }
+}
+
+pub spec fn is_first_unknown_group(position: Int, pairs: [(Int, Int)], group_count: Int) -> Bool {
+  not 0 <= position < group_count and any at, pair in pairs {
+    pairs_only_groups(pairs[..at], group_count)
+      and position == if 0 <= pair.0 < group_count { pair.1 } else { pair.0 }
   }
 }
 
@@ -51,6 +76,34 @@ pub spec fn parts_pairs(labels: [Int], pairs: [(Int, Int)]) -> Bool {
 pub spec fn parts_groups(labels: [Int], first: [Int], second: [Int]) -> Bool {
   every a in first {
     every b in second { are_apart(labels, a, b) }
+  }
+}
+
+pub spec fn parts_grouping(labels: [Int], grouping: Grouping) -> Bool {
+  every i, first in grouping.groups {
+    every j, second in grouping.groups {
+      if must_part(grouping, i, j) { parts_groups(labels, first, second) }
+    }
+  }
+}
+
+// Whether `labels` parts every pair of groups that comes before (i, j): in the order listed, or for
+// all groups in the order (0, 1), (0, 2), (1, 2), (0, 3) and so on.
+pub spec fn parts_groups_before(labels: [Int], grouping: Grouping, i: Int, j: Int) -> Bool {
+  groups = grouping.groups
+  if grouping.pairs is some(pairs) {
+    return any at, pair in pairs {
+      pair == (i, j) and every earlier in pairs[..at] {
+        must_part(grouping, earlier.0, earlier.1)
+          and parts_groups(labels, groups[earlier.0], groups[earlier.1])
+      }
+    }
+  }
+
+  i < j and every a, first in groups {
+    every b, second in groups {
+      if a < b and (b < j or (b == j and a < i)) { parts_groups(labels, first, second) }
+    }
   }
 }
 

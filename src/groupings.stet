@@ -1,0 +1,68 @@
+// Groups of nodes, and which of them must be apart. Nothing here lists the pairs of nodes that they
+// imply, or every pair of groups, since there can be far too many.
+
+import ./rules {
+  are_apart, has_only_nodes_below, is_first_unknown_group, must_part, pairs_only_groups,
+  parts_grouping, parts_groups, parts_groups_before,
+}
+
+// A group is known by its position. If `pairs` is none, every group must be apart from every other.
+pub data Grouping { groups: List<List<Int>>, pairs: List<(Int, Int)>? }
+
+// A pair names a position that has no group.
+pub data UnknownGroup { position: Int }
+
+UnknownGroup is Shown {
+  fn text(self) -> Text { "there's no group {@position}" }
+}
+
+pub fn check_pairs(groups: [List<Int>], pairs: [(Int, Int)]) fails UnknownGroup {
+  claim succeeds == pairs_only_groups(pairs, groups.size)
+  claim if fails UnknownGroup(unknown) {
+    is_first_unknown_group(unknown.position, pairs, groups.size)
+  }
+
+  claim never panics
+  claim terminates
+
+  for (first, second) in pairs {
+    if not 0 <= first < groups.size { fail UnknownGroup { position: first } }
+    if not 0 <= second < groups.size { fail UnknownGroup { position: second } }
+  }
+}
+
+// Whether the groups have only nodes below `node_count`, and the pairs name only groups.
+pub spec fn Grouping.is_valid(self, node_count: Int) -> Bool {
+  has_only_nodes_below(@groups, node_count)
+    and if @pairs is some(pairs) { pairs_only_groups(pairs, @groups.size) } else { true }
+}
+
+// Returns the first two groups that must be apart but share a piece, if there are any.
+pub fn Grouping.joined_pair(self, piece_of: [Int]) -> (Int, Int)? {
+  proved require @is_valid(piece_of.size)
+  claim if result is none { parts_grouping(piece_of, self) }
+  claim if result is some((i, j)) {
+    must_part(self, i, j)
+      and not parts_groups(piece_of, @groups[i], @groups[j])
+      and parts_groups_before(piece_of, self, i, j)
+  }
+
+  claim never panics
+  claim terminates
+
+  pairs = @pairs else return joined_groups(@groups, piece_of)
+  held = @groups.map(group => Set.of(group.map(node => piece_of[node])))
+  pairs.first_where(((i, j)) => held[i].has_any(held[j]))
+}
+
+// Each group in turn is compared with all of the earlier ones, which share no piece.
+fn joined_groups(groups: [List<Int>], piece_of: [Int]) -> (Int, Int)? {
+  var group_in = Map<Int, Int>()
+  for later, group in groups {
+    met = group.filter_map(node => group_in.get(piece_of[node]))
+    if met.min() is some(earlier) { return (earlier, later) }
+    for node in group { group_in[piece_of[node]] = later }
+  }
+
+  none
+}
