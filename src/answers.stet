@@ -7,7 +7,7 @@ import ./pieces { Pieces, are_pieces_of }
 import ./restoring { is_finished }
 import ./rules {
   are_in_order, cost_of, cuts, has_connected_pieces, is_minimal, is_solution, lists_cut,
-  lists_members, meets, names_only_nodes,
+  lists_members, meets, names_only_groups, names_only_nodes,
 }
 
 pub data Separation {
@@ -36,7 +36,8 @@ pub spec fn Separation.is_consistent(self, graph: Graph) -> Bool {
 }
 
 pub fn finish(graph: Graph, goal: Goal, draft: Draft) -> Separation {
-  proved require names_only_nodes(goal, graph) and is_enough(draft.is_cut, graph, goal)
+  proved require names_only_nodes(goal, graph) and names_only_groups(goal)
+  proved require is_enough(draft.is_cut, graph, goal)
   claim is_solution(result.piece_of, graph, goal) and is_minimal(result.piece_of, graph, goal)
   claim result.is_consistent(graph) and result.lower_bound == draft.lower_bound
   claim 0 <= result.cost <= flagged_cost(draft.is_cut, graph.edges)
@@ -69,7 +70,8 @@ pub fn finish(graph: Graph, goal: Goal, draft: Draft) -> Separation {
 // Returns the pieces that a cut leaves, and panics unless it meets the goal and needs every edge.
 // The checks are proved to pass. They stay so that no answer rests on the search's proofs alone.
 fn checked_pieces(graph: Graph, goal: Goal, is_cut: [Bool]) -> Pieces {
-  proved require is_cut.size == graph.edges.size and names_only_nodes(goal, graph)
+  proved require is_cut.size == graph.edges.size
+  proved require names_only_nodes(goal, graph) and names_only_groups(goal)
   proved require every labels: List<Int> {
     if are_pieces_of(labels, graph, is_cut) { is_finished(labels, graph, goal, is_cut) }
   }
@@ -96,6 +98,6 @@ fn checked_pieces(graph: Graph, goal: Goal, is_cut: [Bool]) -> Pieces {
     if p != q { borders.push((p, q)) }
   }
 
-  if not goal.needs_borders(left.piece_of, borders) { panic("no edge of a cut can be restored") }
+  if not goal.needs_borders(left, borders) { panic("no edge of a cut can be restored") }
   left
 }

@@ -25,7 +25,7 @@ Inseparable is Shown {
 
 // Returns the clusters, or fails if one of them holds a forbidden pair.
 pub fn find_clusters(graph: Graph, goal: Goal) -> Pieces fails Inseparable {
-  proved require names_only_nodes(goal, graph)
+  proved require names_only_nodes(goal, graph) and goal is not :groups(_)
   claim if fails Inseparable(chain) { is_blocking_chain(chain.nodes, chain.edges, graph, goal) }
   claim if fails Inseparable(chain) { is_first_blocked(chain.nodes, graph, goal) }
   claim if fails Inseparable(chain) { is_shortest_chain(chain.nodes, chain.edges, graph) }

@@ -1,15 +1,19 @@
 // What a caller wants kept apart.
 
+import ./conflicts { Rivals }
 import ./graphs { Graph }
+import ./groupings { Grouping }
+import ./pieces { Pieces }
 import ./rules {
-  are_apart, is_forbidden, is_unknown, meets, names_only_nodes, names_only_nodes_below,
-  parts_all_before, parts_terminals,
+  are_apart, is_forbidden, is_unknown, lies_in, meets, must_part, names_only_groups,
+  names_only_nodes, names_only_nodes_below, parts_all_before, parts_terminals,
 }
 
-// Either every two different terminals are a forbidden pair, or the pairs are listed.
-pub type Goal = terminals(List<Int>) | pairs(List<(Int, Int)>)
+// The forbidden pairs are every two different terminals, or those that are listed, or a node from
+// each of two groups that must be apart.
+pub type Goal = terminals(List<Int>) | pairs(List<(Int, Int)>) | groups(Grouping)
 
-// A terminal, or one of a pair, isn't a node of the graph.
+// A terminal, one of a pair or a member of a group isn't a node of the graph.
 pub data UnknownNode { node: Int }
 
 UnknownNode is Shown {
@@ -28,6 +32,9 @@ pub fn Goal.check_nodes(self, graph: Graph) fails UnknownNode {
       check_node(graph, a)
       check_node(graph, b)
     }
+    :groups(grouping) => for group in grouping.groups {
+      for node in group { check_node(graph, node) }
+    }
   }
 }
 
@@ -35,12 +42,14 @@ fn check_node(graph: Graph, node: Int) fails UnknownNode {
   if not 0 <= node < graph.node_count { fail UnknownNode { node } }
 }
 
-// Returns the first forbidden pair whose nodes are in the same piece, if there is one.
+// Returns the first forbidden pair whose nodes are in the same piece, if there is one. For groups,
+// it returns their positions.
 pub fn Goal.joined_pair(self, piece_of: [Int]) -> (Int, Int)? {
-  proved require names_only_nodes_below(self, piece_of.size)
-  claim if result is some((a, b)) { is_forbidden(self, a, b) } else { meets(piece_of, self) }
-  claim if result is some((a, b)) {
-    not are_apart(piece_of, a, b) and parts_all_before(piece_of, self, a, b)
+  proved require names_only_nodes_below(self, piece_of.size) and names_only_groups(self)
+  claim (result is none) == meets(piece_of, self)
+  claim if result is some((a, b)) { parts_all_before(piece_of, self, a, b) }
+  claim if result is some((a, b)) and self is not :groups(_) {
+    is_forbidden(self, a, b) and not are_apart(piece_of, a, b)
   }
 
   claim never panics
@@ -49,6 +58,7 @@ pub fn Goal.joined_pair(self, piece_of: [Int]) -> (Int, Int)? {
   match self {
     :terminals(terminals) => joined_terminals(terminals, piece_of)
     :pairs(pairs) => pairs.first_where(((a, b)) => piece_of[a] == piece_of[b])
+    :groups(grouping) => grouping.joined_pair(piece_of)
   }
 }
 
@@ -80,12 +90,17 @@ fn joined_terminals(terminals: [Int], piece_of: [Int]) -> (Int, Int)? {
 }
 
 // Says whether each of these pairs of different pieces holds a forbidden pair between them.
-pub fn Goal.needs_borders(self, piece_of: [Int], borders: [(Int, Int)]) -> Bool {
-  proved require names_only_nodes_below(self, piece_of.size)
-  claim result == every border in borders { needs_border(self, piece_of, border.0, border.1) }
+pub fn Goal.needs_borders(self, left: Pieces, borders: [(Int, Int)]) -> Bool {
+  proved require names_only_nodes_below(self, left.piece_of.size) and names_only_groups(self)
+  proved require every border in borders {
+    0 <= border.0 < left.first_nodes.size and 0 <= border.1 < left.first_nodes.size
+  }
+
+  claim result == every border in borders { needs_border(self, left.piece_of, border.0, border.1) }
   claim never panics
   claim terminates
 
+  piece_of = left.piece_of
   match self {
     :terminals(terminals) => {
       held = Set.of(terminals.map(node => piece_of[node]))
@@ -94,6 +109,15 @@ pub fn Goal.needs_borders(self, piece_of: [Int], borders: [(Int, Int)]) -> Bool 
     :pairs(pairs) => {
       held = Set.of(pairs.map(((a, b)) => (piece_of[a], piece_of[b])))
       borders.all(((p, q)) => held.has((p, q)) or held.has((q, p)))
+    }
+    :groups(_) => {
+      rivals = Rivals(self)
+      marks = conflicts.marks_for(self, rivals, left)
+      borders.all(((p, q)) => if marks[p].size <= marks[q].size {
+        rivals.clash(marks[p], marks[q])
+      } else {
+        rivals.clash(marks[q], marks[p])
+      })
     }
   }
 }
@@ -106,6 +130,13 @@ pub spec fn needs_border(goal: Goal, piece_of: [Int], p: Int, q: Int) -> Bool {
     :pairs(pairs) => any pair in pairs {
       (piece_of.get(pair.0) == p and piece_of.get(pair.1) == q)
         or (piece_of.get(pair.0) == q and piece_of.get(pair.1) == p)
+    }
+    :groups(grouping) => any i, first in grouping.groups {
+      any j, second in grouping.groups {
+        (must_part(grouping, i, j) or must_part(grouping, j, i))
+          and lies_in(first, piece_of, p)
+          and lies_in(second, piece_of, q)
+      }
     }
   }
 }

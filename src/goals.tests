@@ -1,6 +1,11 @@
 test "a goal may only name nodes of the graph" {
   node = each(-1, 3, Int.max_value())
-  goal = each(Goal.terminals([0, node]), Goal.pairs([(node, 1)]), Goal.pairs([(0, 1), (1, node)]))
+  goal = each(
+    Goal.terminals([0, node]),
+    Goal.pairs([(node, 1)]),
+    Goal.pairs([(0, 1), (1, node)]),
+    Goal.groups(Grouping { groups: [[0], [1, node]], pairs: [] }),
+  )
   expect goal.check_nodes(Graph(3, [])) fails UnknownNode { node }
 }
 
@@ -17,9 +22,21 @@ test "only listed pairs count as joined" {
 }
 
 test "a border is only needed between the pieces of a forbidden pair" {
-  piece_of = [0, 1, 2, 3]
-  expect Goal.terminals([0, 1, 2]).needs_borders(piece_of, [(0, 1), (2, 0)])
-  expect not Goal.terminals([0, 1, 2]).needs_borders(piece_of, [(0, 1), (2, 3)])
-  expect Goal.pairs([(0, 1), (2, 3)]).needs_borders(piece_of, [(1, 0), (2, 3)])
-  expect not Goal.pairs([(0, 1), (2, 3)]).needs_borders(piece_of, [(1, 2)])
+  left = pieces.find(Graph(4, []), [])
+  expect Goal.terminals([0, 1, 2]).needs_borders(left, [(0, 1), (2, 0)])
+  expect not Goal.terminals([0, 1, 2]).needs_borders(left, [(0, 1), (2, 3)])
+  expect Goal.pairs([(0, 1), (2, 3)]).needs_borders(left, [(1, 0), (2, 3)])
+  expect not Goal.pairs([(0, 1), (2, 3)]).needs_borders(left, [(1, 2)])
+}
+
+test "a border is only needed between the pieces of two groups that must be apart" {
+  left = pieces.find(Graph(5, []), [])
+  groups: List<List<Int>> = [[0, 1], [2], [3]]
+  all = Goal.groups(Grouping { groups, pairs: none })
+  expect all.needs_borders(left, [(0, 2), (2, 1), (2, 3)])
+  expect not all.needs_borders(left, [each((0, 1), (3, 4))])
+
+  listed = Goal.groups(Grouping { groups, pairs: [(0, 1)] })
+  expect listed.needs_borders(left, [(0, 2), (2, 1)])
+  expect not listed.needs_borders(left, [each((0, 1), (2, 3))])
 }

@@ -2,14 +2,15 @@
 
 part proofs/restoring
 
+import ./conflicts { Rivals, are_marks_of }
 import ./drafts { is_enough }
 import ./forests { Forest }
 import ./goals { Goal, needs_border }
 import ./graphs { Edge, Graph, total_cost }
 import ./pieces { Pieces, are_pieces_of, cuts_only }
 import ./rules {
-  cuts, cuts_within, has_connected_pieces, is_solution, meets, names_only_nodes,
-  names_only_nodes_below, spares_uncuttable,
+  cuts, cuts_within, has_connected_pieces, is_solution, meets, names_only_groups, names_only_nodes,
+  spares_uncuttable,
 }
 
 // Whether the flagged edges are those between these pieces, which meet the goal and can't be
@@ -31,7 +32,8 @@ spec fn needs_every_border(labels: [Int], graph: Graph, goal: Goal) -> Bool {
 // Takes a flag for each edge of a cut that meets the goal, and returns those of a minimal cut
 // within it.
 pub fn restore(graph: Graph, goal: Goal, is_cut: [Bool]) -> List<Bool> {
-  proved require names_only_nodes(goal, graph) and is_enough(is_cut, graph, goal)
+  proved require names_only_nodes(goal, graph) and names_only_groups(goal)
+  proved require is_enough(is_cut, graph, goal)
   claim result.size == is_cut.size and every index, flag in result { is_cut[index] or not flag }
   claim every labels: List<Int> {
     if are_pieces_of(labels, graph, result) { is_finished(labels, graph, goal, result) }
@@ -57,14 +59,15 @@ pub fn restore(graph: Graph, goal: Goal, is_cut: [Bool]) -> List<Bool> {
 // too.
 fn merge_pieces(graph: Graph, goal: Goal, start: Pieces) -> List<Int> {
   proved require names_only_nodes(goal, graph) and is_solution(start.piece_of, graph, goal)
-  proved require has_connected_pieces(start.piece_of, graph)
+  proved require names_only_groups(goal) and has_connected_pieces(start.piece_of, graph)
   claim meets(result, goal) and needs_every_border(result, graph, goal)
   claim cuts_within(result, start.piece_of, graph) and has_connected_pieces(result, graph)
   claim never panics
   claim terminates
 
   var forest = Forest(start.first_nodes.size)
-  var marks = conflict_marks(goal, start)
+  rivals = Rivals(goal)
+  var marks = conflicts.marks_for(goal, rivals, start)
   spec var labels = start.piece_of
   borders = borders_by_cost(graph, start)
   for at, (a, b) in borders {
@@ -80,8 +83,8 @@ fn merge_pieces(graph: Graph, goal: Goal, start: Pieces) -> List<Int> {
 
     var large = forest.find_root(a), small = forest.find_root(b)
     if marks[large].size < marks[small].size { swap(edit large, edit small) }
-    proof shared_marks_are_conflicts(marks, goal, labels, small, large)
-    if large == small or marks[small].any(mark => marks[large].has(mark)) { continue }
+    proof conflicts.clashes_are_conflicts(rivals, marks, goal, labels, small, large)
+    if large == small or rivals.clash(marks[small], marks[large]) { continue }
     proof neighbors_merge_into_one_piece(labels, graph, small, large)
     proof merging_keeps_conflicts(goal, labels, small, large)
     spec labels = merged_labels(labels, small, large)
@@ -101,36 +104,6 @@ fn merge_pieces(graph: Graph, goal: Goal, start: Pieces) -> List<Int> {
 
   prove merged == labels
   merged
-}
-
-// Gives each piece some marks, so that two pieces share one exactly if they must stay apart. All
-// terminals have the same mark, and each listed pair has its own.
-fn conflict_marks(goal: Goal, start: Pieces) -> List<Set<Int>> {
-  proved require names_only_nodes_below(goal, start.piece_of.size)
-  claim result.size == start.first_nodes.size and are_marks_of(result, goal, start.piece_of)
-  claim never panics
-  claim terminates
-
-  var marks = List.filled(start.first_nodes.size, Set<Int>())
-  match goal {
-    :terminals(terminals) => for at, node in terminals {
-      invariant are_marks_of(marks, Goal.terminals(terminals[..at]), start.piece_of)
-
-      marks[start.piece_of[node]].add(0)
-    }
-    :pairs(pairs) => for mark, (a, b) in pairs {
-      invariant every piece, set in marks {
-        every other: Int {
-          set.has(other) == (other < mark and has_mark(goal, start.piece_of, piece, other))
-        }
-      }
-
-      marks[start.piece_of[a]].add(mark)
-      marks[start.piece_of[b]].add(mark)
-    }
-  }
-
-  marks
 }
 
 // The pairs of neighboring pieces, costliest first. A merge restores all of the edges between two

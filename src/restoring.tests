@@ -1,4 +1,5 @@
 import ./graphs { Edge }
+import ./groupings { Grouping }
 
 // The edges that stay cut, if all of them are cut at first.
 fn still_cut(graph: Graph, goal: Goal) -> List<Bool> {
@@ -27,4 +28,12 @@ test "nodes of different pairs may share a piece" {
 
 test "loops and free edges are restored too" {
   expect still_cut(Graph(2, [Edge(0, 0, 4), Edge(0, 1, 0)]), :terminals([0])) == [false, false]
+}
+
+test "pieces of the same group merge, and those of groups that must be apart don't" {
+  path = Graph(5, [Edge(0, 1, 1), Edge(1, 2, 1), Edge(2, 3, 1), Edge(3, 4, 1)])
+  groups: List<List<Int>> = [[0, 1, 4], [2], [3]]
+  expect still_cut(path, :groups(Grouping { groups, pairs: none })) == [false, true, true, true]
+  expect still_cut(path, :groups(Grouping { groups, pairs: [(1, 0)] }))
+    == [false, true, false, true]
 }

@@ -15,6 +15,11 @@ pub spec fn is_forbidden(goal: Goal, a: Int, b: Int) -> Bool {
   match goal {
     :terminals(terminals) => a != b and terminals.has(a) and terminals.has(b)
     :pairs(pairs) => pairs.has((a, b))
+    :groups(grouping) => any i, first in grouping.groups {
+      any j, second in grouping.groups {
+        must_part(grouping, i, j) and first.has(a) and second.has(b)
+      }
+    }
   }
 }
 
@@ -50,6 +55,15 @@ pub spec fn names_only_nodes_below(goal: Goal, count: Int) -> Bool {
   match goal {
     :terminals(terminals) => every node in terminals { 0 <= node < count }
     :pairs(pairs) => every pair in pairs { 0 <= pair.0 < count and 0 <= pair.1 < count }
+    :groups(grouping) => has_only_nodes_below(grouping.groups, count)
+  }
+}
+
+pub spec fn names_only_groups(goal: Goal) -> Bool {
+  if goal is :groups(grouping) and grouping.pairs is some(pairs) {
+    pairs_only_groups(pairs, grouping.groups.size)
+  } else {
+    true
   }
 }
 
@@ -58,6 +72,7 @@ pub spec fn is_unknown(node: Int, goal: Goal, graph: Graph) -> Bool {
   is_named = match goal {
     :terminals(terminals) => terminals.has(node)
     :pairs(pairs) => any pair in pairs { pair.0 == node or pair.1 == node }
+    :groups(grouping) => any group in grouping.groups { group.has(node) }
   }
 
   is_named and not 0 <= node < graph.node_count
@@ -77,6 +92,11 @@ pub spec fn parts_groups(labels: [Int], first: [Int], second: [Int]) -> Bool {
   every a in first {
     every b in second { are_apart(labels, a, b) }
   }
+}
+
+// Whether some node of a group has this label.
+pub spec fn lies_in(group: [Int], labels: [Int], label: Int) -> Bool {
+  any node in group { labels.get(node) == label }
 }
 
 pub spec fn parts_grouping(labels: [Int], grouping: Grouping) -> Bool {
@@ -111,17 +131,20 @@ pub spec fn meets(labels: [Int], goal: Goal) -> Bool {
   match goal {
     :terminals(terminals) => parts_terminals(labels, terminals)
     :pairs(pairs) => parts_pairs(labels, pairs)
+    :groups(grouping) => parts_grouping(labels, grouping)
   }
 }
 
 // Whether `labels` parts every forbidden pair that turns up in the goal's list before this one
-// does. Two terminals turn up as a pair with the later of them, which is `b`.
+// does. Two terminals turn up as a pair with the later of them, which is `b`. For groups, `a` and
+// `b` are positions.
 pub spec fn parts_all_before(labels: [Int], goal: Goal, a: Int, b: Int) -> Bool {
   match goal {
     :terminals(terminals) => any at, terminal in terminals {
       terminal == b and terminals[..at].has(a) and parts_terminals(labels, terminals[..at])
     }
     :pairs(pairs) => any at, pair in pairs { pair == (a, b) and parts_pairs(labels, pairs[..at]) }
+    :groups(grouping) => parts_groups_before(labels, grouping, a, b)
   }
 }
 

@@ -2,25 +2,6 @@
 
 part of restoring
 
-spec fn has_mark(goal: Goal, labels: [Int], piece: Int, mark: Int) -> Bool {
-  match goal {
-    :terminals(terminals) => mark == 0 and any node in terminals { labels.get(node) == piece }
-    :pairs(pairs) => 0 <= mark < pairs.size
-      and (labels.get(pairs[mark].0) == piece or labels.get(pairs[mark].1) == piece)
-  }
-}
-
-spec fn are_marks_of(marks: [Set<Int>], goal: Goal, labels: [Int]) -> Bool {
-  every piece, set in marks {
-    every mark: Int { set.has(mark) == has_mark(goal, labels, piece, mark) }
-  }
-}
-
-proof fn shared_marks_are_conflicts(marks: [Set<Int>], goal: Goal, labels: [Int], p: Int, q: Int) {
-  require are_marks_of(marks, goal, labels), 0 <= p < marks.size, 0 <= q < marks.size
-  claim p == q or needs_border(goal, labels, p, q) == any mark in marks[p] { marks[q].has(mark) }
-}
-
 spec fn are_neighbors(labels: [Int], graph: Graph, p: Int, q: Int) -> Bool {
   any edge in graph.edges {
     (labels.get(edge.from) == p and labels.get(edge.to) == q)
