@@ -28,6 +28,8 @@ pub fn Forest.new(size: Size) -> Forest {
   Forest { roots: proof_only(parents), depths: proof_only(Depths { of: parents }), parents }
 }
 
+pub fn Forest.size(self) -> Int { @parents.size }
+
 // It halves the path as it goes.
 pub fn Forest.find_root(edit self, start: Int) -> Int {
   proved require 0 <= start < @roots.size

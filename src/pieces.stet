@@ -2,7 +2,9 @@
 
 import ./forests { Forest }
 import ./graphs { Graph }
-import ./rules { are_apart, are_in_order, cuts, is_rising, keeps_whole, lists_members }
+import ./rules {
+  are_apart, are_in_order, cuts, has_only_nodes_below, is_rising, keeps_whole, lists_members,
+}
 
 // Pieces are numbered in the order of their lowest nodes, which `first_nodes` holds.
 pub type Pieces { pub readonly piece_of: List<Int>, pub readonly first_nodes: List<Int> }
@@ -28,12 +30,61 @@ pub fn find(graph: Graph, is_cut: [Bool]) -> Pieces {
   claim never panics
   claim terminates
 
-  var forest = join_uncut(graph, is_cut)
+  from_forest(join_uncut(graph, is_cut))
+}
+
+// Merges the pieces that each chosen group lies in. The result needn't be connected, so it's only
+// for finding flows, and is never shown to a caller.
+pub fn Pieces.tie(self, groups: [List<Int>], chosen: [Int]) -> Pieces {
+  proved require has_only_nodes_below(groups, @piece_of.size)
+  proved require every at in chosen { 0 <= at < groups.size }
+  claim result.is_tied_from(self, groups, chosen)
+  claim never panics
+  claim terminates
+
+  var forest = Forest(@piece_of.size)
+  for node in 0..@piece_of.size { unite(edit forest, node, @leader(node)) }
+  for at in chosen {
+    for node in groups[at] { unite(edit forest, node, groups[at][0]) }
+  }
+
+  from_forest(forest)
+}
+
+// Whether these pieces join what `loose` does, and the nodes of each chosen group, and no more.
+pub spec fn Pieces.is_tied_from(self, loose: Pieces, groups: [List<Int>], chosen: [Int]) -> Bool {
+  @piece_of.size == loose.piece_of.size
+    and loose.stays_with_leaders(@piece_of)
+    and keeps_groups_whole(@piece_of, groups, chosen)
+    and every rival: List<Int> {
+      if loose.stays_with_leaders(rival) and keeps_groups_whole(rival, groups, chosen) {
+        @stays_with_leaders(rival)
+      }
+    }
+}
+
+pub spec fn keeps_groups_whole(rival: [Int], groups: [List<Int>], chosen: [Int]) -> Bool {
+  every at in chosen {
+    0 <= at < groups.size and every node in groups[at] { not are_apart(rival, node, groups[at][0]) }
+  }
+}
+
+// Makes a piece of each tree.
+fn from_forest(take forest: Forest) -> Pieces {
+  proved require every node, root in forest.roots { root <= node }
+  claim result.piece_of.size == (old forest).roots.size
+  claim every node, piece in result.piece_of {
+    result.first_nodes[piece] == (old forest).roots[node]
+  }
+
+  claim never panics
+  claim terminates
+
   spec roots = forest.roots
 
   // A root is the lowest node of its tree, so it gets its piece before the others do.
   var piece_of = List<Int>(), first_nodes = List<Int>()
-  for node in 0..graph.node_count {
+  for node in 0..forest.size() {
     invariant forest.roots == roots and piece_of.size == node
     invariant are_numbered(piece_of, first_nodes)
     invariant every done, piece in piece_of { first_nodes[piece] == roots[done] }
@@ -66,13 +117,17 @@ fn join_uncut(graph: Graph, is_cut: [Bool]) -> Forest {
     // Each uncut edge so far has both of its ends in one tree.
     invariant every at in 0..index { is_cut[at] or not cuts(forest.roots, graph.edges[at]) }
 
-    if is_cut[index] { continue }
-    a = forest.find_root(edge.from)
-    b = forest.find_root(edge.to)
-    forest.join(max(a, b), min(a, b))
+    if not is_cut[index] { unite(edit forest, edge.from, edge.to) }
   }
 
   forest
+}
+
+// Joins two nodes' trees under the lower of their roots.
+fn unite(edit forest: Forest, from: Int, to: Int) {
+  a = forest.find_root(from)
+  b = forest.find_root(to)
+  forest.join(max(a, b), min(a, b))
 }
 
 // The nodes of each piece, in rising order.

@@ -14,3 +14,11 @@ test "a long path is one piece, whichever way its edges are listed" {
   if each(false, true) { edges.reverse() }
   expect find(Graph(5001, edges), List.filled(5000, false)).first_nodes == [0]
 }
+
+test "tying merges the pieces of each chosen group, and of no other" {
+  loose = find(Graph(6, [Edge(1, 4, 1)]), [false])
+  groups: List<List<Int>> = [[5, 4, 5], [], [0, 2], [3, 2]]
+  expect loose.tie(groups, [0, 1, 3])
+    == Pieces { piece_of: [0, 1, 2, 2, 1, 1], first_nodes: [0, 1, 2] }
+  expect loose.tie(groups, []) == loose
+}
