@@ -9,11 +9,13 @@ import ./src/answers
 import ./src/chains
 import ./src/goals { Goal }
 import ./src/graphs
+import ./src/groupings { Grouping }
 import ./src/isolating
 import ./src/pairing
 import ./src/rules {
-  can_be_met, cost_of, distinct_count, is_blocking_chain, is_first_blocked, is_lower_bound,
-  is_minimal, is_shortest_chain, is_solution, is_unknown, is_within_ratio, names_only_nodes,
+  can_be_met, cost_of, distinct_count, is_blocking_chain, is_first_blocked, is_first_group_chain,
+  is_lower_bound, is_minimal, is_shortest_chain, is_solution, is_unknown, is_within_ratio,
+  names_only_nodes, nonempty_count,
 }
 
 pub type Edge = graphs.Edge
@@ -23,6 +25,7 @@ pub type Separation = answers.Separation
 pub type InvalidGraph = graphs.InvalidGraph
 pub type UnknownNode = goals.UnknownNode
 pub type Inseparable = chains.Inseparable
+pub type InseparableGroups = chains.InseparableGroups
 
 // Cuts the graph so that no terminal can reach another, for at most twice the least possible cost.
 // With two terminals, the cost is the least possible. A terminal that's listed twice counts once.
@@ -105,4 +108,55 @@ pub fn separate_pairs(graph: Graph, pairs: [(Int, Int)]) -> Separation
   goal.check_nodes(graph)
   clusters = chains.find_clusters(graph, goal)
   answers.finish(graph, goal, pairing.cut_pairs(graph, clusters, pairs))
+}
+
+// Cuts the graph so that no node of any group can reach a node of another, for at most twice the
+// least possible cost. With two groups, the cost is the least possible. A group may end in several
+// pieces, which `Separation.pieces_of` lists.
+pub fn separate_groups(graph: Graph, groups: [List<Int>]) -> Separation
+    fails UnknownNode | InseparableGroups {
+  spec all = Grouping { groups, pairs: none }
+  spec wanted = Goal.groups(all)
+
+  claim (fails UnknownNode) == not names_only_nodes(wanted, graph)
+  claim if fails UnknownNode(unknown) { is_unknown(unknown.node, wanted, graph) }
+  claim if fails InseparableGroups(chain) {
+    is_blocking_chain(chain.nodes, chain.edges, graph, wanted)
+  }
+
+  claim if fails InseparableGroups(chain) {
+    is_first_group_chain(chain.groups.0, chain.groups.1, chain.nodes, chain.edges, graph, all)
+  }
+
+  claim if succeeds {
+    is_solution(result.piece_of, graph, wanted) and is_minimal(result.piece_of, graph, wanted)
+  }
+
+  claim if succeeds {
+    result.is_consistent(graph) and is_lower_bound(result.lower_bound, graph, wanted)
+  }
+
+  claim if succeeds { 0 <= result.lower_bound <= result.cost }
+  claim if succeeds {
+    is_within_ratio(result.cost, result.lower_bound, nonempty_count(groups))
+  }
+
+  // With two groups that aren't empty, the answer is the best.
+  claim if succeeds and nonempty_count(groups) == 2 { result.cost == result.lower_bound }
+  claim if succeeds {
+    every rival: List<Int> {
+      if is_solution(rival, graph, wanted) { result.cost <= 2 * cost_of(rival, graph.edges) }
+    }
+  }
+
+  // A valid request is answered if any answer exists.
+  claim if names_only_nodes(wanted, graph) and can_be_met(wanted, graph) { succeeds }
+  claim never panics
+  claim terminates
+
+  grouping = Grouping { groups, pairs: none }
+  goal = Goal.groups(grouping)
+  goal.check_nodes(graph)
+  clusters = chains.find_group_clusters(graph, grouping)
+  answers.finish(graph, goal, isolating.isolate_groups(graph, clusters, groups))
 }

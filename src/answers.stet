@@ -1,13 +1,13 @@
 // Turns a cut into the answer that a caller gets.
 
 import ./drafts { Draft, flagged_cost, is_enough }
-import ./goals { Goal, needs_border }
+import ./goals { Goal, UnknownNode, needs_border }
 import ./graphs { Graph, total_cost }
 import ./pieces { Pieces, are_pieces_of }
 import ./restoring { is_finished }
 import ./rules {
-  are_in_order, cost_of, cuts, has_connected_pieces, is_minimal, is_solution, lists_cut,
-  lists_members, meets, names_only_groups, names_only_nodes,
+  are_in_order, cost_of, cuts, has_connected_pieces, is_minimal, is_rising, is_solution, lies_in,
+  lists_cut, lists_members, meets, names_only_groups, names_only_nodes,
 }
 
 pub data Separation {
@@ -25,6 +25,26 @@ pub data Separation {
 
 // The most that any other answer could save. If it's 0, this one is the best.
 pub fn Separation.max_saving(self) -> Int { @cost - @lower_bound }
+
+// The pieces that a group's nodes lie in, as positions in `pieces`, in rising order and each once.
+pub fn Separation.pieces_of(self, group: [Int]) -> List<Int> fails UnknownNode {
+  claim succeeds == every node in group { 0 <= node < @piece_of.size }
+  claim if fails UnknownNode(unknown) {
+    group.has(unknown.node) and not 0 <= unknown.node < @piece_of.size
+  }
+
+  claim if succeeds {
+    is_rising(result) and every piece: Int { result.has(piece) == lies_in(group, @piece_of, piece) }
+  }
+
+  claim never panics
+  claim terminates
+
+  var found = group.map(node => @piece_of.get(node) else fail UnknownNode { node })
+  found.sort()
+  found.dedup()
+  found
+}
 
 // Whether the cut, its cost and the pieces all describe the answer that `piece_of` does.
 pub spec fn Separation.is_consistent(self, graph: Graph) -> Bool {

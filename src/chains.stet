@@ -3,10 +3,12 @@
 import ./flows { Link, leads }
 import ./goals { Goal }
 import ./graphs { Graph }
+import ./groupings { Grouping }
 import ./pieces { Pieces }
 import ./rules {
-  are_apart, is_blocking_chain, is_chain, is_chain_between, is_first_blocked, is_shortest_between,
-  is_shortest_chain, is_solution, names_only_nodes, parts_groups, spares_uncuttable,
+  are_apart, is_blocking_chain, is_chain, is_chain_between, is_first_blocked, is_first_group_chain,
+  is_shortest_between, is_shortest_chain, is_solution, names_only_groups, names_only_nodes,
+  parts_groups, spares_uncuttable,
 }
 import ./routes { are_close }
 
@@ -18,9 +20,27 @@ pub data Inseparable { nodes: List<Int>, edges: List<Int> }
 Inseparable is Shown {
   fn text(self) -> Text {
     if @nodes is [node] { return "node {node} can't be kept apart from itself" }
-    chain = @nodes.map(node => "{node}").join(" - ")
-    "uncuttable edges join two nodes that must be kept apart: {chain}"
+    "uncuttable edges join two nodes that must be kept apart: {spelled(@nodes)}"
   }
+}
+
+// The positions of two groups that must be apart, and a chain from a node of the first to a node of
+// the second, as in Inseparable. If they share a node, the chain is that one node.
+pub data InseparableGroups { groups: (Int, Int), nodes: List<Int>, edges: List<Int> }
+
+InseparableGroups is Shown {
+  fn text(self) -> Text {
+    (first, second) = @groups
+    subject = "group {first} can't be kept apart from group {second}"
+    if @nodes is [node] { return "{subject}, as both have node {node}" }
+    "{subject}, as uncuttable edges join them: {spelled(@nodes)}"
+  }
+}
+
+fn spelled(chain: [Int]) -> Text { chain.map(node => "{node}").join(" - ") }
+
+fn all_clusters(graph: Graph) -> Pieces {
+  pieces.find(graph, graph.edges.map(edge => edge.cost is not none))
 }
 
 // Returns the clusters, or fails if one of them holds a forbidden pair.
@@ -33,8 +53,28 @@ pub fn find_clusters(graph: Graph, goal: Goal) -> Pieces fails Inseparable {
   claim never panics
   claim terminates
 
-  clusters = pieces.find(graph, graph.edges.map(edge => edge.cost is not none))
+  clusters = all_clusters(graph)
   if goal.joined_pair(clusters.piece_of) is some((a, b)) { fail shortest_chain(graph, [a], [b]) }
+
+  clusters
+}
+
+// Returns the clusters, or fails if one of them holds nodes of two groups that must be apart.
+pub fn find_group_clusters(graph: Graph, grouping: Grouping) -> Pieces fails InseparableGroups {
+  proved require grouping.is_valid(graph.node_count)
+  claim if fails InseparableGroups(chain) {
+    is_first_group_chain(chain.groups.0, chain.groups.1, chain.nodes, chain.edges, graph, grouping)
+  }
+
+  claim if succeeds { are_clusters(result, graph, Goal.groups(grouping)) }
+  claim never panics
+  claim terminates
+
+  clusters = all_clusters(graph)
+  if grouping.joined_pair(clusters.piece_of) is some((i, j)) {
+    chain = shortest_chain(graph, grouping.groups[i], grouping.groups[j])
+    fail InseparableGroups { groups: (i, j), nodes: chain.nodes, edges: chain.edges }
+  }
 
   clusters
 }
@@ -43,6 +83,7 @@ pub fn find_clusters(graph: Graph, goal: Goal) -> Pieces fails Inseparable {
 // leader in any answer that spares the uncuttable edges.
 pub spec fn are_clusters(clusters: Pieces, graph: Graph, goal: Goal) -> Bool {
   names_only_nodes(goal, graph)
+    and names_only_groups(goal)
     and is_solution(clusters.piece_of, graph, goal)
     and every rival: List<Int> {
       if spares_uncuttable(rival, graph) { clusters.stays_with_leaders(rival) }

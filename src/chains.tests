@@ -45,3 +45,10 @@ test "a chain between two sets of nodes joins the two that are nearest" {
     == Inseparable { nodes: [1, 2], edges: [2] }
   expect shortest_chain(welded_ring(), [0], [4, 1]) == Inseparable { nodes: [0, 4], edges: [4] }
 }
+
+test "a chain between groups is printed with their positions" {
+  expect "{InseparableGroups { groups: (2, 0), nodes: [0, 4, 3], edges: [4, 5] }}"
+    == "group 2 can't be kept apart from group 0, as uncuttable edges join them: 0 - 4 - 3"
+  expect "{InseparableGroups { groups: (0, 1), nodes: [5], edges: [] }}"
+    == "group 0 can't be kept apart from group 1, as both have node 5"
+}

@@ -1,5 +1,5 @@
-// Parts all terminals, by the isolation heuristic of Dahlhaus, Johnson, Papadimitriou, Seymour and
-// Yannakakis.
+// Parts all terminals or all groups, by the isolation heuristic of Dahlhaus, Johnson,
+// Papadimitriou, Seymour and Yannakakis.
 
 part proofs/isolating
 
@@ -8,15 +8,14 @@ import ./drafts { Draft, flagged_cost, flags_only_cuttable, has_cut, is_enough, 
 import ./flows { Flow, Link, border_capacity, cut_capacity, total_capacity }
 import ./goals { Goal }
 import ./graphs { Graph, max_total_cost }
+import ./groupings { Grouping }
 import ./min_cuts { Cut, Search }
 import ./pieces { Pieces }
-import ./rules { are_apart, distinct_count, is_lower_bound, is_within_ratio, meets }
+import ./rules {
+  are_apart, cost_of, distinct_count, is_lower_bound, is_within_ratio, meets, nonempty_count,
+  spares_uncuttable,
+}
 
-// Finds the cheapest cut between each terminal and all the others, and combines them. The costliest
-// is left out, since the others already isolate its terminal.
-//
-// Any answer isolates every terminal, and each edge that it cuts borders at most two of their
-// pieces. So it costs at least half of what these cuts add up to.
 pub fn isolate_terminals(graph: Graph, clusters: Pieces, terminals: [Int]) -> Draft {
   proved require are_clusters(clusters, graph, Goal.terminals(terminals))
   claim is_enough(result.is_cut, graph, Goal.terminals(terminals))
@@ -30,7 +29,57 @@ pub fn isolate_terminals(graph: Graph, clusters: Pieces, terminals: [Int]) -> Dr
   claim never panics
   claim terminates
 
-  sources = distinct_leaders(clusters, terminals)
+  isolate(graph, clusters, distinct_leaders(clusters, terminals))
+}
+
+// Ties each group into one terminal. That raises no answer's cost, since all of the pieces that a
+// group lies in could be counted as one.
+pub fn isolate_groups(graph: Graph, clusters: Pieces, groups: [List<Int>]) -> Draft {
+  spec goal = Goal.groups(Grouping { groups, pairs: none })
+
+  proved require are_clusters(clusters, graph, goal)
+  claim is_enough(result.is_cut, graph, goal) and is_lower_bound(result.lower_bound, graph, goal)
+  claim 0 <= result.lower_bound <= max_total_cost
+  claim is_within_ratio(
+    flagged_cost(result.is_cut, graph.edges),
+    result.lower_bound,
+    nonempty_count(groups),
+  )
+  claim never panics
+  claim terminates
+
+  var chosen = List<Int>()
+  for at, group in groups {
+    if not group.is_empty() { chosen.push(at) }
+  }
+
+  tied = clusters.tie(groups, chosen)
+  isolate(graph, tied, chosen.map(at => tied.leader(groups[at][0])))
+}
+
+// Finds the cheapest cut between each source and all the others, and combines them. The costliest
+// is left out, since the others already isolate its source.
+//
+// Any answer isolates every source, and each edge that it cuts borders at most two of their
+// pieces. So it costs at least half of what these cuts add up to.
+fn isolate(graph: Graph, clusters: Pieces, sources: [Int]) -> Draft {
+  proved require clusters.piece_of.size == graph.node_count
+    and spares_uncuttable(clusters.piece_of, graph)
+  proved require every source in sources { 0 <= source < graph.node_count }
+  proved require are_all_apart(clusters.piece_of, sources)
+  claim flags_only_cuttable(result.is_cut, graph)
+    and parts_sources(result.is_cut, graph, clusters, sources)
+  claim every rival: List<Int> {
+    if clusters.stays_with_leaders(rival) and are_all_apart(rival, sources) {
+      result.lower_bound <= cost_of(rival, graph.edges)
+    }
+  }
+
+  claim 0 <= result.lower_bound <= max_total_cost
+  claim is_within_ratio(flagged_cost(result.is_cut, graph.edges), result.lower_bound, sources.size)
+  claim never panics
+  claim terminates
+
   var flow = Flow(graph, clusters, sources)
   spec start = flow
   var search = Search(flow)
@@ -80,10 +129,10 @@ pub fn isolate_terminals(graph: Graph, clusters: Pieces, terminals: [Int]) -> Dr
     leaving_out_the_most(costs, left_out, flagged_cost(is_cut, graph.edges), lower_bound)
   }
 
-  // Of any two terminals, at least one has had its cut added.
-  prove every a in terminals {
-    every b in terminals {
-      if a != b { parts(is_cut, graph, a, b) }
+  // Of any two sources, at least one has had its cut added.
+  prove every a in 0..graph.node_count {
+    every b in 0..graph.node_count {
+      if have_different_sources(clusters, sources, a, b) { parts(is_cut, graph, a, b) }
     }
   } by {
     if sources.find(clusters.leader_of(a)) is some(i)

@@ -180,6 +180,8 @@ pub spec fn distinct_count(nodes: [Int]) -> Int {
   distinct_count(earlier) + Int(not earlier.has(last))
 }
 
+pub spec fn nonempty_count(groups: [List<Int>]) -> Int { groups.count(group => group.size > 0) }
+
 // Whether a cost is at most twice the bound, and for k terminals at most 2 - 2/k times it.
 pub spec fn is_within_ratio(cost: Int, bound: Int, terminal_count: Int) -> Bool {
   cost <= 2 * bound and cost * terminal_count <= 2 * (terminal_count - 1) * bound
@@ -270,6 +272,23 @@ pub spec fn is_first_blocked(nodes: [Int], graph: Graph, goal: Goal) -> Bool {
     spares_uncuttable(labels, graph)
       and parts_all_before(labels, goal, nodes[0], nodes[nodes.size - 1])
   }
+}
+
+// Whether the groups at `i` and `j` are the first that can't be parted, and this is a shortest
+// chain from the one to the other.
+pub spec fn is_first_group_chain(
+  i: Int,
+  j: Int,
+  nodes: [Int],
+  edges: [Int],
+  graph: Graph,
+  grouping: Grouping,
+) -> Bool {
+  must_part(grouping, i, j)
+    and is_shortest_between(nodes, edges, graph, grouping.groups[i], grouping.groups[j])
+    and any labels: List<Int> {
+      spares_uncuttable(labels, graph) and parts_groups_before(labels, grouping, i, j)
+    }
 }
 
 // Whether each node is listed under its own label, and under no other.

@@ -1,6 +1,6 @@
 // The rules in NOTES.md, stated slowly and plainly. Nothing here calls the package's own logic.
 
-import multicut { Edge, Graph, Inseparable, Separation }
+import multicut { Edge, Graph, Inseparable, InseparableGroups, Separation }
 import random
 
 // Costs are small, so that there are many ties and zeros. Loops and parallel edges are common too.
@@ -173,8 +173,64 @@ pub fn expect_real_chain(graph: Graph, forbidden: [(Int, Int)], chain: Inseparab
   (first, last) = (chain.nodes[0], chain.nodes[chain.edges.size])
   expect forbidden.first_where(((a, b)) => chain_size(graph, a, b) is not none) == (first, last)
   expect chain_size(graph, first, last) == chain.edges.size
-  for at, index in chain.edges {
-    (a, b) = (chain.nodes[at], chain.nodes[at + 1])
+  expect_uncuttable_steps(graph, chain.nodes, chain.edges)
+}
+
+fn expect_uncuttable_steps(graph: Graph, nodes: [Int], edges: [Int]) {
+  for at, index in edges {
+    (a, b) = (nodes[at], nodes[at + 1])
     expect [Edge.uncuttable(a, b), Edge.uncuttable(b, a)].has(graph.edges[index])
   }
+}
+
+// Groups may be empty, and may list a node twice. Only some requests have groups that overlap.
+pub fn random_groups(edit rng: random.Rng, node_count: Size, count: Size) -> List<List<Int>> {
+  var groups = List.filled(count, List<Int>())
+  if count == 0 { return groups }
+  may_overlap = rng.below(4) == 0
+  homes = List.filled_by(node_count, _ => Int(rng.below(count)))
+  for _ in 0..rng.below(node_count + 3) {
+    node = Int(rng.below(node_count))
+    groups[if may_overlap { rng.below(count) } else { homes[node] }].push(node)
+  }
+
+  groups
+}
+
+// Every pair of nodes that these pairs of groups forbid.
+fn implied_pairs(groups: [List<Int>], pairs: [(Int, Int)]) -> List<(Int, Int)> {
+  pairs.flat_map(((i, j)) => groups[i].flat_map(a => groups[j].map(b => (a, b))))
+}
+
+pub fn expect_sound_group_answer(
+  graph: Graph,
+  groups: [List<Int>],
+  pairs: [(Int, Int)],
+  answer: Separation,
+) {
+  expect_sound_answer(graph, implied_pairs(groups, pairs), answer)
+  positions = List.filled_by(answer.pieces.size, piece => piece)
+  for group in groups {
+    expect answer.pieces_of(group)
+      == positions.filter(piece => group.any(node => answer.pieces[piece].has(node)))
+  }
+}
+
+pub fn expect_real_group_chain(
+  graph: Graph,
+  groups: [List<Int>],
+  pairs: [(Int, Int)],
+  chain: InseparableGroups,
+) {
+  expect pairs.first_where(pair => group_chain_size(graph, groups, pair) is not none)
+    == chain.groups
+  expect group_chain_size(graph, groups, chain.groups) == chain.edges.size
+  expect chain.nodes.size == chain.edges.size + 1
+  expect groups[chain.groups.0].has(chain.nodes[0])
+  expect groups[chain.groups.1].has(chain.nodes[chain.edges.size])
+  expect_uncuttable_steps(graph, chain.nodes, chain.edges)
+}
+
+fn group_chain_size(graph: Graph, groups: [List<Int>], pair: (Int, Int)) -> Int? {
+  implied_pairs(groups, [pair]).filter_map(((a, b)) => chain_size(graph, a, b)).min()
 }

@@ -8,6 +8,20 @@ spec fn are_all_apart(rival: [Int], sources: [Int]) -> Bool {
   }
 }
 
+spec fn have_different_sources(clusters: Pieces, sources: [Int], a: Int, b: Int) -> Bool {
+  (first, second) = (clusters.leader_of(a), clusters.leader_of(b))
+  first != second and sources.has(first) and sources.has(second)
+}
+
+// Whether cutting the flagged edges parts each source's cluster from every other's.
+spec fn parts_sources(is_cut: [Bool], graph: Graph, clusters: Pieces, sources: [Int]) -> Bool {
+  every a in 0..graph.node_count {
+    every b in 0..graph.node_count {
+      if have_different_sources(clusters, sources, a, b) { parts(is_cut, graph, a, b) }
+    }
+  }
+}
+
 spec fn is_with_any(rival: [Int], sources: [Int], node: Int) -> Bool {
   any source in sources { not are_apart(rival, source, node) }
 }
