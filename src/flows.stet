@@ -199,6 +199,28 @@ pub fn Flow.new(graph: Graph, clusters: Pieces, terminals: [Int]) -> Flow {
   Flow { links, is_terminal, carried }
 }
 
+// Moves the links' ends to the leaders of other clusters, and keeps the capacity that they have
+// left.
+pub fn Flow.relink(edit self, graph: Graph, clusters: Pieces) {
+  proved require @links.size == graph.edges.size and @is_terminal.size == graph.node_count
+  proved require clusters.piece_of.size == graph.node_count
+  claim @links.size == graph.edges.size and @is_terminal == old @is_terminal
+  claim every index, link in @links {
+    link.from == clusters.leader_of(graph.edges[index].from)
+      and link.to == clusters.leader_of(graph.edges[index].to)
+      and link.capacity == (old @links)[index].capacity
+  }
+
+  claim never panics
+  claim terminates
+
+  @clear()
+  for index, edge in graph.edges {
+    @links[index].from = clusters.leader(edge.from)
+    @links[index].to = clusters.leader(edge.to)
+  }
+}
+
 // Starts an empty flow between other ends.
 pub fn Flow.restart(edit self, source: Int, sinks: Sinks) {
   claim @source == source and @sinks == sinks
