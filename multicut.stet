@@ -14,8 +14,8 @@ import ./src/isolating
 import ./src/pairing
 import ./src/rules {
   can_be_met, cost_of, distinct_count, is_blocking_chain, is_first_blocked, is_first_group_chain,
-  is_lower_bound, is_minimal, is_shortest_chain, is_solution, is_unknown, is_within_ratio,
-  names_only_nodes, nonempty_count,
+  is_first_unknown_group, is_lower_bound, is_minimal, is_shortest_chain, is_solution, is_unknown,
+  is_within_ratio, names_only_groups, names_only_nodes, nonempty_count,
 }
 
 pub type Edge = graphs.Edge
@@ -24,6 +24,7 @@ pub type Separation = answers.Separation
 
 pub type InvalidGraph = graphs.InvalidGraph
 pub type UnknownNode = goals.UnknownNode
+pub type UnknownGroup = groupings.UnknownGroup
 pub type Inseparable = chains.Inseparable
 pub type InseparableGroups = chains.InseparableGroups
 
@@ -159,4 +160,59 @@ pub fn separate_groups(graph: Graph, groups: [List<Int>]) -> Separation
   goal.check_nodes(graph)
   clusters = chains.find_group_clusters(graph, grouping)
   answers.finish(graph, goal, isolating.isolate_groups(graph, clusters, groups))
+}
+
+// Cuts the graph so that, for each pair of positions in `groups`, no node of the one group can
+// reach a node of the other. Groups that aren't paired may stay connected, and may share nodes. The
+// pairs are cut in the order that they're given, so another order may cost more or less.
+pub fn separate_group_pairs(graph: Graph, groups: [List<Int>], pairs: [(Int, Int)]) -> Separation
+    fails UnknownNode | UnknownGroup | InseparableGroups {
+  spec listed = Grouping { groups, pairs }
+  spec wanted = Goal.groups(listed)
+
+  claim (fails UnknownNode) == not names_only_nodes(wanted, graph)
+  claim if fails UnknownNode(unknown) { is_unknown(unknown.node, wanted, graph) }
+  claim (fails UnknownGroup) == (names_only_nodes(wanted, graph) and not names_only_groups(wanted))
+  claim if fails UnknownGroup(unknown) {
+    is_first_unknown_group(unknown.position, pairs, groups.size)
+  }
+
+  claim if fails InseparableGroups(chain) {
+    is_blocking_chain(chain.nodes, chain.edges, graph, wanted)
+  }
+
+  claim if fails InseparableGroups(chain) {
+    is_first_group_chain(chain.groups.0, chain.groups.1, chain.nodes, chain.edges, graph, listed)
+  }
+
+  claim if succeeds {
+    is_solution(result.piece_of, graph, wanted) and is_minimal(result.piece_of, graph, wanted)
+  }
+
+  claim if succeeds {
+    result.is_consistent(graph) and is_lower_bound(result.lower_bound, graph, wanted)
+  }
+
+  claim if succeeds { 0 <= result.lower_bound <= result.cost }
+  claim if succeeds { result.cost <= pairs.size * result.lower_bound }
+
+  // With one pair, the answer is the best.
+  claim if succeeds and pairs.size == 1 { result.cost == result.lower_bound }
+
+  // A valid request is answered if any answer exists.
+  claim if names_only_nodes(wanted, graph)
+      and names_only_groups(wanted)
+      and can_be_met(wanted, graph) {
+    succeeds
+  }
+
+  claim never panics
+  claim terminates
+
+  grouping = Grouping { groups, pairs }
+  goal = Goal.groups(grouping)
+  goal.check_nodes(graph)
+  groupings.check_pairs(groups, pairs)
+  clusters = chains.find_group_clusters(graph, grouping)
+  answers.finish(graph, goal, pairing.cut_group_pairs(graph, clusters, groups, pairs))
 }
