@@ -46,6 +46,7 @@ fn check_node(graph: Graph, node: Int) fails UnknownNode {
 // it returns their positions.
 pub fn Goal.joined_pair(self, piece_of: [Int]) -> (Int, Int)? {
   proved require names_only_nodes_below(self, piece_of.size) and names_only_groups(self)
+  proved require every piece in piece_of { 0 <= piece < piece_of.size }
   claim (result is none) == meets(piece_of, self)
   claim if result is some((a, b)) { parts_all_before(piece_of, self, a, b) }
   claim if result is some((a, b)) and self is not :groups(_) {

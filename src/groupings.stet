@@ -39,7 +39,7 @@ pub spec fn Grouping.is_valid(self, node_count: Int) -> Bool {
 
 // Returns the first two groups that must be apart but share a piece, if there are any.
 pub fn Grouping.joined_pair(self, piece_of: [Int]) -> (Int, Int)? {
-  proved require @is_valid(piece_of.size)
+  proved require @is_valid(piece_of.size) and every piece in piece_of { 0 <= piece < piece_of.size }
   claim if result is none { parts_grouping(piece_of, self) }
   claim if result is some((i, j)) {
     must_part(self, i, j)
@@ -57,9 +57,9 @@ pub fn Grouping.joined_pair(self, piece_of: [Int]) -> (Int, Int)? {
 
 // Each group in turn is compared with all of the earlier ones, which share no piece.
 fn joined_groups(groups: [List<Int>], piece_of: [Int]) -> (Int, Int)? {
-  var group_in = Map<Int, Int>()
+  var group_in = List<Int?>.filled(piece_of.size, none)
   for later, group in groups {
-    met = group.filter_map(node => group_in.get(piece_of[node]))
+    met = group.filter_map(node => group_in[piece_of[node]])
     if met.min() is some(earlier) { return (earlier, later) }
     for node in group { group_in[piece_of[node]] = later }
   }

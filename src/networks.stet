@@ -32,8 +32,11 @@ pub fn Network.min_cut(
   groups: [List<Int>],
   pair: (Int, Int),
 ) -> Cut {
+  // Each round of a search goes over all of the source's links, so that's the smaller group.
+  (from, to) = if groups[pair.0].size <= groups[pair.1].size { pair } else { (pair.1, pair.0) }
+
   // Tying goes over the whole graph, so it's only done if it has to be.
-  chosen = [pair.0, pair.1].filter(at => groups[at].size > 1)
+  chosen = [from, to].filter(at => groups[at].size > 1)
   if chosen != @chosen {
     @tied = clusters.tie(groups, chosen)
     @chosen = chosen
@@ -41,6 +44,6 @@ pub fn Network.min_cut(
     @search = Search(@flow)
   }
 
-  @flow.restart(@tied.leader(groups[pair.0][0]), :node(@tied.leader(groups[pair.1][0])))
+  @flow.restart(@tied.leader(groups[from][0]), :node(@tied.leader(groups[to][0])))
   @search.min_cut(edit @flow)
 }

@@ -11,7 +11,10 @@ pub type Pieces { pub readonly piece_of: List<Int>, pub readonly first_nodes: Li
   claim are_numbered(@piece_of, @first_nodes)
 
 spec fn are_numbered(piece_of: [Int], first_nodes: [Int]) -> Bool {
-  (every node, piece in piece_of { 0 <= piece < first_nodes.size and first_nodes[piece] <= node })
+  first_nodes.size <= piece_of.size
+    and (every node, piece in piece_of {
+      0 <= piece < first_nodes.size and first_nodes[piece] <= node
+    })
     and (every piece, first in first_nodes { piece_of.get(first) == piece })
     and every piece in 1..first_nodes.size { first_nodes[piece - 1] < first_nodes[piece] }
 }

@@ -64,11 +64,52 @@ fn run_pairs(shape: Str, graph: Graph, nodes: [Int]) {
   }
 }
 
+// Groups of consecutive nodes, which together hold about half of the graph. A node that has an
+// uncuttable edge is left out, so that the groups can be parted.
+fn spread_groups(graph: Graph, count: Size) -> List<List<Int>> {
+  welded =
+    Set.of(graph.edges.filter(edge => edge.cost is none).flat_map(edge => [edge.from, edge.to]))
+  step = graph.node_count / count
+  List.filled_by(
+    count,
+    index => List.filled_by(step / 2, at => index * step + at).filter(node => not welded.has(node)),
+  )
+}
+
+// It also times the same request as terminals, with each group tied together by hand.
+fn run_groups(shape: Str, graph: Graph, groups: [List<Int>]) {
+  started = Clock.monotonic()
+  answer = multicut.separate_groups(graph, groups)
+  report("{shape}, {groups.size} groups", started, answer)
+  held = groups.flat_map(group => answer.pieces_of(group))
+  if Set.of(held).size < held.size { panic("two groups share a piece") }
+
+  ties = groups.flat_map(group => group.map(node => Edge.uncuttable(group[0], node)))
+  run_terminals(
+    "{shape} with ties",
+    Graph(graph.node_count, graph.edges + ties),
+    groups.map(group => group[0]),
+  )
+}
+
+fn run_group_pairs(shape: Str, graph: Graph, groups: [List<Int>]) {
+  half = groups.size / 2
+  pairs = List.filled_by(half, index => (index, half + index))
+  started = Clock.monotonic()
+  answer = multicut.separate_group_pairs(graph, groups, pairs)
+  report("{shape}, {half} pairs of groups", started, answer)
+  held = groups.map(group => Set.of(answer.pieces_of(group)))
+  if pairs.any(((i, j)) => held[i].has_any(held[j])) { panic("a pair of groups shares a piece") }
+}
+
 fn run_goals(shape: Str, graph: Graph) {
   run_terminals(shape, graph, spread_nodes(graph, 10))
   run_terminals(shape, graph, spread_nodes(graph, 1000))
   run_pairs(shape, graph, spread_nodes(graph, 20))
   run_pairs(shape, graph, spread_nodes(graph, 200))
+  run_groups(shape, graph, spread_groups(graph, 10))
+  run_groups(shape, graph, spread_groups(graph, 1000))
+  run_group_pairs(shape, graph, spread_groups(graph, 20))
 }
 
 fn run_chain(node_count: Size) {

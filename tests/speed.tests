@@ -1,7 +1,10 @@
 // A test is limited in its steps. These graphs are large enough to reach that limit if the work
 // grows with the square of their size.
 
-import multicut { Edge, Graph, separate_pairs, separate_terminals }
+import multicut {
+  Edge, Graph, InseparableGroups, Separation, separate_group_pairs, separate_groups, separate_pairs,
+  separate_terminals,
+}
 import random
 
 test "a long chain whose nodes all use one shared node is parted from it quickly" {
@@ -51,4 +54,45 @@ test "a long, thin graph is split lengthwise quickly, at its cheapest gap" {
   }
 
   expect answer.cost == gap_costs.min() and answer.max_saving() == 0
+}
+
+test "two large groups are parted quickly, and refused quickly" {
+  path = Graph(200_000, List.filled_by(199_999, node => Edge(node, node + 1, 1)))
+  var groups = [0, 1].map(first => List.filled_by(100_000, at => 2 * at + first))
+  is_listed = each(false, true)
+  answer = separate_two(path, groups, is_listed)
+  expect answer.cut.size == 199_999 and answer.cost == 199_999 and answer.lower_bound == 199_999
+  expect answer.pieces.size == 200_000 and answer.pieces_of(groups[1]) == groups[1]
+
+  groups[1].push(199_998)
+  expect separate_two(path, groups, is_listed) fails InseparableGroups {
+    groups: (0, 1),
+    nodes: [199_998],
+    edges: [],
+  }
+}
+
+fn separate_two(graph: Graph, groups: [List<Int>], is_listed: Bool) -> Separation {
+  if is_listed {
+    separate_group_pairs(graph, groups, [(0, 1)])
+  } else {
+    separate_groups(graph, groups)
+  }
+}
+
+test "very many groups are parted quickly" {
+  path = Graph(60_000, List.filled_by(59_999, node => Edge(node, node + 1, 1)))
+  answer = separate_groups(path, List.filled_by(30_000, at => [2 * at, 2 * at + 1]))
+  expect answer.cost == 29_999 and answer.max_saving() == 0
+}
+
+// The large group ends in a piece for each of its nodes.
+test "a large group is parted quickly from many single nodes" {
+  count = 20_000
+  graph = Graph(2 * count, List.filled_by(count, at => Edge(at, count + at, 1)))
+  groups: List<List<Int>> =
+    [List.filled_by(count, at => at)] + List.filled_by(count, at => [count + at])
+  pairs = List.filled_by(count, at => if at % 2 == 0 { (0, at + 1) } else { (at + 1, 0) })
+  answer = separate_group_pairs(graph, groups, pairs)
+  expect answer.cost == count and answer.max_saving() == 0
 }
