@@ -1,7 +1,7 @@
 // Plans how to split a shop's monolith into services. An edge's cost is the number of calls between
 // two modules, and an uncuttable edge is a transaction that they share.
 
-import multicut { Edge, Graph, Inseparable, Separation }
+import multicut { Edge, Graph, Inseparable, InseparableGroups, Separation }
 
 // The package knows nodes by number, and a case's number is its position here.
 type Module = storefront | cart | orders | billing | invoices | stock | shipping | mail
@@ -50,10 +50,32 @@ fn plan_services(graph: Graph, cores: [Module]) {
   print_answer(graph, answer)
 }
 
+// A team's modules needn't call each other, so it may get more than one service.
+fn plan_teams(graph: Graph, teams: [List<Module>]) {
+  groups = teams.map(team => team.map(member => Int(member)))
+  listed = groups.map(group => names(group, " and ")).join("; ")
+  Console.print("No service shared by the teams of {listed}:")
+  answer = multicut.separate_groups(graph, groups) catch InseparableGroups(chain) {
+    (first, second) = chain.groups
+    path = names(chain.nodes, " - ")
+    Console.print("  That's impossible, as {path} joins team {first} to team {second}.")
+    return
+  }
+
+  print_answer(graph, answer)
+  for team, group in groups {
+    count = answer.pieces_of(group).size
+    Console.print("  Team {team} gets {count.with_noun("service", "services")}.")
+  }
+}
+
 fn main() {
   graph = monolith()
   plan_services(graph, [:storefront, :billing, :shipping])
   plan_services(graph, [:orders, :invoices])
+
+  plan_teams(graph, [[:storefront, :cart], [:billing, :stock], [:shipping, :mail]])
+  plan_teams(graph, [[:cart, :orders], [:invoices, :mail]])
 
   Console.print("Billing apart from both storefront and stock:")
   billing = Int(Module.billing)
