@@ -79,12 +79,19 @@ pub fn find_group_clusters(graph: Graph, grouping: Grouping) -> Pieces fails Ins
   clusters
 }
 
-// Whether the clusters are themselves an answer to a valid request, and every node stays with its
-// leader in any answer that spares the uncuttable edges.
+// Whether the clusters are themselves an answer to a valid request.
 pub spec fn are_clusters(clusters: Pieces, graph: Graph, goal: Goal) -> Bool {
   names_only_nodes(goal, graph)
     and names_only_groups(goal)
     and is_solution(clusters.piece_of, graph, goal)
+    and is_clustering(clusters, graph)
+}
+
+// Whether the clusters spare the uncuttable edges, and every node stays with its leader in any
+// answer that does.
+pub spec fn is_clustering(clusters: Pieces, graph: Graph) -> Bool {
+  clusters.piece_of.size == graph.node_count
+    and spares_uncuttable(clusters.piece_of, graph)
     and every rival: List<Int> {
       if spares_uncuttable(rival, graph) { clusters.stays_with_leaders(rival) }
     }
@@ -135,6 +142,7 @@ fn shortest_chain(graph: Graph, from: [Int], to: [Int]) -> Inseparable {
   reached = to.filter(node => found.distance[node] >= 0)
   end = reached.min_by(node => found.distance[node]) else panic("a chain joins the two ends")
   size = found.distance[end]
+  prove every node in to { found.distance[node] < 0 or size <= found.distance[node] }
   var nodes = List.filled(size + 1, end), edges = List.filled(size, 0)
   for at in reverse 0..size {
     invariant found.distance.get(nodes[at]) == at and nodes[size] == end
@@ -171,5 +179,5 @@ proof fn no_chain_is_shorter(distance: [Int], graph: Graph, nodes: [Int], edges:
   require has_no_shortcut(distance, graph),
     is_chain(nodes, edges, graph),
     distance.get(nodes[0]) == 0
-  claim every at in 0..nodes.size { (distance.get(nodes[at]) else 0) <= at }
+  claim every at in 0..nodes.size { 0 <= (distance.get(nodes[at]) else -1) <= at }
 }

@@ -18,7 +18,13 @@ pub fn Rivals.new(goal: Goal) -> Rivals {
   :groups(grouping) = goal else return :same
   pairs = grouping.pairs else return :others
   var partners = List.filled(grouping.groups.size, Set<Int>())
-  for (i, j) in pairs {
+  for at, (i, j) in pairs {
+    invariant partners.size == grouping.groups.size and every group, set in partners {
+      every other: Int {
+        set.has(other) == (pairs[..at].has((group, other)) or pairs[..at].has((other, group)))
+      }
+    }
+
     partners[i].add(j)
     partners[j].add(i)
   }
@@ -73,8 +79,26 @@ pub fn marks_for(goal: Goal, rivals: Rivals, start: Pieces) -> List<Set<Int>> {
       marks[start.piece_of[b]].add(mark)
     }
     :groups(grouping) => for mark, group in grouping.groups {
+      invariant every piece, set in marks {
+        every other: Int {
+          set.has(other) == (other < mark and has_mark(goal, start.piece_of, piece, other))
+        }
+      }
+
+      prove rivals.has_none_for(mark) == not needs_mark(goal, mark)
       if rivals.has_none_for(mark) { continue }
-      for node in group { marks[start.piece_of[node]].add(mark) }
+      spec before = marks
+      for at, node in group {
+        invariant marks.size == before.size and every piece, set in marks {
+          every other: Int {
+            set.has(other)
+              == (before[piece].has(other)
+                or (other == mark and lies_in(group[..at], start.piece_of, piece)))
+          }
+        }
+
+        marks[start.piece_of[node]].add(mark)
+      }
     }
   }
 
@@ -94,14 +118,18 @@ pub spec fn are_rivals(goal: Goal, mark: Int, other: Int) -> Bool {
   must_part(grouping, mark, other) or must_part(grouping, other, mark)
 }
 
+spec fn needs_mark(goal: Goal, mark: Int) -> Bool {
+  :groups(grouping) = goal else return true
+  grouping.pairs is none or any other in 0..grouping.groups.size { are_rivals(goal, mark, other) }
+}
+
 pub spec fn has_mark(goal: Goal, labels: [Int], piece: Int, mark: Int) -> Bool {
   match goal {
     :terminals(terminals) => mark == 0 and any node in terminals { labels.get(node) == piece }
     :pairs(pairs) => 0 <= mark < pairs.size
       and (labels.get(pairs[mark].0) == piece or labels.get(pairs[mark].1) == piece)
     :groups(grouping) => 0 <= mark < grouping.groups.size
-      and (grouping.pairs is none
-        or any other in 0..grouping.groups.size { are_rivals(goal, mark, other) })
+      and needs_mark(goal, mark)
       and lies_in(grouping.groups[mark], labels, piece)
   }
 }

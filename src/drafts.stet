@@ -1,7 +1,7 @@
 // A draft is a cut that's put together from minimum cuts, as a flag for each edge. It meets the
 // goal, but may have needless edges.
 
-import ./flows { Link, are_links_of, cut_capacity }
+import ./flows { Link, cut_capacity, have_ends_of }
 import ./goals { Goal }
 import ./graphs { Edge, Graph }
 import ./min_cuts { Cut }
@@ -51,7 +51,7 @@ pub proof fn cut_parts_clusters(
   a: Int,
   b: Int,
 ) {
-  require are_links_of(links, graph, clusters), cut.is_border(links), has_cut(is_cut, cut)
+  require have_ends_of(links, graph, clusters), cut.is_border(links), has_cut(is_cut, cut)
   require clusters.piece_of.size == graph.node_count
   require 0 <= a < graph.node_count, 0 <= b < graph.node_count
   require are_apart(cut.sides, clusters.leader_of(a), clusters.leader_of(b))

@@ -81,10 +81,14 @@ pub spec fn are_narrowed(links: [Link], before: [Link]) -> Bool {
 
 // Whether each of these links stands for the edge at the same position.
 pub spec fn are_links_of(links: [Link], graph: Graph, clusters: Pieces) -> Bool {
+  have_ends_of(links, graph, clusters)
+    and every index, link in links { link.capacity == (graph.edges[index].cost else 0) }
+}
+
+pub spec fn have_ends_of(links: [Link], graph: Graph, clusters: Pieces) -> Bool {
   links.size == graph.edges.size and every index, link in links {
     link.from == clusters.leader_of(graph.edges[index].from)
       and link.to == clusters.leader_of(graph.edges[index].to)
-      and link.capacity == (graph.edges[index].cost else 0)
   }
 }
 
@@ -193,7 +197,7 @@ pub fn Flow.new(graph: Graph, clusters: Pieces, terminals: [Int]) -> Flow {
     }
   } by {
     // Such an answer cuts a link exactly if it cuts that link's edge.
-    links_cost_as_edges(rival, links, graph.edges)
+    links_cost_as_edges(rival, links, rival, graph.edges)
   }
 
   Flow { links, is_terminal, carried }
@@ -204,13 +208,8 @@ pub fn Flow.new(graph: Graph, clusters: Pieces, terminals: [Int]) -> Flow {
 pub fn Flow.relink(edit self, graph: Graph, clusters: Pieces) {
   proved require @links.size == graph.edges.size and @is_terminal.size == graph.node_count
   proved require clusters.piece_of.size == graph.node_count
-  claim @links.size == graph.edges.size and @is_terminal == old @is_terminal
-  claim every index, link in @links {
-    link.from == clusters.leader_of(graph.edges[index].from)
-      and link.to == clusters.leader_of(graph.edges[index].to)
-      and link.capacity == (old @links)[index].capacity
-  }
-
+  claim have_ends_of(@links, graph, clusters) and @is_terminal == old @is_terminal
+  claim every index, link in @links { link.capacity == (old @links)[index].capacity }
   claim never panics
   claim terminates
 

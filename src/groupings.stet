@@ -2,7 +2,7 @@
 // imply, or every pair of groups, since there can be far too many.
 
 import ./rules {
-  are_apart, has_only_nodes_below, is_first_unknown_group, must_part, pairs_only_groups,
+  has_only_nodes_below, is_first_unknown_group, lies_in, must_part, pairs_only_groups,
   parts_grouping, parts_groups, parts_groups_before,
 }
 
@@ -51,17 +51,59 @@ pub fn Grouping.joined_pair(self, piece_of: [Int]) -> (Int, Int)? {
   claim terminates
 
   pairs = @pairs else return joined_groups(@groups, piece_of)
-  held = @groups.map(group => Set.of(group.map(node => piece_of[node])))
+  held = @groups.map(group => pieces_held(group, piece_of))
+  prove every pair in pairs {
+    held[pair.0].has_any(held[pair.1])
+      == not parts_groups(piece_of, @groups[pair.0], @groups[pair.1])
+  }
+
   pairs.first_where(((i, j)) => held[i].has_any(held[j]))
+}
+
+fn pieces_held(group: [Int], piece_of: [Int]) -> Set<Int> {
+  proved require every node in group { 0 <= node < piece_of.size }
+  claim every piece: Int { result.has(piece) == lies_in(group, piece_of, piece) }
+
+  Set.of(group.map(node => piece_of[node]))
 }
 
 // Each group in turn is compared with all of the earlier ones, which share no piece.
 fn joined_groups(groups: [List<Int>], piece_of: [Int]) -> (Int, Int)? {
+  spec all = Grouping { groups, pairs: none }
+
+  proved require has_only_nodes_below(groups, piece_of.size)
+  proved require every piece in piece_of { 0 <= piece < piece_of.size }
+  claim if result is none { parts_grouping(piece_of, all) }
+  claim if result is some((i, j)) {
+    0 <= i < j < groups.size
+      and not parts_groups(piece_of, groups[i], groups[j])
+      and parts_groups_before(piece_of, all, i, j)
+  }
+
   var group_in = List<Int?>.filled(piece_of.size, none)
   for later, group in groups {
+    invariant group_in.size == piece_of.size
+    invariant every piece, holder in group_in {
+      if holder is some(at) { 0 <= at < later and lies_in(groups[at], piece_of, piece) }
+    }
+
+    invariant every at in 0..later {
+      every node in groups[at] { group_in[piece_of[node]] == at }
+    }
+
     met = group.filter_map(node => group_in[piece_of[node]])
     if met.min() is some(earlier) { return (earlier, later) }
-    for node in group { group_in[piece_of[node]] = later }
+    prove every node in group { group_in[piece_of[node]] is none }
+    spec before = group_in
+    for position, node in group {
+      invariant group_in.size == piece_of.size
+      invariant every piece, holder in group_in {
+        holder
+          == if lies_in(group[..position], piece_of, piece) { some(later) } else { before[piece] }
+      }
+
+      group_in[piece_of[node]] = later
+    }
   }
 
   none

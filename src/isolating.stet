@@ -10,10 +10,10 @@ import ./goals { Goal }
 import ./graphs { Graph, max_total_cost }
 import ./groupings { Grouping }
 import ./min_cuts { Cut, Search }
-import ./pieces { Pieces }
+import ./pieces { Pieces, gathered }
 import ./rules {
-  are_apart, cost_of, distinct_count, is_lower_bound, is_within_ratio, meets, nonempty_count,
-  spares_uncuttable,
+  are_apart, cost_of, distinct_count, is_lower_bound, is_solution, is_within_ratio, meets,
+  nonempty_count, spares_uncuttable,
 }
 
 pub fn isolate_terminals(graph: Graph, clusters: Pieces, terminals: [Int]) -> Draft {
@@ -50,11 +50,22 @@ pub fn isolate_groups(graph: Graph, clusters: Pieces, groups: [List<Int>]) -> Dr
 
   var chosen = List<Int>()
   for at, group in groups {
+    invariant chosen.size == nonempty_count(groups[..at]) and lists_nonempty(chosen, groups[..at])
+
     if not group.is_empty() { chosen.push(at) }
   }
 
   tied = clusters.tie(groups, chosen)
-  isolate(graph, tied, chosen.map(at => tied.leader(groups[at][0])))
+  sources = chosen.map(at => tied.leader(groups[at][0]))
+  proof gathering_parts_sources(graph, clusters, tied, groups, chosen, sources, clusters.piece_of)
+  draft = isolate(graph, tied, sources)
+  prove every rival: List<Int> {
+    if is_solution(rival, graph, goal) { draft.lower_bound <= cost_of(rival, graph.edges) }
+  } by {
+    gathering_parts_sources(graph, clusters, tied, groups, chosen, sources, rival)
+  }
+
+  draft
 }
 
 // Finds the cheapest cut between each source and all the others, and combines them. The costliest

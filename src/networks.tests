@@ -9,7 +9,7 @@ test "only the pair's own groups are tied, and closed edges stay closed" {
   expect network.flow.total == 6
   expect network.min_cut(graph, clusters, groups, (2, 3)).links == [3] and network.flow.total == 1
 
-  network.flow.close([0])
+  network.close([0])
   _ = network.min_cut(graph, clusters, groups, (4, 0))
   expect network.flow.total == 6
 

@@ -1,13 +1,14 @@
 // Parts listed pairs, of nodes or of groups, by cutting them in turn.
 
-import ./chains { are_clusters }
-import ./drafts { Draft, flagged_cost, flags_only_cuttable, is_enough, parts }
+import ./chains { are_clusters, is_clustering }
+import ./drafts { Draft, flagged_cost, flags_only_cuttable, has_cut, is_enough, parts }
 import ./goals { Goal }
-import ./graphs { Graph }
+import ./graphs { Graph, total_cost }
 import ./groupings { Grouping }
-import ./networks { Network }
+import ./min_cuts { Cut }
+import ./networks { Network, capacity_left, costs_at_least, has_nodes, splits }
 import ./pieces { Pieces }
-import ./rules { is_lower_bound }
+import ./rules { cost_of, has_only_nodes_below, is_lower_bound }
 
 // Each node of a pair is a group of its own.
 pub fn cut_pairs(graph: Graph, clusters: Pieces, pairs: [(Int, Int)]) -> Draft {
@@ -39,31 +40,115 @@ pub fn cut_group_pairs(
   claim never panics
   claim terminates
 
-  cut_in_turn(
-    graph,
-    clusters,
-    groups,
-    pairs.filter(((i, j)) => groups[i].size > 0 and groups[j].size > 0),
-  )
+  var needed = List<(Int, Int)>()
+  for at, (i, j) in pairs {
+    invariant needed.size <= at
+      and every pair in needed { pairs.has(pair) and has_nodes(groups, pair) }
+    invariant every pair in pairs[..at] { needed.has(pair) == has_nodes(groups, pair) }
+
+    if not groups[i].is_empty() and not groups[j].is_empty() { needed.push((i, j)) }
+  }
+
+  cut_in_turn(graph, clusters, groups, needed)
 }
 
 // Gives each pair of groups a minimum cut of what the earlier pairs have left.
 fn cut_in_turn(graph: Graph, clusters: Pieces, groups: [List<Int>], pairs: [(Int, Int)]) -> Draft {
+  proved require is_clustering(clusters, graph) and has_only_nodes_below(groups, graph.node_count)
+  proved require splits_all(clusters.piece_of, graph, groups, pairs)
+  claim flags_only_cuttable(result.is_cut, graph)
+  claim every pair in pairs { parts_pair(result.is_cut, graph, groups, pair) }
+  claim every rival: List<Int> {
+    if splits_all(rival, graph, groups, pairs) { result.lower_bound <= cost_of(rival, graph.edges) }
+  }
+
+  claim flagged_cost(result.is_cut, graph.edges) <= pairs.size * result.lower_bound
+  claim result.lower_bound >= 0
+  claim never panics
+  claim terminates
+
   var network = Network(graph, clusters)
   var is_cut = List.filled(graph.edges.size, false), costs = List<Int>()
-  for pair in pairs {
+  for at, pair in pairs {
+    invariant network.is_for(graph, clusters, groups) and flags_only_cuttable(is_cut, graph)
+    invariant every done in pairs[..at] { parts_pair(is_cut, graph, groups, done) }
+    invariant every index, link in network.flow.links {
+      is_cut[index] or link.capacity == (graph.edges[index].cost else 0)
+    }
+
+    invariant costs.size == at and flagged_cost(is_cut, graph.edges) <= costs.sum()
+    invariant every done, cost in costs {
+      cost >= 0 and costs_at_least(pairs[done], cost, graph, groups)
+    }
+
     cut = network.min_cut(graph, clusters, groups, pair)
     costs.push(network.flow.total)
+    proof networks.flow_fits_whole_graph(network, graph, clusters, groups, pair)
+
+    spec before = is_cut
     drafts.add_cut(edit is_cut, cut)
-    network.flow.close(cut.links)
+    proof drafts.cut_adds_its_capacity(is_cut, before, graph.edges, cut.sides, network.flow.links)
+    proof cut_parts_pair(is_cut, before, network, graph, clusters, groups, pair, cut)
+    network.close(cut.links)
   }
 
   // The first pair to be routed has the whole graph to itself. So if that's the costliest, the
   // bound is at least the total cost divided by the number of pairs.
-  order = List.filled_by(pairs.size, index => index).sorted_by(index => -costs[index])
+  order = costliest_first(costs)
   network.reopen(graph)
   lower_bound = route_together(edit network, graph, clusters, groups, pairs, order)
+  prove every index, cost in costs { order.has(index) and cost <= lower_bound }
+
+  // No one cut costs more than the bound, so k of them cost at most k times it.
+  proof sum_bounds(costs, cost => cost, 0, lower_bound)
   Draft { is_cut, lower_bound }
+}
+
+fn costliest_first(costs: [Int]) -> List<Int> {
+  proved require every cost in costs { cost >= 0 }
+  claim every index in result { 0 <= index < costs.size }
+  claim every index, cost in costs { result.has(index) and cost <= costs[result[0]] }
+  claim never panics
+  claim terminates
+
+  List.filled_by(costs.size, index => index).sorted_by(index => -costs[index])
+}
+
+spec fn splits_all(labels: [Int], graph: Graph, groups: [List<Int>], pairs: [(Int, Int)]) -> Bool {
+  every pair in pairs { splits(labels, graph, groups, pair) }
+}
+
+// Whether cutting the flagged edges parts a pair's two groups.
+spec fn parts_pair(is_cut: [Bool], graph: Graph, groups: [List<Int>], pair: (Int, Int)) -> Bool {
+  0 <= pair.0 < groups.size and 0 <= pair.1 < groups.size and every a in groups[pair.0] {
+    every b in groups[pair.1] { parts(is_cut, graph, a, b) }
+  }
+}
+
+// A draft that gains a pair's cut parts that pair, and all that it parted before.
+proof fn cut_parts_pair(
+  is_cut: [Bool],
+  before: [Bool],
+  network: Network,
+  graph: Graph,
+  clusters: Pieces,
+  groups: [List<Int>],
+  pair: (Int, Int),
+  cut: Cut,
+) {
+  require network.is_for(graph, clusters, groups), network.runs_between(groups, pair)
+  require network.flow.fills(cut.sides), cut.is_border(network.flow.links), has_cut(is_cut, cut)
+  require is_cut.size == before.size, every index, flag in before { is_cut[index] or not flag }
+  claim parts_pair(is_cut, graph, groups, pair)
+  claim every other: (Int, Int) {
+    if parts_pair(before, graph, groups, other) { parts_pair(is_cut, graph, groups, other) }
+  }
+
+  prove every a in groups[pair.0] {
+    every b in groups[pair.1] { parts(is_cut, graph, a, b) }
+  } by {
+    drafts.cut_parts_clusters(is_cut, graph, network.tied, network.flow.links, cut, a, b)
+  }
 }
 
 // Routes as much as possible for each pair, in the capacity that the earlier ones have left, and
@@ -76,11 +161,46 @@ fn route_together(
   pairs: [(Int, Int)],
   order: [Int],
 ) -> Int {
+  proved require network.is_for(graph, clusters, groups) and network.is_open(graph)
+  proved require splits_all(clusters.piece_of, graph, groups, pairs)
+  proved require every index in order { 0 <= index < pairs.size }
+  claim result >= 0 and every rival: List<Int> {
+    if splits_all(rival, graph, groups, pairs) { result <= cost_of(rival, graph.edges) }
+  }
+
+  claim every cost: Int {
+    if order.size > 0 and costs_at_least(pairs[order[0]], cost, graph, groups) { cost <= result }
+  }
+
+  claim never panics
+  claim terminates
+
+  prove every rival: List<Int> {
+    capacity_left(rival, graph.edges, network.flow.links) == cost_of(rival, graph.edges)
+  } by {
+    networks.all_capacity_is_left(rival, graph.edges, network.flow.links)
+  }
+
   var total = 0
-  for index in order {
-    _ = network.min_cut(graph, clusters, groups, pairs[index])
-    total += network.flow.total
-    network.flow.use_up()
+  for at, index in order {
+    invariant total >= 0 and (at > 0 or network.is_open(graph))
+    invariant every cost: Int {
+      if at > 0 and costs_at_least(pairs[order[0]], cost, graph, groups) { cost <= total }
+    }
+
+    invariant network.is_for(graph, clusters, groups)
+    invariant every rival: List<Int> {
+      if splits_all(rival, graph, groups, pairs) {
+        total + capacity_left(rival, graph.edges, network.flow.links) <= cost_of(rival, graph.edges)
+      }
+    }
+
+    routed = network.route(graph, clusters, groups, pairs[index])
+
+    // The clusters are an answer too, so the total can't overflow.
+    prove capacity_left(clusters.piece_of, graph.edges, network.flow.links) >= 0
+    prove total + routed <= cost_of(clusters.piece_of, graph.edges) <= total_cost(graph.edges)
+    total += routed
   }
 
   total

@@ -1,9 +1,12 @@
 // Finds the connected pieces that are left when some of a graph's edges are cut.
 
+part proofs/tying
+
 import ./forests { Forest }
 import ./graphs { Graph }
 import ./rules {
-  are_apart, are_in_order, cuts, has_only_nodes_below, is_rising, keeps_whole, lists_members,
+  are_apart, are_in_order, cuts, has_only_nodes_below, is_rising, keeps_whole, lies_in,
+  lists_members, parts_groups,
 }
 
 // Pieces are numbered in the order of their lowest nodes, which `first_nodes` holds.
@@ -46,9 +49,26 @@ pub fn Pieces.tie(self, groups: [List<Int>], chosen: [Int]) -> Pieces {
   claim terminates
 
   var forest = Forest(@piece_of.size)
-  for node in 0..@piece_of.size { unite(edit forest, node, @leader(node)) }
-  for at in chosen {
-    for node in groups[at] { unite(edit forest, node, groups[at][0]) }
+  for node in 0..@piece_of.size {
+    invariant @joins_no_more(forest.roots, groups, chosen)
+    invariant every done in 0..node { not are_apart(forest.roots, done, @leader_of(done)) }
+
+    unite(edit forest, node, @leader(node))
+  }
+
+  for index, at in chosen {
+    invariant @joins_no_more(forest.roots, groups, chosen) and @stays_with_leaders(forest.roots)
+    invariant keeps_groups_whole(forest.roots, groups, chosen[..index])
+
+    for position, node in groups[at] {
+      invariant @joins_no_more(forest.roots, groups, chosen) and @stays_with_leaders(forest.roots)
+      invariant keeps_groups_whole(forest.roots, groups, chosen[..index])
+      invariant every done in groups[at][..position] {
+        not are_apart(forest.roots, done, groups[at][0])
+      }
+
+      unite(edit forest, node, groups[at][0])
+    }
   }
 
   from_forest(forest)
@@ -128,6 +148,8 @@ fn join_uncut(graph: Graph, is_cut: [Bool]) -> Forest {
 
 // Joins two nodes' trees under the lower of their roots.
 fn unite(edit forest: Forest, from: Int, to: Int) {
+  proved require 0 <= from < forest.roots.size and 0 <= to < forest.roots.size
+
   a = forest.find_root(from)
   b = forest.find_root(to)
   forest.join(max(a, b), min(a, b))

@@ -72,14 +72,14 @@ proof fn draining_lowers_cut(
   }
 }
 
-proof fn links_cost_as_edges(rival: [Int], links: [Link], edges: [Edge]) {
+pub proof fn links_cost_as_edges(sides: [Int], links: [Link], rival: [Int], edges: [Edge]) {
   require links.size == edges.size
   require every index, link in links {
-    are_apart(rival, link.from, link.to) == cuts(rival, edges[index])
+    are_apart(sides, link.from, link.to) == cuts(rival, edges[index])
       and link.capacity == (edges[index].cost else 0)
   }
 
-  claim cut_capacity(rival, links) == cost_of(rival, edges)
+  claim cut_capacity(sides, links) == cost_of(rival, edges)
 
-  if links.size > 0 { links_cost_as_edges(rival, links[1..], edges[1..]) }
+  if links.size > 0 { links_cost_as_edges(sides, links[1..], rival, edges[1..]) }
 }

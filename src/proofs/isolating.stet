@@ -70,3 +70,39 @@ proof fn leaving_out_the_most(costs: [Int], left_out: Int, cost: Int, bound: Int
 
   prove costs.sum() <= costs[left_out] * costs.size
 }
+
+// Whether `chosen` has the positions of the groups that aren't empty, in rising order.
+spec fn lists_nonempty(chosen: [Int], groups: [List<Int>]) -> Bool {
+  (every at in chosen { 0 <= at < groups.size and groups[at].size > 0 })
+    and (every at, group in groups { group.size == 0 or chosen.has(at) })
+    and every later in 0..chosen.size {
+      every earlier in 0..later { chosen[earlier] < chosen[later] }
+    }
+}
+
+// Any answer for the groups gives one for their tied leaders, which costs no more.
+proof fn gathering_parts_sources(
+  graph: Graph,
+  clusters: Pieces,
+  tied: Pieces,
+  groups: List<List<Int>>,
+  chosen: [Int],
+  sources: [Int],
+  rival: List<Int>,
+) {
+  spec goal = Goal.groups(Grouping { groups, pairs: none })
+  spec sides = gathered(rival, groups, chosen)
+
+  require are_clusters(clusters, graph, goal), is_solution(rival, graph, goal)
+  require lists_nonempty(chosen, groups), tied.is_tied_from(clusters, groups, chosen)
+  require sources.size == chosen.size,
+    every index, at in chosen { sources[index] == tied.leader_of(groups[at][0]) }
+
+  claim tied.stays_with_leaders(sides)
+    and are_all_apart(sides, sources)
+    and are_all_apart(tied.piece_of, sources)
+  claim cost_of(sides, graph.edges) <= cost_of(rival, graph.edges)
+
+  pieces.gathering_suits_ties(tied, clusters, groups, chosen, chosen, rival)
+  prove every index, at in chosen { sides.get(sources[index]) == at }
+}
