@@ -12,8 +12,8 @@ import ./groupings { Grouping }
 import ./min_cuts { Cut, Search }
 import ./pieces { Pieces, gathered }
 import ./rules {
-  are_apart, cost_of, distinct_count, is_lower_bound, is_solution, is_within_ratio, meets,
-  nonempty_count, spares_uncuttable,
+  are_apart, cost_of, distinct_count, is_lower_bound, is_solution, is_storable, is_within_ratio,
+  meets, nonempty_count, spares_uncuttable,
 }
 
 pub fn isolate_terminals(graph: Graph, clusters: Pieces, terminals: [Int]) -> Draft {

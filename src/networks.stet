@@ -10,7 +10,9 @@ import ./flows { Flow, Link, are_narrowed, cut_capacity, have_ends_of, shuts_out
 import ./graphs { Edge, Graph }
 import ./min_cuts { Cut, Search }
 import ./pieces { Pieces, gathered }
-import ./rules { are_apart, cost_of, cuts, has_only_nodes_below, parts_groups, spares_uncuttable }
+import ./rules {
+  are_apart, cost_of, cuts, has_only_nodes_below, is_storable, parts_groups, spares_uncuttable,
+}
 
 pub type Network {
   pub readonly flow: Flow,
@@ -22,6 +24,7 @@ pub type Network {
 
 pub spec fn Network.is_for(self, graph: Graph, clusters: Pieces, groups: [List<Int>]) -> Bool {
   is_clustering(clusters, graph)
+    and groups.size <= 1 << 48
     and has_only_nodes_below(groups, graph.node_count)
     and @tied.is_tied_from(clusters, groups, @chosen)
     and @search.suits(@flow)

@@ -5,7 +5,7 @@ part proofs/tying
 import ./forests { Forest }
 import ./graphs { Graph }
 import ./rules {
-  are_apart, are_in_order, cuts, has_only_nodes_below, is_rising, keeps_whole, lies_in,
+  are_apart, are_in_order, cuts, has_only_nodes_below, is_rising, is_storable, keeps_whole, lies_in,
   lists_members, parts_groups,
 }
 

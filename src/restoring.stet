@@ -9,8 +9,8 @@ import ./goals { Goal, needs_border }
 import ./graphs { Edge, Graph, total_cost }
 import ./pieces { Pieces, are_pieces_of, cuts_only }
 import ./rules {
-  cuts, cuts_within, has_connected_pieces, is_solution, meets, names_only_groups, names_only_nodes,
-  spares_uncuttable,
+  cuts, cuts_within, has_connected_pieces, is_solution, is_storable, meets, names_only_groups,
+  names_only_nodes, spares_uncuttable,
 }
 
 // Whether the flagged edges are those between these pieces, which meet the goal and can't be

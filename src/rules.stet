@@ -9,6 +9,12 @@ import ./groupings { Grouping }
 
 pub spec fn are_apart(labels: [Int], a: Int, b: Int) -> Bool { labels.get(a) != labels.get(b) }
 
+// Whether a program could hold these labels, so that `every rival: List<Int>` covers them. A
+// lemma's lists have no such limits.
+pub spec fn is_storable(labels: [Int]) -> Bool {
+  labels.size <= 1 << 48 and every label in labels { Int.min_value() <= label <= Int.max_value() }
+}
+
 pub spec fn cuts(labels: [Int], edge: Edge) -> Bool { are_apart(labels, edge.from, edge.to) }
 
 pub spec fn is_forbidden(goal: Goal, a: Int, b: Int) -> Bool {

@@ -94,6 +94,7 @@ proof fn gathering_parts_sources(
   spec sides = gathered(rival, groups, chosen)
 
   require are_clusters(clusters, graph, goal), is_solution(rival, graph, goal)
+  require is_storable(rival), groups.size <= 1 << 48
   require lists_nonempty(chosen, groups), tied.is_tied_from(clusters, groups, chosen)
   require sources.size == chosen.size,
     every index, at in chosen { sources[index] == tied.leader_of(groups[at][0]) }
@@ -101,7 +102,7 @@ proof fn gathering_parts_sources(
   claim tied.stays_with_leaders(sides)
     and are_all_apart(sides, sources)
     and are_all_apart(tied.piece_of, sources)
-  claim cost_of(sides, graph.edges) <= cost_of(rival, graph.edges)
+  claim is_storable(sides) and cost_of(sides, graph.edges) <= cost_of(rival, graph.edges)
 
   pieces.gathering_suits_ties(tied, clusters, groups, chosen, chosen, rival)
   prove every index, at in chosen { sides.get(sources[index]) == at }

@@ -38,10 +38,10 @@ proof fn answers_shut_out_the_sink(
   spec flow = network.flow
 
   require network.is_for(graph, clusters, groups), network.runs_between(groups, pair)
-  require splits(rival, graph, groups, pair)
+  require is_storable(rival), splits(rival, graph, groups, pair)
 
   claim shuts_out_sinks(sides, flow.source, flow.sinks, flow.is_terminal)
-  claim cuts_fewer(sides, flow.links, rival, graph.edges)
+  claim is_storable(sides) and cuts_fewer(sides, flow.links, rival, graph.edges)
 
   pieces.gathering_suits_ties(
     network.tied,
@@ -75,7 +75,8 @@ pub proof fn flow_fits_whole_graph(
 }
 
 proof fn flow_fits_cut(flow: Flow, sides: List<Int>, rival: [Int], edges: [Edge]) {
-  require shuts_out_sinks(sides, flow.source, flow.sinks, flow.is_terminal),
+  require is_storable(sides),
+    shuts_out_sinks(sides, flow.source, flow.sinks, flow.is_terminal),
     cuts_fewer(sides, flow.links, rival, edges)
   require every index, link in flow.links { link.capacity <= (edges[index].cost else 0) }
   claim flow.total <= cost_of(rival, edges)
@@ -111,14 +112,14 @@ proof fn open_cut_is_an_answer(
 ) {
   require network.is_for(graph, clusters, groups), network.runs_between(groups, pair)
   require network.is_open(graph), network.flow.fills(sides), sides.size == graph.node_count
-  require splits(clusters.piece_of, graph, groups, pair)
+  require is_storable(sides), splits(clusters.piece_of, graph, groups, pair)
   claim every cost: Int {
     if costs_at_least(pair, cost, graph, groups) { cost <= network.flow.total }
   }
 
   labels = range_list(0, graph.node_count).map(node => sides[network.tied.leader_of(node)])
   prove spares_uncuttable(network.tied.piece_of, graph)
-  prove splits(labels, graph, groups, pair)
+  prove is_storable(labels) and splits(labels, graph, groups, pair)
   flows.links_cost_as_edges(sides, network.flow.links, labels, graph.edges)
 }
 

@@ -62,7 +62,7 @@ proof fn numbering_is_ignored(
 ) {
   require names_only_nodes(goal, graph), labels.size == graph.node_count
   require is_finished(labels, graph, goal, is_cut), has_connected_pieces(labels, graph)
-  require are_pieces_of(other, graph, is_cut)
+  require are_pieces_of(other, graph, is_cut), is_storable(labels), is_storable(other)
   claim is_finished(other, graph, goal, is_cut)
 
   prove cuts_only(labels, graph, is_cut) and cuts_within(other, labels, graph)

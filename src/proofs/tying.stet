@@ -40,15 +40,16 @@ pub proof fn gathering_suits_ties(
   spec sides = gathered(rival, groups, parted)
 
   require tied.is_tied_from(loose, groups, chosen), every at in chosen { parted.has(at) }
-  require rival.size == loose.piece_of.size, loose.stays_with_leaders(rival)
+  require groups.size <= 1 << 48, rival.size == loose.piece_of.size, loose.stays_with_leaders(rival)
   require has_only_nodes_below(groups, rival.size), parts_each(rival, groups, parted)
 
-  claim tied.stays_with_leaders(sides) and keeps_whole(sides, rival)
+  claim is_storable(sides) and tied.stays_with_leaders(sides) and keeps_whole(sides, rival)
   claim every at in parted {
     every node in groups[at] { sides.get(tied.leader_of(node)) == at }
   }
 
   groups_are_gathered(rival, groups, parted)
+  prove is_storable(sides)
   prove loose.stays_with_leaders(sides) and keeps_groups_whole(sides, groups, chosen)
   prove tied.stays_with_leaders(sides)
 }
