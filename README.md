@@ -1,9 +1,10 @@
 # multicut
-Removes a light set of edges from an undirected graph, so that chosen nodes can no longer reach each
-other. You get the cut, the pieces that are left, and a cost that no answer can beat.
+Removes a light set of edges from an undirected graph, so that chosen nodes, or whole groups of them,
+can no longer reach each other. You get the cut, the pieces that are left, and a cost that no answer
+can beat.
 
 Add it to your project with `stet add PATH_TO_THIS_FOLDER graphs/multicut`. Your first `stet prove`
-then takes about 15 s longer, since it proves some of the package's claims again.
+then takes up to about 45 s longer, since it proves some of the package's claims again.
 
 ```stet
 import graphs/multicut { Edge, Graph, Inseparable }
@@ -34,10 +35,17 @@ demo/main.stet is a longer program, which splits a monolith into services.
 | `Graph(node_count, edges)` | Checks a graph. It fails with `InvalidGraph` if an edge ends at no node, a cost is negative, or the costs add up to 2^62 or more. |
 | `separate_terminals(graph, terminals)` | Parts every terminal from every other, by combining the minimum cuts that isolate each. It costs at most twice the best. |
 | `separate_pairs(graph, pairs)` | Parts the two nodes of each pair, by cutting the pairs in turn. It may cost more than twice the best, so look at the bound. Another order of the pairs may do better. |
+| `separate_groups(graph, groups)` | Parts every group of nodes from every other. It costs at most twice the best. |
+| `separate_group_pairs(graph, groups, pairs)` | Parts the two groups of each pair, by cutting the pairs in turn. A pair holds two positions in `groups`. As with pairs of nodes, look at the bound. |
 
-Both then restore every edge that they can. They fail with `UnknownNode` if you name a node that
-isn't in the graph, and with `Inseparable`, which holds the chain, if uncuttable edges join two
-nodes that must be apart.
+All four then restore every edge that they can. They fail with the first of these that applies:
+
+| Failure | When |
+|-|-|
+| `UnknownNode` | You name a node that isn't in the graph, even in a group that's in no pair. |
+| `UnknownGroup` | A pair names a `position` that has no group. |
+| `Inseparable` | Uncuttable edges join two nodes that must be apart. It holds the chain's `nodes` and `edges`. |
+| `InseparableGroups` | Two groups that must be apart share a node, or uncuttable edges join them. It holds their positions as `groups`, and the chain. The calls for groups give this in place of `Inseparable`. |
 
 | In a `Separation` | What it is |
 |-|-|
@@ -45,9 +53,54 @@ nodes that must be apart.
 | `pieces`, `piece_of` | The nodes of each connected piece, and each node's piece |
 | `lower_bound` | No answer costs less. The best may cost more. |
 | `max_saving()` | `cost - lower_bound`. If it's 0, this answer is the best. |
+| `pieces_of(group)` | The pieces that a group's nodes lie in, in rising order and each once. It fails with `UnknownNode` for a node that isn't in the graph. |
+
+## Groups
+A group is a list of nodes, and is known by its position. Its nodes needn't be connected, and may end
+in one piece or in several.
+
+```stet
+import graphs/multicut { Edge, Graph, InseparableGroups }
+
+fn main() {
+  // Nodes 0, 1 and 2 are billing and 3 is search, and all of them use node 4.
+  calls: List<Edge> = [Edge(0, 4, 2), Edge(1, 4, 2), Edge(2, 4, 2), Edge(3, 4, 3)]
+  graph = Graph(6, calls + [Edge.uncuttable(4, 5)])
+  billing: List<Int> = [0, 1, 2]
+
+  answer = multicut.separate_groups(graph, [billing, [3]])
+  Console.print("cut edges {answer.cut} for {answer.cost}")  // cut edges [3] for 3
+  Console.print("billing is in pieces {answer.pieces_of(billing)}")  // billing is in pieces [0]
+
+  // The same request costs more as pairs of nodes, since each pair is cut by itself.
+  Console.print("{multicut.separate_pairs(graph, [(0, 3), (1, 3), (2, 3)]).cost}")  // 6
+
+  // Here only groups 0 and 2 must be apart, so search may stay with node 5.
+  groups: List<List<Int>> = [billing, [3], [5], [4]]
+  listed = multicut.separate_group_pairs(graph, groups, [(0, 2)])
+  Console.print("{listed.pieces}")  // [[0], [1], [2], [3, 4, 5]]
+  Console.print("{listed.pieces_of(billing)}")  // [0, 1, 2]
+
+  _ = multicut.separate_groups(graph, groups) catch InseparableGroups(chain) {
+    Console.print("{chain.nodes} joins groups {chain.groups}")  // [5, 4] joins groups (2, 3)
+    return
+  }
+}
+```
+
+**Use groups whenever all of some nodes must be apart from all of some others.**
+- **They serve better than listing the pairs of nodes.** Each group is cut off as a whole, so its nodes
+  can share the edges that are cut. Two groups get the best cut, where their pairs of nodes can cost
+  many times as much, and take far longer.
+- **They serve better than one terminal for each,** which often just cuts that one node loose.
+- **They serve better than made-up uncuttable edges,** which give pieces and chains that aren't in your
+  graph.
+
+Use `separate_groups` if it fits, since it has the better promise. Use pairs of nodes for rules that
+each concern just two nodes.
 
 ## Speed
-It finds one maximum flow for each terminal, and two for each pair. These times are from
+It finds one maximum flow for each terminal or group, and two for each pair. These times are from
 test/large.stet, on one core.
 
 | Graph | 10 terminals | 1,000 terminals | 10 pairs | 100 pairs |
@@ -55,31 +108,47 @@ test/large.stet, on one core.
 | Random, 1 million nodes and 3 million edges | 3 s | 1.5 s | 0.4 s | 0.8 s |
 | Grid, 1,000 by 1,000 | 0.2 s | 0.1 s | 3.5 s | 50 s |
 
+| With half of its nodes in groups | 10 groups | 1,000 groups | 10 pairs of groups |
+|-|-:|-:|-:|
+| Random | 2 s | 1.6 s | 45 s |
+| Grid | 18 s | 0.1 s | 55 s |
+
+Time and memory don't grow with the number of pairs of nodes that groups imply. Parting all groups
+takes about as long as parting terminals that are tied to their groups by hand, plus up to about a
+second for each million pieces in the answer.
+
 Parting two opposite sides of a 500 by 500 grid takes 9 s. Two kinds of request take time that grows
 about as the square of their size:
 - **Very many terminals or pairs,** since each flow may cross the whole graph. Parting half of the
-  leaves of a star of 40,000 nodes takes 1.5 s.
+  leaves of a star of 40,000 nodes takes 1.5 s. A pair of groups goes over the whole graph even if
+  its cut is small, unless its groups of more than one node are the same as the last pair's. In the
+  random graph, 100 pairs of groups of two nodes take 27 s.
 - **Some graphs with very long chains.** Parting two costly chains of 20,000 nodes each, which light
   edges join at random places, takes 8 s.
 
 ## What's proved and what's tested
 **Proved,** for every input:
 - `Graph` accepts exactly the valid graphs. It refuses any other for the first edge that's at fault.
-- `Graph`, `separate_terminals` and `separate_pairs` always finish, and never panic.
+- `Graph`, the four `separate_` calls and `pieces_of` always finish, and never panic.
 - `UnknownNode` comes exactly when you name a node that isn't in the graph, and holds such a node.
-- Any other request gets an answer if it has one. If it has none, it gets `Inseparable`, with a
-  shortest chain of uncuttable edges between the first pair that can't be parted.
+- Otherwise `UnknownGroup` comes exactly when a pair names a position that has no group, and holds the
+  first such position.
+- Any other request gets an answer if it has one. If it has none, it gets `Inseparable` or
+  `InseparableGroups`, with a shortest chain of the graph's own uncuttable edges between the first
+  two nodes or groups that can't be parted.
 
 **Proved,** of every answer:
-- No forbidden pair remains connected, and no uncuttable edge is cut.
+- No forbidden pair remains connected, and no uncuttable edge is cut. With groups, that's any node of
+  one group and any node of another that it must be apart from.
 - Restoring any one cut edge would reconnect a forbidden pair.
 - No answer costs less than `lower_bound`, or saves more than `max_saving()`. Neither is negative.
-- Parting k different terminals costs at most 2 - 2/k times `lower_bound`, and so at most twice the
-  best. Parting k pairs costs at most k times `lower_bound`. With two terminals or one pair, the
-  answer is the best.
+- Parting k different terminals, or k groups that aren't empty, costs at most 2 - 2/k times
+  `lower_bound`, and so at most twice the best. Parting k pairs, of nodes or of groups, costs at most
+  k times `lower_bound`. With two terminals, two groups or one pair, the answer is the best.
 - `cut` is exactly the edges between different pieces, in rising order, and `cost` is their total.
-- Each piece is connected. `pieces` lists each node once, in the piece that `piece_of` gives. It's in
-  order, and has no empty piece.
+- Each piece is connected by the graph's own edges. `pieces` lists each node once, in the piece that
+  `piece_of` gives. It's in order, and has no empty piece.
+- `pieces_of` lists exactly the pieces that a group's nodes lie in, in rising order and each once.
 
 The proofs assume that memory doesn't run out, and that Stet's standard library does what it says.
 They don't limit how long a call takes. Each call still checks its flows, its cut and any chain as it
@@ -87,11 +156,13 @@ runs, and it's proved that those checks pass.
 
 **Only tested:**
 - Borders between pieces are restored costliest first.
+- Which chain is shown, if several are as short.
 - Anything better than the ratios above, such as that pairs which don't compete add up in the bound,
   or that listing every pair of some nodes costs at most twice the best.
 - That `Edge(…)` and `Edge.uncuttable(…)` fill in the edge that you asked for, and the wording of the
   failures.
 
 The tests also try the rules on random graphs of up to 80 nodes, against a slow model. For those of
-up to 12 nodes, it searches for the best answer too. Long, thin graphs of 60,000 nodes are tested to
-finish within a limit on steps. Other speeds are only measured.
+up to 12 nodes, it searches for the best answer too. Long, thin graphs of 60,000 nodes, two groups of
+100,000 nodes, 30,000 groups, and one large group that's paired with 20,000 single nodes are tested
+to finish within a limit on steps. Other speeds, and memory, are only measured.
