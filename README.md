@@ -4,7 +4,7 @@ can no longer reach each other. You get the cut, the pieces that are left, and a
 can beat.
 
 Add it to your project with `stet add PATH_TO_THIS_FOLDER graphs/multicut`. Your first `stet prove`
-then takes up to about 45 s longer, since it proves some of the package's claims again.
+then takes about 25 s longer, since it proves some of the package's claims again.
 
 ```stet
 import graphs/multicut { Edge, Graph, Inseparable }

@@ -70,6 +70,9 @@ pub fn finish(graph: Graph, goal: Goal, draft: Draft) -> Separation {
     invariant lists_cut(cut, left.piece_of, graph.edges[..index])
     invariant 0 <= cost <= total_cost(graph.edges[..index])
 
+    // The prover can find this one, but only by a long search.
+    invariant cost == cost_of(left.piece_of, graph.edges[..index])
+
     prove total_cost(graph.edges[..index + 1]) <= total_cost(graph.edges)
     if left.piece_of[edge.from] == left.piece_of[edge.to] { continue }
     cut.push(index)

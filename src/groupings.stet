@@ -82,7 +82,6 @@ fn joined_groups(groups: [List<Int>], piece_of: [Int]) -> (Int, Int)? {
 
   var group_in = List<Int?>.filled(piece_of.size, none)
   for later, group in groups {
-    invariant group_in.size == piece_of.size
     invariant every piece, holder in group_in {
       if holder is some(at) { 0 <= at < later and lies_in(groups[at], piece_of, piece) }
     }
@@ -93,17 +92,7 @@ fn joined_groups(groups: [List<Int>], piece_of: [Int]) -> (Int, Int)? {
 
     met = group.filter_map(node => group_in[piece_of[node]])
     if met.min() is some(earlier) { return (earlier, later) }
-    prove every node in group { group_in[piece_of[node]] is none }
-    spec before = group_in
-    for position, node in group {
-      invariant group_in.size == piece_of.size
-      invariant every piece, holder in group_in {
-        holder
-          == if lies_in(group[..position], piece_of, piece) { some(later) } else { before[piece] }
-      }
-
-      group_in[piece_of[node]] = later
-    }
+    for node in group { group_in[piece_of[node]] = later }
   }
 
   none

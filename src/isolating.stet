@@ -102,7 +102,6 @@ fn isolate(graph: Graph, clusters: Pieces, sources: [Int]) -> Draft {
       0 <= costs[done] and costs[done] == cut_capacity(cut.sides, start.links)
     }
 
-    invariant flow.links == start.links and flow.is_terminal == start.is_terminal
     invariant every rival: List<Int> {
       if are_all_apart(rival, sources) {
         costs.sum() <= borders_capacity(rival, sources[..at], start.links)

@@ -177,18 +177,12 @@ fn route_together(
 
   prove every rival: List<Int> {
     capacity_left(rival, graph.edges, network.flow.links) == cost_of(rival, graph.edges)
-  } by {
-    networks.all_capacity_is_left(rival, graph.edges, network.flow.links)
   }
 
   var total = 0
   for at, index in order {
     invariant total >= 0 and (at > 0 or network.is_open(graph))
-    invariant every cost: Int {
-      if at > 0 and costs_at_least(pairs[order[0]], cost, graph, groups) { cost <= total }
-    }
 
-    invariant network.is_for(graph, clusters, groups)
     invariant every rival: List<Int> {
       if splits_all(rival, graph, groups, pairs) {
         total + capacity_left(rival, graph.edges, network.flow.links) <= cost_of(rival, graph.edges)

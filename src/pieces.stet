@@ -61,7 +61,6 @@ pub fn Pieces.tie(self, groups: [List<Int>], chosen: [Int]) -> Pieces {
     invariant keeps_groups_whole(forest.roots, groups, chosen[..index])
 
     for position, node in groups[at] {
-      invariant @joins_no_more(forest.roots, groups, chosen) and @stays_with_leaders(forest.roots)
       invariant keeps_groups_whole(forest.roots, groups, chosen[..index])
       invariant every done in groups[at][..position] {
         not are_apart(forest.roots, done, groups[at][0])
@@ -110,7 +109,6 @@ fn from_forest(take forest: Forest) -> Pieces {
   for node in 0..forest.size() {
     invariant forest.roots == roots and piece_of.size == node
     invariant are_numbered(piece_of, first_nodes)
-    invariant every done, piece in piece_of { first_nodes[piece] == roots[done] }
 
     root = forest.find_root(node)
     if root == node {

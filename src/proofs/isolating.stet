@@ -105,5 +105,4 @@ proof fn gathering_parts_sources(
   claim is_storable(sides) and cost_of(sides, graph.edges) <= cost_of(rival, graph.edges)
 
   pieces.gathering_suits_ties(tied, clusters, groups, chosen, chosen, rival)
-  prove every index, at in chosen { sides.get(sources[index]) == at }
 }

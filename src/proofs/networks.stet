@@ -142,11 +142,3 @@ proof fn narrowing_carries_over(
     narrowing_carries_over(rival, sides, edges[1..], links[1..], before[1..], start[1..])
   }
 }
-
-pub proof fn all_capacity_is_left(rival: [Int], edges: [Edge], links: [Link]) {
-  require links.size == edges.size,
-    every index, link in links { link.capacity == (edges[index].cost else 0) }
-  claim capacity_left(rival, edges, links) == cost_of(rival, edges)
-
-  if edges.size > 0 { all_capacity_is_left(rival, edges[1..], links[1..]) }
-}

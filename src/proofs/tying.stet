@@ -49,9 +49,7 @@ pub proof fn gathering_suits_ties(
   }
 
   groups_are_gathered(rival, groups, parted)
-  prove is_storable(sides)
   prove loose.stays_with_leaders(sides) and keeps_groups_whole(sides, groups, chosen)
-  prove tied.stays_with_leaders(sides)
 }
 
 // Whether these roots are the lowest nodes of their trees, which only join what has to be tied.
