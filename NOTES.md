@@ -1,7 +1,11 @@
 # Notes
 
 ## Open questions about the spec
-None.
+- **What if a plan lists an uncuttable edge?** Rule 3 says that it's never cut, so for now it stays,
+  and the plan works only if its other edges are enough. It could be refused instead.
+- **What does a plan cost if it has needless edges?** Rule 2 says that they're restored, so for now
+  it's what is left that's compared with the answer without a plan. A plan whose listed edges cost
+  more than that answer can then still be kept to, if what's left of it doesn't.
 
 ## Rules that must always hold
 A forbidden pair is two terminals, a listed pair of nodes, or a node from each of two groups that
@@ -15,6 +19,10 @@ must be apart.
 6. When all terminals or all groups are parted, I pay at most twice the best.
 7. The cut, its cost and the pieces describe the same answer.
 8. Being in the same group never joins two nodes. Every piece and chain is real.
+9. Giving a plan never makes the answer cost more, and never changes the lower bound.
+10. I never pay more than for a plan of mine that works.
+11. If my plan works, and the answer without it would be no cheaper, nothing outside my plan is cut.
+12. If my plan doesn't work, I get the same answer as without one.
 
 ## Other rules that a user would notice
 - Costs are whole numbers, so that the bound is exact. Scale fractions first.
@@ -41,5 +49,7 @@ must be apart.
 - Borders between pieces are restored costliest first. Each is weighed once, before any is restored,
   so with pairs, two light borders that have become one can lose to a border that's cheaper than both
   together.
+- The order of a plan's edges doesn't affect the answer, and nor does listing one twice.
+- A plan's needless edges are restored as any cut's are, so what's left may not be its cheapest part.
 - `cut` and each piece are in rising order, and the pieces are in the order of their lowest nodes.
 - The same input always gives the same answer.
