@@ -12,6 +12,7 @@ import ./src/graphs
 import ./src/groupings { Grouping }
 import ./src/isolating
 import ./src/pairing
+import ./src/plans
 import ./src/rules {
   can_be_met, cost_of, distinct_count, is_blocking_chain, is_first_blocked, is_first_group_chain,
   is_first_unknown_group, is_lower_bound, is_minimal, is_shortest_chain, is_solution, is_unknown,
@@ -21,10 +22,12 @@ import ./src/rules {
 pub type Edge = graphs.Edge
 pub type Graph = graphs.Graph
 pub type Separation = answers.Separation
+pub type PlanOutcome = plans.PlanOutcome
 
 pub type InvalidGraph = graphs.InvalidGraph
 pub type UnknownNode = goals.UnknownNode
 pub type UnknownGroup = groupings.UnknownGroup
+pub type UnknownEdge = plans.UnknownEdge
 pub type Inseparable = chains.Inseparable
 pub type InseparableGroups = chains.InseparableGroups
 
@@ -215,4 +218,17 @@ pub fn separate_group_pairs(graph: Graph, groups: [List<Int>], pairs: [(Int, Int
   groupings.check_pairs(groups, pairs)
   clusters = chains.find_group_clusters(graph, grouping)
   answers.finish(graph, goal, pairing.cut_group_pairs(graph, clusters, groups, pairs))
+}
+
+// Like `separate_terminals`, but also weighs a plan, which lists the positions of edges to remove.
+// If the plan works and the answer without it is no cheaper, nothing outside the plan is cut. Its
+// needless edges are restored, and its uncuttable edges stay.
+pub fn separate_terminals_with_plan(graph: Graph, terminals: [Int], plan: [Int]) -> PlanOutcome
+    fails UnknownNode | Inseparable | UnknownEdge {
+  goal = Goal.terminals(terminals)
+  goal.check_nodes(graph)
+  clusters = chains.find_clusters(graph, goal)
+  is_planned = plans.flag_edges(graph, plan)
+  unplanned = answers.finish(graph, goal, isolating.isolate_terminals(graph, clusters, terminals))
+  plans.choose(graph, goal, is_planned, unplanned)
 }

@@ -1,6 +1,6 @@
 // The rules in NOTES.md, stated slowly and plainly. Nothing here calls the package's own logic.
 
-import multicut { Edge, Graph, Inseparable, InseparableGroups, Separation }
+import multicut { Edge, Graph, Inseparable, InseparableGroups, PlanOutcome, Separation }
 import random
 
 // Costs are small, so that there are many ties and zeros. Loops and parallel edges are common too.
@@ -233,4 +233,50 @@ pub fn expect_real_group_chain(
 
 fn group_chain_size(graph: Graph, groups: [List<Int>], pair: (Int, Int)) -> Int? {
   implied_pairs(groups, [pair]).filter_map(((a, b)) => chain_size(graph, a, b)).min()
+}
+
+// Starts from a random cut that needs all of its edges. It may then lose one, or gain some that are
+// needless, uncuttable or already listed.
+pub fn random_plan(edit rng: random.Rng, graph: Graph, forbidden: [(Int, Int)]) -> List<Int> {
+  var plan = removable(graph, List.filled_by(graph.edges.size, index => index))
+  rng.shuffle(edit plan)
+  for index in copy plan {
+    rest = plan.filter(other => other != index)
+    if separates(graph, rest, forbidden) { plan = rest }
+  }
+
+  if rng.below(4) == 0 { _ = plan.pop() }
+  if rng.below(2) == 0 {
+    for _ in 0..rng.below(graph.edges.size + 1) { plan.push(rng.below(graph.edges.size)) }
+  }
+
+  plan
+}
+
+fn removable(graph: Graph, plan: [Int]) -> List<Int> {
+  Set.of(plan).keys().filter(index => graph.edges[index].cost is not none)
+}
+
+// `unplanned` is the answer to the same request without a plan.
+pub fn expect_sound_outcome(
+  graph: Graph,
+  forbidden: [(Int, Int)],
+  plan: [Int],
+  unplanned: Separation,
+  outcome: PlanOutcome,
+) {
+  answer = outcome.answer
+  removed = removable(graph, plan)
+  expect outcome.plan_works == separates(graph, removed, forbidden)
+  if not outcome.plan_works {
+    expect answer == unplanned
+    return
+  }
+
+  expect_sound_answer(graph, forbidden, answer)
+  plan_cost = removed.sum(index => graph.edges[index].cost else 0)
+  expect answer.cost <= min(plan_cost, unplanned.cost)
+  expect answer.lower_bound == unplanned.lower_bound
+  expect answer.cut.all(index => plan.has(index))
+    or (unplanned.cost < plan_cost and answer == unplanned)
 }
