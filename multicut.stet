@@ -232,3 +232,43 @@ pub fn separate_terminals_with_plan(graph: Graph, terminals: [Int], plan: [Int])
   unplanned = answers.finish(graph, goal, isolating.isolate_terminals(graph, clusters, terminals))
   plans.choose(graph, goal, is_planned, unplanned)
 }
+
+// Like `separate_pairs`, but weighs a plan as `separate_terminals_with_plan` does.
+pub fn separate_pairs_with_plan(graph: Graph, pairs: [(Int, Int)], plan: [Int]) -> PlanOutcome
+    fails UnknownNode | Inseparable | UnknownEdge {
+  goal = Goal.pairs(pairs)
+  goal.check_nodes(graph)
+  clusters = chains.find_clusters(graph, goal)
+  is_planned = plans.flag_edges(graph, plan)
+  unplanned = answers.finish(graph, goal, pairing.cut_pairs(graph, clusters, pairs))
+  plans.choose(graph, goal, is_planned, unplanned)
+}
+
+// Like `separate_groups`, but weighs a plan as `separate_terminals_with_plan` does.
+pub fn separate_groups_with_plan(graph: Graph, groups: [List<Int>], plan: [Int]) -> PlanOutcome
+    fails UnknownNode | InseparableGroups | UnknownEdge {
+  grouping = Grouping { groups, pairs: none }
+  goal = Goal.groups(grouping)
+  goal.check_nodes(graph)
+  clusters = chains.find_group_clusters(graph, grouping)
+  is_planned = plans.flag_edges(graph, plan)
+  unplanned = answers.finish(graph, goal, isolating.isolate_groups(graph, clusters, groups))
+  plans.choose(graph, goal, is_planned, unplanned)
+}
+
+// Like `separate_group_pairs`, but weighs a plan as `separate_terminals_with_plan` does.
+pub fn separate_group_pairs_with_plan(
+  graph: Graph,
+  groups: [List<Int>],
+  pairs: [(Int, Int)],
+  plan: [Int],
+) -> PlanOutcome fails UnknownNode | UnknownGroup | InseparableGroups | UnknownEdge {
+  grouping = Grouping { groups, pairs }
+  goal = Goal.groups(grouping)
+  goal.check_nodes(graph)
+  groupings.check_pairs(groups, pairs)
+  clusters = chains.find_group_clusters(graph, grouping)
+  is_planned = plans.flag_edges(graph, plan)
+  unplanned = answers.finish(graph, goal, pairing.cut_group_pairs(graph, clusters, groups, pairs))
+  plans.choose(graph, goal, is_planned, unplanned)
+}

@@ -198,7 +198,7 @@ pub fn random_groups(edit rng: random.Rng, node_count: Size, count: Size) -> Lis
 }
 
 // Every pair of nodes that these pairs of groups forbid.
-fn implied_pairs(groups: [List<Int>], pairs: [(Int, Int)]) -> List<(Int, Int)> {
+pub fn implied_pairs(groups: [List<Int>], pairs: [(Int, Int)]) -> List<(Int, Int)> {
   pairs.flat_map(((i, j)) => groups[i].flat_map(a => groups[j].map(b => (a, b))))
 }
 

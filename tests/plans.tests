@@ -1,6 +1,7 @@
 import multicut {
-  Edge, Graph, Inseparable, PlanOutcome, UnknownEdge, UnknownNode, separate_terminals,
-  separate_terminals_with_plan,
+  Edge, Graph, Inseparable, InseparableGroups, PlanOutcome, UnknownEdge, UnknownGroup, UnknownNode,
+  separate_group_pairs, separate_group_pairs_with_plan, separate_groups, separate_groups_with_plan,
+  separate_pairs, separate_pairs_with_plan, separate_terminals, separate_terminals_with_plan,
 }
 import random
 
@@ -53,6 +54,38 @@ test "a cheaper plan for terminals is kept" {
   expect outcome.answer.pieces == [[0, 3], [1, 4], [2, 5]]
 }
 
+test "a cheaper plan for groups is kept" {
+  groups: List<List<Int>> = [[0], [1], [2]]
+  expect separate_groups(ring(), groups).cost == 14
+  outcome = separate_groups_with_plan(ring(), groups, [5, 3, 4])
+  expect_works(outcome, [3, 4, 5], cost: 12, lower_bound: 11)
+  expect outcome.answer.pieces == [[0, 3], [1, 4], [2, 5]]
+}
+
+// The hub is the last node.
+fn star(costs: [Int]) -> Graph {
+  Graph(costs.size + 1, List.filled_by(costs.size, leaf => Edge(leaf, costs.size, costs[leaf])))
+}
+
+test "a cheaper plan for pairs is kept" {
+  graph = star([2, 2, 2, 3])
+  pairs = [(0, 3), (1, 3), (2, 3)]
+  expect separate_pairs(graph, pairs).cost == 6
+  outcome = separate_pairs_with_plan(graph, pairs, [3])
+  expect_works(outcome, [3], cost: 3, lower_bound: 3)
+  expect outcome.answer.pieces == [[0, 1, 2, 4], [3]]
+}
+
+test "a cheaper plan for pairs of groups is kept" {
+  graph = star([1, 1, 2, 3])
+  groups: List<List<Int>> = [[0, 1], [2], [3]]
+  pairs = [(0, 2), (1, 2)]
+  expect separate_group_pairs(graph, groups, pairs).cost == 4
+  outcome = separate_group_pairs_with_plan(graph, groups, pairs, [3])
+  expect_works(outcome, [3], cost: 3, lower_bound: 3)
+  expect groups.map(group => outcome.answer.pieces_of(group)) == [[0], [0], [1]]
+}
+
 test "a plan's needless edges are restored before it's compared, even if they're free" {
   kept = each(0, 2)
   outcome = separate_terminals_with_plan(path([5, 9, 5, 0]), [0, 3], [1, kept, 3])
@@ -88,6 +121,23 @@ test "a plan is refused for its first unknown edge, unless the terminals are ref
   }
 }
 
+test "the other requests' own failures come before an unknown edge too" {
+  graph = Graph(3, [Edge.uncuttable(0, 1)])
+  expect separate_pairs_with_plan(graph, [(0, 3)], [1]) fails UnknownNode { node: 3 }
+  expect separate_pairs_with_plan(graph, [(0, 1)], [1]) fails Inseparable { .. }
+  expect separate_pairs_with_plan(graph, [(0, 2)], [1]) fails UnknownEdge { position: 1 }
+
+  expect separate_groups_with_plan(graph, [[0], [3]], [1]) fails UnknownNode { node: 3 }
+  expect separate_groups_with_plan(graph, [[0], [1]], [1]) fails InseparableGroups { .. }
+  expect separate_groups_with_plan(graph, [[0], [2]], [1]) fails UnknownEdge { position: 1 }
+
+  groups: List<List<Int>> = [[0], [1], [2]]
+  expect separate_group_pairs_with_plan(graph, [[3]], [], [1]) fails UnknownNode { node: 3 }
+  expect separate_group_pairs_with_plan(graph, groups, [(0, 3)], [1]) fails UnknownGroup { .. }
+  expect separate_group_pairs_with_plan(graph, groups, [(0, 1)], [1]) fails InseparableGroups { .. }
+  expect separate_group_pairs_with_plan(graph, groups, [(0, 2)], [1]) fails UnknownEdge { .. }
+}
+
 expect "{UnknownEdge { position: 2 }}" == "there's no edge 2"
 
 // Most are small, so that a random plan often ties with the answer.
@@ -107,5 +157,52 @@ test "plans for terminals follow the rules" (seed: u32) {
     outcome = separate_terminals_with_plan(graph, terminals, plan)
     model.expect_sound_outcome(graph, forbidden, plan, unplanned, outcome)
     expect separate_terminals_with_plan(graph, terminals, plan.reversed() + plan) == outcome
+  }
+}
+
+// No pair has the same number twice, since that would only be refused.
+fn random_pairs(edit rng: random.Rng, below: Size) -> List<(Int, Int)> {
+  List
+    .filled_by(rng.below(7), _ => (Int(rng.below(below)), Int(rng.below(below))))
+    .filter(((a, b)) => a != b)
+}
+
+test "plans for pairs follow the rules" (seed: u32) {
+  var rng = random.new(seed)
+  for graph in random_graphs(edit rng) {
+    pairs = random_pairs(edit rng, graph.node_count)
+    unplanned = separate_pairs(graph, pairs) catch Inseparable(_) { continue }
+    plan = model.random_plan(edit rng, graph, pairs)
+    outcome = separate_pairs_with_plan(graph, pairs, plan)
+    model.expect_sound_outcome(graph, pairs, plan, unplanned, outcome)
+
+    // An answer that's given back as the plan stays as it is.
+    again = separate_pairs_with_plan(graph, pairs, outcome.answer.cut)
+    expect again == PlanOutcome { answer: outcome.answer, plan_works: true }
+  }
+}
+
+test "plans for groups follow the rules" (seed: u32) {
+  var rng = random.new(seed)
+  for graph in random_graphs(edit rng) {
+    groups = model.random_groups(edit rng, graph.node_count, 3)
+    unplanned = separate_groups(graph, groups) catch InseparableGroups(_) { continue }
+    forbidden = model.implied_pairs(groups, [(0, 1), (0, 2), (1, 2)])
+    plan = model.random_plan(edit rng, graph, forbidden)
+    outcome = separate_groups_with_plan(graph, groups, plan)
+    model.expect_sound_outcome(graph, forbidden, plan, unplanned, outcome)
+  }
+}
+
+test "plans for pairs of groups follow the rules" (seed: u32) {
+  var rng = random.new(seed)
+  for graph in random_graphs(edit rng) {
+    groups = model.random_groups(edit rng, graph.node_count, 5)
+    pairs = random_pairs(edit rng, 5)
+    unplanned = separate_group_pairs(graph, groups, pairs) catch InseparableGroups(_) { continue }
+    forbidden = model.implied_pairs(groups, pairs)
+    plan = model.random_plan(edit rng, graph, forbidden)
+    outcome = separate_group_pairs_with_plan(graph, groups, pairs, plan)
+    model.expect_sound_outcome(graph, forbidden, plan, unplanned, outcome)
   }
 }
