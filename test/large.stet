@@ -64,6 +64,22 @@ fn run_pairs(shape: Str, graph: Graph, nodes: [Int]) {
   }
 }
 
+// Times a quick request with no plan, with its own answer as the plan, and with the plan that takes
+// longest to weigh, which lists every edge.
+fn run_plans(shape: Str, graph: Graph, terminals: [Int]) {
+  var started = Clock.monotonic()
+  unplanned = multicut.separate_terminals(graph, terminals)
+  report("{shape}, no plan", started, unplanned)
+  for plan in [unplanned.cut, List.filled_by(graph.edges.size, index => index)] {
+    started = Clock.monotonic()
+    outcome = multicut.separate_terminals_with_plan(graph, terminals, plan)
+    report("{shape}, a plan of {plan.size} edges", started, outcome.answer)
+    if not outcome.plan_works or outcome.answer.cost > unplanned.cost {
+      panic("these plans work, and no plan raises the cost")
+    }
+  }
+}
+
 // Groups of consecutive nodes, which together hold about half of the graph. A node that has an
 // uncuttable edge is left out, so that the groups can be parted.
 fn spread_groups(graph: Graph, count: Size) -> List<List<Int>> {
@@ -110,6 +126,7 @@ fn run_goals(shape: Str, graph: Graph) {
   run_groups(shape, graph, spread_groups(graph, 10))
   run_groups(shape, graph, spread_groups(graph, 1000))
   run_group_pairs(shape, graph, spread_groups(graph, 20))
+  run_plans(shape, graph, spread_nodes(graph, 1000))
 }
 
 fn run_chain(node_count: Size) {

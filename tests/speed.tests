@@ -3,7 +3,7 @@
 
 import multicut {
   Edge, Graph, InseparableGroups, Separation, separate_group_pairs, separate_groups, separate_pairs,
-  separate_terminals,
+  separate_pairs_with_plan, separate_terminals,
 }
 import random
 
@@ -95,4 +95,18 @@ test "a large group is parted quickly from many single nodes" {
   pairs = List.filled_by(count, at => if at % 2 == 0 { (0, at + 1) } else { (at + 1, 0) })
   answer = separate_group_pairs(graph, groups, pairs)
   expect answer.cost == count and answer.max_saving() == 0
+}
+
+test "a plan for very many pairs is weighed quickly" {
+  leaves = List.filled_by(20_000, at => at + 2)
+  graph = Graph(20_002, [Edge(0, 1, 3)] + leaves.map(leaf => Edge(leaf, 0, 2)))
+  pairs = leaves.map(leaf => (leaf, 1))
+  expect separate_pairs(graph, pairs).cost == 40_000
+
+  outcome = separate_pairs_with_plan(graph, pairs, [0])
+  expect outcome.plan_works and outcome.answer.cut == [0]
+  expect outcome.answer.cost == 3 and outcome.answer.lower_bound == 3
+
+  everything = separate_pairs_with_plan(graph, pairs, List.filled_by(20_001, index => index))
+  expect everything.plan_works and everything.answer.cost <= 40_000
 }
