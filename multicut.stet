@@ -229,8 +229,7 @@ pub fn separate_terminals_with_plan(graph: Graph, terminals: [Int], plan: [Int])
   goal.check_nodes(graph)
   clusters = chains.find_clusters(graph, goal)
   is_planned = plans.flag_edges(graph, plan)
-  unplanned = answers.finish(graph, goal, isolating.isolate_terminals(graph, clusters, terminals))
-  plans.choose(graph, goal, is_planned, unplanned)
+  plans.finish(graph, goal, isolating.isolate_terminals(graph, clusters, terminals), is_planned)
 }
 
 // Like `separate_pairs`, but weighs a plan as `separate_terminals_with_plan` does.
@@ -240,8 +239,7 @@ pub fn separate_pairs_with_plan(graph: Graph, pairs: [(Int, Int)], plan: [Int]) 
   goal.check_nodes(graph)
   clusters = chains.find_clusters(graph, goal)
   is_planned = plans.flag_edges(graph, plan)
-  unplanned = answers.finish(graph, goal, pairing.cut_pairs(graph, clusters, pairs))
-  plans.choose(graph, goal, is_planned, unplanned)
+  plans.finish(graph, goal, pairing.cut_pairs(graph, clusters, pairs), is_planned)
 }
 
 // Like `separate_groups`, but weighs a plan as `separate_terminals_with_plan` does.
@@ -252,8 +250,7 @@ pub fn separate_groups_with_plan(graph: Graph, groups: [List<Int>], plan: [Int])
   goal.check_nodes(graph)
   clusters = chains.find_group_clusters(graph, grouping)
   is_planned = plans.flag_edges(graph, plan)
-  unplanned = answers.finish(graph, goal, isolating.isolate_groups(graph, clusters, groups))
-  plans.choose(graph, goal, is_planned, unplanned)
+  plans.finish(graph, goal, isolating.isolate_groups(graph, clusters, groups), is_planned)
 }
 
 // Like `separate_group_pairs`, but weighs a plan as `separate_terminals_with_plan` does.
@@ -269,6 +266,5 @@ pub fn separate_group_pairs_with_plan(
   groupings.check_pairs(groups, pairs)
   clusters = chains.find_group_clusters(graph, grouping)
   is_planned = plans.flag_edges(graph, plan)
-  unplanned = answers.finish(graph, goal, pairing.cut_group_pairs(graph, clusters, groups, pairs))
-  plans.choose(graph, goal, is_planned, unplanned)
+  plans.finish(graph, goal, pairing.cut_group_pairs(graph, clusters, groups, pairs), is_planned)
 }

@@ -64,7 +64,12 @@ pub fn finish(graph: Graph, goal: Goal, draft: Draft) -> Separation {
   claim never panics
   claim terminates
 
-  left = checked_pieces(graph, goal, restoring.restore(graph, goal, draft.is_cut))
+  describe(graph, goal, restoring.restore(graph, goal, draft.is_cut), draft.lower_bound)
+}
+
+// `is_cut` flags a cut that has nothing left to restore.
+pub fn describe(graph: Graph, goal: Goal, is_cut: [Bool], lower_bound: Int) -> Separation {
+  left = checked_pieces(graph, goal, is_cut)
   var cut = List<Int>(), cost = 0
   for index, edge in graph.edges {
     invariant lists_cut(cut, left.piece_of, graph.edges[..index])
@@ -79,15 +84,7 @@ pub fn finish(graph: Graph, goal: Goal, draft: Draft) -> Separation {
     cost += (edge.cost else panic("an uncuttable edge is never cut"))
   }
 
-  // Restoring only takes edges out of the draft.
-  proof drafts.fewer_edges_cost_less(left.piece_of, draft.is_cut, graph.edges)
-  Separation {
-    cut,
-    cost,
-    lower_bound: draft.lower_bound,
-    pieces: left.members(),
-    piece_of: left.piece_of,
-  }
+  Separation { cut, cost, lower_bound, pieces: left.members(), piece_of: left.piece_of }
 }
 
 // Returns the pieces that a cut leaves, and panics unless it meets the goal and needs every edge.

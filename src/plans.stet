@@ -5,6 +5,7 @@ import ./drafts { Draft }
 import ./goals { Goal }
 import ./graphs { Graph }
 import ./pieces
+import ./restoring
 
 // A plan names a position that has no edge.
 pub data UnknownEdge { position: Int }
@@ -28,21 +29,27 @@ pub fn flag_edges(graph: Graph, plan: [Int]) -> List<Bool> fails UnknownEdge {
   is_cut
 }
 
-// `unplanned` is the answer without a plan. A plan that works loses its needless edges before the
-// two are compared, and wins a tie.
-pub fn choose(
-  graph: Graph,
-  goal: Goal,
-  take is_cut: List<Bool>,
-  take unplanned: Separation,
-) -> PlanOutcome {
-  if goal.joined_pair(pieces.find(graph, is_cut).piece_of) is not none {
-    return PlanOutcome { answer: unplanned, plan_works: false }
+// Finishes either the draft or the plan. A plan that works loses its needless edges before the two
+// are compared, and wins a tie.
+pub fn finish(graph: Graph, goal: Goal, draft: Draft, is_planned: [Bool]) -> PlanOutcome {
+  var is_cut = restoring.restore(graph, goal, draft.is_cut)
+  left = pieces.find(graph, is_planned)
+  plan_works = goal.joined_pair(left.piece_of) is none
+  if plan_works {
+    is_needed = restoring.restore_between(graph, goal, left)
+    if cut_cost(graph, is_needed) <= cut_cost(graph, is_cut) { is_cut = is_needed }
   }
 
-  planned = answers.finish(graph, goal, Draft { is_cut, lower_bound: unplanned.lower_bound })
-  PlanOutcome {
-    answer: if planned.cost <= unplanned.cost { planned } else { unplanned },
-    plan_works: true,
+  PlanOutcome { answer: answers.describe(graph, goal, is_cut, draft.lower_bound), plan_works }
+}
+
+fn cut_cost(graph: Graph, is_cut: [Bool]) -> Int {
+  var total = 0
+  for index, edge in graph.edges {
+    if is_cut[index] {
+      total += (edge.cost else panic("an uncuttable edge is never cut"))
+    }
   }
+
+  total
 }

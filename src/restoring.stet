@@ -42,7 +42,11 @@ pub fn restore(graph: Graph, goal: Goal, is_cut: [Bool]) -> List<Bool> {
   claim never panics
   claim terminates
 
-  start = pieces.find(graph, is_cut)
+  restore_between(graph, goal, pieces.find(graph, is_cut))
+}
+
+// The same, for the cut between pieces that have already been found.
+pub fn restore_between(graph: Graph, goal: Goal, start: Pieces) -> List<Bool> {
   merged = merge_pieces(graph, goal, start)
   stays_cut = graph.edges.map(edge => merged[edge.from] != merged[edge.to])
   prove every labels: List<Int> {
