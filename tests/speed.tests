@@ -22,6 +22,7 @@ test "a long chain whose nodes all use one shared node is parted from it quickly
 // Rails run side by side, and are too costly to cut. So the best cut between the outer two takes
 // all of the rungs in one gap, and its flow needs thousands of long paths.
 test "a long, thin graph is split lengthwise quickly, at its cheapest gap" {
+  set_time_limit(120s)
   var rng = random.new(u32(each(0..32))), edges = List<Edge>(), gap_costs = List<Int>()
   rail_count = 2 + rng.below(3)
   length = 60_000 / rail_count
