@@ -12,11 +12,12 @@ import ./src/graphs
 import ./src/groupings { Grouping }
 import ./src/isolating
 import ./src/pairing
-import ./src/plans
+import ./src/plans { is_sound, weighs }
 import ./src/rules {
   can_be_met, cost_of, distinct_count, is_blocking_chain, is_first_blocked, is_first_group_chain,
-  is_first_unknown_group, is_lower_bound, is_minimal, is_shortest_chain, is_solution, is_unknown,
-  is_within_ratio, names_only_groups, names_only_nodes, nonempty_count,
+  is_first_unknown_edge, is_first_unknown_group, is_lower_bound, is_minimal, is_shortest_chain,
+  is_solution, is_unknown, is_within_ratio, names_only_edges, names_only_groups, names_only_nodes,
+  nonempty_count,
 }
 
 pub type Edge = graphs.Edge
@@ -225,6 +226,28 @@ pub fn separate_group_pairs(graph: Graph, groups: [List<Int>], pairs: [(Int, Int
 // needless edges are restored, and its uncuttable edges stay.
 pub fn separate_terminals_with_plan(graph: Graph, terminals: [Int], plan: [Int]) -> PlanOutcome
     fails UnknownNode | Inseparable | UnknownEdge {
+  spec wanted = Goal.terminals(terminals)
+
+  claim if separate_terminals(graph, terminals) fails UnknownNode(refusal) {
+    fails UnknownNode(same) and same == refusal
+  }
+
+  claim if separate_terminals(graph, terminals) fails Inseparable(refusal) {
+    fails Inseparable(same) and same == refusal
+  }
+
+  claim if separate_terminals(graph, terminals) succeeds {
+    if names_only_edges(plan, graph) {
+      succeeds and weighs(result, plan, separate_terminals(graph, terminals), graph, wanted)
+    } else {
+      fails UnknownEdge(unknown) and is_first_unknown_edge(unknown.position, plan, graph)
+    }
+  }
+
+  claim if succeeds { is_sound(result.answer, graph, wanted) }
+  claim never panics
+  claim terminates
+
   goal = Goal.terminals(terminals)
   goal.check_nodes(graph)
   clusters = chains.find_clusters(graph, goal)
@@ -235,6 +258,28 @@ pub fn separate_terminals_with_plan(graph: Graph, terminals: [Int], plan: [Int])
 // Like `separate_pairs`, but weighs a plan as `separate_terminals_with_plan` does.
 pub fn separate_pairs_with_plan(graph: Graph, pairs: [(Int, Int)], plan: [Int]) -> PlanOutcome
     fails UnknownNode | Inseparable | UnknownEdge {
+  spec wanted = Goal.pairs(pairs)
+
+  claim if separate_pairs(graph, pairs) fails UnknownNode(refusal) {
+    fails UnknownNode(same) and same == refusal
+  }
+
+  claim if separate_pairs(graph, pairs) fails Inseparable(refusal) {
+    fails Inseparable(same) and same == refusal
+  }
+
+  claim if separate_pairs(graph, pairs) succeeds {
+    if names_only_edges(plan, graph) {
+      succeeds and weighs(result, plan, separate_pairs(graph, pairs), graph, wanted)
+    } else {
+      fails UnknownEdge(unknown) and is_first_unknown_edge(unknown.position, plan, graph)
+    }
+  }
+
+  claim if succeeds { is_sound(result.answer, graph, wanted) }
+  claim never panics
+  claim terminates
+
   goal = Goal.pairs(pairs)
   goal.check_nodes(graph)
   clusters = chains.find_clusters(graph, goal)
@@ -245,6 +290,28 @@ pub fn separate_pairs_with_plan(graph: Graph, pairs: [(Int, Int)], plan: [Int]) 
 // Like `separate_groups`, but weighs a plan as `separate_terminals_with_plan` does.
 pub fn separate_groups_with_plan(graph: Graph, groups: [List<Int>], plan: [Int]) -> PlanOutcome
     fails UnknownNode | InseparableGroups | UnknownEdge {
+  spec wanted = Goal.groups(Grouping { groups, pairs: none })
+
+  claim if separate_groups(graph, groups) fails UnknownNode(refusal) {
+    fails UnknownNode(same) and same == refusal
+  }
+
+  claim if separate_groups(graph, groups) fails InseparableGroups(refusal) {
+    fails InseparableGroups(same) and same == refusal
+  }
+
+  claim if separate_groups(graph, groups) succeeds {
+    if names_only_edges(plan, graph) {
+      succeeds and weighs(result, plan, separate_groups(graph, groups), graph, wanted)
+    } else {
+      fails UnknownEdge(unknown) and is_first_unknown_edge(unknown.position, plan, graph)
+    }
+  }
+
+  claim if succeeds { is_sound(result.answer, graph, wanted) }
+  claim never panics
+  claim terminates
+
   grouping = Grouping { groups, pairs: none }
   goal = Goal.groups(grouping)
   goal.check_nodes(graph)
@@ -260,6 +327,32 @@ pub fn separate_group_pairs_with_plan(
   pairs: [(Int, Int)],
   plan: [Int],
 ) -> PlanOutcome fails UnknownNode | UnknownGroup | InseparableGroups | UnknownEdge {
+  spec wanted = Goal.groups(Grouping { groups, pairs })
+
+  claim if separate_group_pairs(graph, groups, pairs) fails UnknownNode(refusal) {
+    fails UnknownNode(same) and same == refusal
+  }
+
+  claim if separate_group_pairs(graph, groups, pairs) fails UnknownGroup(refusal) {
+    fails UnknownGroup(same) and same == refusal
+  }
+
+  claim if separate_group_pairs(graph, groups, pairs) fails InseparableGroups(refusal) {
+    fails InseparableGroups(same) and same == refusal
+  }
+
+  claim if separate_group_pairs(graph, groups, pairs) succeeds {
+    if names_only_edges(plan, graph) {
+      succeeds and weighs(result, plan, separate_group_pairs(graph, groups, pairs), graph, wanted)
+    } else {
+      fails UnknownEdge(unknown) and is_first_unknown_edge(unknown.position, plan, graph)
+    }
+  }
+
+  claim if succeeds { is_sound(result.answer, graph, wanted) }
+  claim never panics
+  claim terminates
+
   grouping = Grouping { groups, pairs }
   goal = Goal.groups(grouping)
   goal.check_nodes(graph)

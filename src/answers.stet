@@ -1,10 +1,10 @@
 // Turns a cut into the answer that a caller gets.
 
-import ./drafts { Draft, flagged_cost, is_enough }
+import ./drafts { Draft, flagged_cost, flags_only_cuttable, is_enough }
 import ./goals { Goal, UnknownNode, needs_border }
 import ./graphs { Graph, total_cost }
-import ./pieces { Pieces, are_pieces_of }
-import ./restoring { is_finished }
+import ./pieces { Pieces }
+import ./restoring { is_finished, is_restored }
 import ./rules {
   are_in_order, cost_of, cuts, has_connected_pieces, is_minimal, is_rising, is_solution, lies_in,
   lists_cut, lists_members, meets, names_only_groups, names_only_nodes,
@@ -64,11 +64,24 @@ pub fn finish(graph: Graph, goal: Goal, draft: Draft) -> Separation {
   claim never panics
   claim terminates
 
-  describe(graph, goal, restoring.restore(graph, goal, draft.is_cut), draft.lower_bound)
+  is_cut = restoring.restore(graph, goal, draft.is_cut)
+  answer = describe(graph, goal, is_cut, draft.lower_bound)
+
+  // Restoring only takes edges out of the draft.
+  proof drafts.fewer_edges_cost_less(answer.piece_of, draft.is_cut, graph.edges)
+  answer
 }
 
 // `is_cut` flags a cut that has nothing left to restore.
 pub fn describe(graph: Graph, goal: Goal, is_cut: [Bool], lower_bound: Int) -> Separation {
+  proved require names_only_nodes(goal, graph) and names_only_groups(goal)
+  proved require flags_only_cuttable(is_cut, graph) and is_restored(is_cut, graph, goal)
+  claim is_solution(result.piece_of, graph, goal) and is_minimal(result.piece_of, graph, goal)
+  claim result.is_consistent(graph) and result.lower_bound == lower_bound and result.cost >= 0
+  claim every index, edge in graph.edges { is_cut[index] == cuts(result.piece_of, edge) }
+  claim never panics
+  claim terminates
+
   left = checked_pieces(graph, goal, is_cut)
   var cut = List<Int>(), cost = 0
   for index, edge in graph.edges {
@@ -92,12 +105,10 @@ pub fn describe(graph: Graph, goal: Goal, is_cut: [Bool], lower_bound: Int) -> S
 fn checked_pieces(graph: Graph, goal: Goal, is_cut: [Bool]) -> Pieces {
   proved require is_cut.size == graph.edges.size
   proved require names_only_nodes(goal, graph) and names_only_groups(goal)
-  proved require every labels: List<Int> {
-    if are_pieces_of(labels, graph, is_cut) { is_finished(labels, graph, goal, is_cut) }
-  }
-
+  proved require is_restored(is_cut, graph, goal)
   claim result.piece_of.size == graph.node_count and meets(result.piece_of, goal)
   claim has_connected_pieces(result.piece_of, graph) and is_minimal(result.piece_of, graph, goal)
+  claim every index, edge in graph.edges { is_cut[index] == cuts(result.piece_of, edge) }
   claim never panics
   claim terminates
 

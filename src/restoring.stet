@@ -21,6 +21,13 @@ pub spec fn is_finished(labels: [Int], graph: Graph, goal: Goal, is_cut: [Bool])
     and every index, edge in graph.edges { is_cut.get(index) == cuts(labels, edge) }
 }
 
+// Whether the flagged edges meet the goal, and none of them can be restored.
+pub spec fn is_restored(is_cut: [Bool], graph: Graph, goal: Goal) -> Bool {
+  every labels: List<Int> {
+    if are_pieces_of(labels, graph, is_cut) { is_finished(labels, graph, goal, is_cut) }
+  }
+}
+
 spec fn needs_every_border(labels: [Int], graph: Graph, goal: Goal) -> Bool {
   labels.size == graph.node_count and every edge in graph.edges {
     if cuts(labels, edge) {
@@ -35,10 +42,7 @@ pub fn restore(graph: Graph, goal: Goal, is_cut: [Bool]) -> List<Bool> {
   proved require names_only_nodes(goal, graph) and names_only_groups(goal)
   proved require is_enough(is_cut, graph, goal)
   claim result.size == is_cut.size and every index, flag in result { is_cut[index] or not flag }
-  claim every labels: List<Int> {
-    if are_pieces_of(labels, graph, result) { is_finished(labels, graph, goal, result) }
-  }
-
+  claim is_restored(result, graph, goal)
   claim never panics
   claim terminates
 
@@ -47,6 +51,15 @@ pub fn restore(graph: Graph, goal: Goal, is_cut: [Bool]) -> List<Bool> {
 
 // The same, for the cut between pieces that have already been found.
 pub fn restore_between(graph: Graph, goal: Goal, start: Pieces) -> List<Bool> {
+  proved require names_only_nodes(goal, graph) and is_solution(start.piece_of, graph, goal)
+  proved require names_only_groups(goal) and has_connected_pieces(start.piece_of, graph)
+  claim result.size == graph.edges.size
+    and every index, edge in graph.edges { cuts(start.piece_of, edge) or not result[index] }
+
+  claim is_restored(result, graph, goal)
+  claim never panics
+  claim terminates
+
   merged = merge_pieces(graph, goal, start)
   stays_cut = graph.edges.map(edge => merged[edge.from] != merged[edge.to])
   prove every labels: List<Int> {

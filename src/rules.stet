@@ -323,3 +323,33 @@ pub spec fn lists_cut(cut: [Int], labels: [Int], edges: [Edge]) -> Bool {
     })
     and is_rising(cut)
 }
+
+pub spec fn names_only_edges(plan: [Int], graph: Graph) -> Bool {
+  every position in plan { 0 <= position < graph.edges.size }
+}
+
+pub spec fn is_first_unknown_edge(position: Int, plan: [Int], graph: Graph) -> Bool {
+  not 0 <= position < graph.edges.size
+    and any at, listed in plan { listed == position and names_only_edges(plan[..at], graph) }
+}
+
+// Whether `labels` cuts no edge that the plan doesn't list.
+pub spec fn keeps_to(labels: [Int], plan: [Int], graph: Graph) -> Bool {
+  every index, edge in graph.edges {
+    if cuts(labels, edge) { plan.has(index) }
+  }
+}
+
+// A plan works if some answer keeps to it.
+pub spec fn is_working_plan(plan: [Int], graph: Graph, goal: Goal) -> Bool {
+  any labels: List<Int> {
+    is_solution(labels, graph, goal) and keeps_to(labels, plan, graph)
+  }
+}
+
+// What the cuttable edges that a plan lists cost together, counting each once.
+pub spec fn cost_of_plan(plan: [Int], edges: [Edge]) -> Int {
+  last = edges.last() else return 0
+  cost_of_plan(plan, edges[..edges.size - 1])
+    + if plan.has(edges.size - 1) { last.cost else 0 } else { 0 }
+}
