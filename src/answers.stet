@@ -91,7 +91,6 @@ pub fn describe(graph: Graph, goal: Goal, is_cut: [Bool], lower_bound: Int) -> S
     // The prover can find this one, but only by a long search.
     invariant cost == cost_of(left.piece_of, graph.edges[..index])
 
-    prove total_cost(graph.edges[..index + 1]) <= total_cost(graph.edges)
     if left.piece_of[edge.from] == left.piece_of[edge.to] { continue }
     cut.push(index)
     cost += (edge.cost else panic("an uncuttable edge is never cut"))

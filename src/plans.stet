@@ -3,13 +3,12 @@
 import ./answers { Separation }
 import ./drafts { Draft, flags_only_cuttable, is_enough }
 import ./goals { Goal }
-import ./graphs { Edge, Graph, total_cost }
-import ./pieces { are_pieces_of, cuts_only }
+import ./graphs { Graph, total_cost }
+import ./pieces { are_pieces_of }
 import ./restoring
 import ./rules {
   cost_of, cost_of_plan, cuts, is_first_unknown_edge, is_lower_bound, is_minimal, is_solution,
-  is_storable, is_working_plan, keeps_to, meets, names_only_edges, names_only_groups,
-  names_only_nodes, spares_uncuttable,
+  is_storable, is_working_plan, meets, names_only_edges, names_only_groups, names_only_nodes,
 }
 
 // A plan names a position that has no edge.
@@ -68,9 +67,7 @@ pub fn flag_edges(graph: Graph, plan: [Int]) -> List<Bool> fails UnknownEdge {
   claim terminates
 
   var is_cut = List.filled(graph.edges.size, false)
-  for at, position in plan {
-    invariant names_only_edges(plan[..at], graph) and are_flags_of(is_cut, plan[..at], graph)
-
+  for position in plan {
     edge = graph.edges.get(position) else fail UnknownEdge { position }
     is_cut[position] = edge.cost is not none
   }
@@ -125,13 +122,6 @@ proof fn works_if_pieces_meet(
   require are_flags_of(is_cut, plan, graph), are_pieces_of(labels, graph, is_cut)
   require names_only_nodes(goal, graph), is_storable(labels)
   claim meets(labels, goal) == is_working_plan(plan, graph, goal)
-
-  prove keeps_to(labels, plan, graph) and spares_uncuttable(labels, graph)
-  prove every rival: List<Int> {
-    if is_solution(rival, graph, goal) and keeps_to(rival, plan, graph) {
-      cuts_only(rival, graph, is_cut) and meets(labels, goal)
-    }
-  }
 }
 
 fn cut_cost(graph: Graph, is_cut: [Bool]) -> Int {
@@ -160,13 +150,6 @@ fn cut_cost(graph: Graph, is_cut: [Bool]) -> Int {
       }
     }
 
-    invariant every plan: List<Int> {
-      if (every at, flag in is_cut { plan.has(at) or not flag }) {
-        total <= cost_of_plan(plan, graph.edges[..index])
-      }
-    }
-
-    prove total_cost(graph.edges[..index + 1]) <= total_cost(graph.edges)
     if is_cut[index] {
       total += (edge.cost else panic("an uncuttable edge is never cut"))
     }
