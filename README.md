@@ -38,7 +38,8 @@ demo/main.stet is a longer program, which splits a monolith into services.
 | `separate_groups(graph, groups)` | Parts every group of nodes from every other. It costs at most twice the best. |
 | `separate_group_pairs(graph, groups, pairs)` | Parts the two groups of each pair, by cutting the pairs in turn. A pair holds two positions in `groups`. As with pairs of nodes, look at the bound. |
 
-All four then restore every edge that they can. They fail with the first of these that applies:
+All four then restore every edge that they can, and each has a form that takes [a plan](#plans). They
+fail with the first of these that applies:
 
 | Failure | When |
 |-|-|
@@ -46,6 +47,7 @@ All four then restore every edge that they can. They fail with the first of thes
 | `UnknownGroup` | A pair names a `position` that has no group. |
 | `Inseparable` | Uncuttable edges join two nodes that must be apart. It holds the chain's `nodes` and `edges`. |
 | `InseparableGroups` | Two groups that must be apart share a node, or uncuttable edges join them. It holds their positions as `groups`, and the chain. The calls for groups give this in place of `Inseparable`. |
+| `UnknownEdge` | A plan names a `position` that has no edge. Only the calls that take a plan give this. |
 
 | In a `Separation` | What it is |
 |-|-|
@@ -99,6 +101,48 @@ fn main() {
 Use `separate_groups` if it fits, since it has the better promise. Use pairs of nodes for rules that
 each concern just two nodes.
 
+## Plans
+If you already have a cut, such as last month's answer or one drawn by hand, give it as a plan. That's
+a list of edges by position, in any order, and an edge that's listed twice counts once. It goes last
+in `separate_terminals_with_plan`, `separate_pairs_with_plan`, `separate_groups_with_plan` or
+`separate_group_pairs_with_plan`. Each returns a `PlanOutcome`, which holds the `answer` and says
+whether the `plan_works`.
+
+```stet
+import graphs/multicut { Edge, Graph, UnknownEdge }
+
+fn main() {
+  // Nodes 0, 1 and 2 must each be apart from 3, and all of them use node 4.
+  graph = Graph(5, [Edge(0, 4, 2), Edge(1, 4, 2), Edge(2, 4, 2), Edge(3, 4, 3)])
+  pairs = [(0, 3), (1, 3), (2, 3)]
+  Console.print("with no plan, {multicut.separate_pairs(graph, pairs).cost}")  // with no plan, 6
+
+  good = multicut.separate_pairs_with_plan(graph, pairs, [3])
+  Console.print("{good.plan_works}: {good.answer.cut} for {good.answer.cost}")  // true: [3] for 3
+
+  // This plan leaves nodes 1 and 2 connected to 3.
+  bad = multicut.separate_pairs_with_plan(graph, pairs, [0])
+  Console.print("{bad.plan_works}: {bad.answer.cut}")  // false: [0, 1, 2]
+
+  _ = multicut.separate_pairs_with_plan(graph, pairs, [3, 4]) catch UnknownEdge(unknown) {
+    Console.print("{unknown}")  // there's no edge 4
+    return
+  }
+}
+```
+
+A plan works if removing its edges parts everything that must be apart. An uncuttable edge can't be
+removed, so if you list one, the plan's other edges have to be enough.
+
+| If your plan | The answer |
+|-|-|
+| works, and the answer without it is no cheaper | keeps to your plan, and cuts nothing else |
+| works, but costs more | is the cheaper one, with `plan_works` still true |
+| doesn't work | is the same as without a plan |
+
+A plan's needless edges are restored before the two are compared, so the answer may cut only some of
+your edges. The lower bound is the same as without a plan.
+
 ## Speed
 It finds one maximum flow for each terminal or group, and two for each pair. These times are from
 test/large.stet, on one core.
@@ -117,6 +161,9 @@ Time and memory don't grow with the number of pairs of nodes that groups imply. 
 takes about as long as parting terminals that are tied to their groups by hand, plus up to about a
 second for each million pieces in the answer.
 
+A plan adds a few passes over the graph, and no flows. That's about 0.1 s or less for these graphs.
+A plan that leaves very many pieces takes longer, up to about a second if it lists every edge.
+
 Parting two opposite sides of a 500 by 500 grid takes 9 s. Two kinds of request take time that grows
 about as the square of their size:
 - **Very many terminals or pairs,** since each flow may cross the whole graph. Parting half of the
@@ -129,13 +176,15 @@ about as the square of their size:
 ## What's proved and what's tested
 **Proved,** for every input:
 - `Graph` accepts exactly the valid graphs. It refuses any other for the first edge that's at fault.
-- `Graph`, the four `separate_` calls and `pieces_of` always finish, and never panic.
+- `Graph`, the eight `separate_` calls and `pieces_of` always finish, and never panic.
 - `UnknownNode` comes exactly when you name a node that isn't in the graph, and holds such a node.
 - Otherwise `UnknownGroup` comes exactly when a pair names a position that has no group, and holds the
   first such position.
-- Any other request gets an answer if it has one. If it has none, it gets `Inseparable` or
-  `InseparableGroups`, with a shortest chain of the graph's own uncuttable edges between the first
-  two nodes or groups that can't be parted.
+- Any other request without a plan gets an answer if it has one. If it has none, it gets
+  `Inseparable` or `InseparableGroups`, with a shortest chain of the graph's own uncuttable edges
+  between the first two nodes or groups that can't be parted.
+- A request with a plan is refused just as it would be without one. Otherwise `UnknownEdge` comes
+  exactly when the plan names a position that has no edge, and holds the first such position.
 
 **Proved,** of every answer:
 - No forbidden pair remains connected, and no uncuttable edge is cut. With groups, that's any node of
@@ -150,12 +199,22 @@ about as the square of their size:
   `piece_of` gives. It's in order, and has no empty piece.
 - `pieces_of` lists exactly the pieces that a group's nodes lie in, in rising order and each once.
 
+**Proved,** of every answer to a request with a plan:
+- It costs no more than the answer without the plan, and has the same `lower_bound`.
+- `plan_works` is true exactly if removing the plan's cuttable edges parts every forbidden pair. If
+  it's false, the answer is the one without the plan.
+- If the plan works, the answer costs no more than the plan's cuttable edges do, counting each once.
+  It cuts only edges of the plan, or else it's the answer without the plan and is cheaper than they
+  are.
+
 The proofs assume that memory doesn't run out, and that Stet's standard library does what it says.
 They don't limit how long a call takes. Each call still checks its flows, its cut and any chain as it
 runs, and it's proved that those checks pass.
 
 **Only tested:**
 - Borders between pieces are restored costliest first.
+- That a plan which costs more only because of its needless edges can still be kept to, and that
+  the order of a plan's edges doesn't matter.
 - Which chain is shown, if several are as short.
 - Anything better than the ratios above, such as that pairs which don't compete add up in the bound,
   or that listing every pair of some nodes costs at most twice the best.
@@ -164,5 +223,6 @@ runs, and it's proved that those checks pass.
 
 The tests also try the rules on random graphs of up to 80 nodes, against a slow model. For those of
 up to 12 nodes, it searches for the best answer too. Long, thin graphs of 60,000 nodes, two groups of
-100,000 nodes, 30,000 groups, and one large group that's paired with 20,000 single nodes are tested
-to finish within a limit on steps. Other speeds, and memory, are only measured.
+100,000 nodes, 30,000 groups, one large group that's paired with 20,000 single nodes, and a plan for
+20,000 pairs are tested to finish within a limit on steps. Other speeds, and memory, are only
+measured.
