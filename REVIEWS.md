@@ -1,0 +1,66 @@
+# Reviews
+
+## 2027-01-09, at 525d4ea (after plans were added)
+One bug was found, and it's about speed. No wrong answer was found.
+
+### What was tried
+All of it went through a built caller, which isn't committed. `a-b:c` is an edge that costs c.
+- 40,000 random requests of all four kinds, on up to 9 nodes, each without a plan, with a shuffled
+  plan that has repeats, and with that plan sorted. They had many ties, free and huge costs, loops,
+  parallel and uncuttable edges, and empty or overlapping groups. An independent model checked every
+  cut, refusal and plan's outcome, and searched for the best answer where up to 8 edges could be cut.
+- The limits: no nodes, costs that total 2^62 - 1 and 2^62, and the least and greatest Int in a plan.
+- Times on grids, strips, trees, and dense, random and hub-heavy graphs of up to a million nodes, and
+  the same large request with no plan, with its own answer, and with every edge as the plan.
+
+### Bug: a plan can turn a request of under a second into minutes
+The ticket says that "a plan should add little to a request's time". The README says that a plan
+"adds a few passes over the graph", and about a second if it lists every edge of a million nodes. So
+each request below should take a second or two at most. With many pairs, the time that a plan adds
+grows as the square of the request's size. The answers are right.
+
+**Pairs of nodes, with a plan that lists every edge.** There are 4s nodes: two services of s modules,
+and a client for each module.
+- The edges, in order: `0-i:1000000` for i in 1..s, `s-(s+i):1000000` for i in 1..s, `i-(s+i):1` for
+  i in 0..s, and `i-(2s+i):1` for i in 0..2s. Each range leaves out its end.
+- The pairs: (2s+i, i) for i in 0..2s, and then (s-1, 2s-1).
+
+| s | No plan | Its own answer as the plan | Every edge as the plan |
+|-:|-:|-:|-:|
+| 25,000 | 0.03 s | 0.04 s | 2.3 s |
+| 50,000 | 0.09 s | 0.08 s | 9.5 s |
+| 100,000 | 0.25 s | 0.23 s | 42 s |
+| 250,000 | 0.6 s | 0.7 s | 457 s |
+
+Each costs 3s. With the edges and pairs shuffled, s = 100,000 took 0.9 s, and 21 s with the plan.
+
+**Pairs of groups, with a plan that has no needless edge.** The nodes are 0, 1, and then four runs of
+s nodes each, L, X, Y and Z.
+- The edges, in order: `0-1:1`, `0-l:1` for each l in L, `1-y:5` for each y in Y, and `Y[i]-Z[i]:1`
+  for each i.
+- The groups: all of L, then each node of X, Y and Z by itself, then [1].
+- The pairs: L with each node of X, then L with [1], then each Y[i] with Z[i].
+- The plan: every `0-l` and every `Y[i]-Z[i]`. It works, and loses to the answer that costs s + 1.
+
+With s = 40,000 it took 0.07 s without the plan and 6.5 s with it. With s = 100,000 it took 0.4 s and
+52 s.
+
+### For the owner to decide
+These are documented or arguable, so they aren't counted as bugs.
+- **A plan that lists an uncuttable edge may be told only that it doesn't work.** With 0-1:5, an
+  uncuttable 1-2 and 2-3:5, and terminals 0 and 3, the plan [1] gives `plan_works` false. Removing
+  that edge would part them, and nothing says that it was ignored. It's open in NOTES.md.
+- **A plan that costs more as listed can displace the answer.** With 0-1:5, 1-2:9, 2-3:5 and
+  terminals 0 and 3, the answer is [2]. The plan [0, 1] costs 14, and gives [0], which also costs 5.
+  It's open in NOTES.md, and seems harmless.
+- **Adding edges to a good plan can lose all of its saving.** In the ticket's case 8, the plan [0]
+  gives a cost of 3. The plan of every edge holds edge 0 too, but gives 40,000. NOTES.md allows this,
+  and the README doesn't warn of it.
+- **A negative number of nodes is a panic, and not `InvalidGraph`.** `Graph` takes a `Size`, so the
+  caller's own guard fails. The README said only that `Graph` never panics, and now says this too.
+- **Very many pairs are slow even without a plan,** as the README says, and an earlier ticket let the
+  documented shapes stay slow. These two may still surprise:
+  - Pairs that are already apart aren't free. With four stars of 40,000 nodes, 80,000 pairs between
+    stars that no path joins, and one pair that needs a cut, the request took 82 s.
+  - The second request above, with node 1 merged into node 0, took 48 s for s = 80,000, with no plan.
+    Unmerged, it takes under half a second, and no cut of the merged one needs a long path.
