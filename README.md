@@ -174,21 +174,24 @@ about as the square of their size:
   edges join at random places, takes 8 s.
 
 ## What's proved and what's tested
+A forbidden pair is two nodes that must be apart: two terminals, a listed pair, or a node from each of
+two groups that must be apart.
+
 **Proved,** for every input:
 - `Graph` accepts exactly the valid graphs. It refuses any other for the first edge that's at fault.
-- `Graph`, the eight `separate_` calls and `pieces_of` always finish, and never panic.
+- `Graph`, the eight `separate_` calls and `pieces_of` always finish, and never panic. But
+  `node_count` has to be a `Size`, so passing a negative one panics in your own code.
 - `UnknownNode` comes exactly when you name a node that isn't in the graph, and holds such a node.
 - Otherwise `UnknownGroup` comes exactly when a pair names a position that has no group, and holds the
   first such position.
-- Any other request without a plan gets an answer if it has one. If it has none, it gets
+- Any other request without a plan is answered if any cut can meet it. If none can, you get
   `Inseparable` or `InseparableGroups`, with a shortest chain of the graph's own uncuttable edges
   between the first two nodes or groups that can't be parted.
 - A request with a plan is refused just as it would be without one. Otherwise `UnknownEdge` comes
   exactly when the plan names a position that has no edge, and holds the first such position.
 
 **Proved,** of every answer:
-- No forbidden pair remains connected, and no uncuttable edge is cut. With groups, that's any node of
-  one group and any node of another that it must be apart from.
+- No forbidden pair remains connected, and no uncuttable edge is cut.
 - Restoring any one cut edge would reconnect a forbidden pair.
 - No answer costs less than `lower_bound`, or saves more than `max_saving()`. Neither is negative.
 - Parting k different terminals, or k groups that aren't empty, costs at most 2 - 2/k times
@@ -203,18 +206,20 @@ about as the square of their size:
 - It costs no more than the answer without the plan, and has the same `lower_bound`.
 - `plan_works` is true exactly if removing the plan's cuttable edges parts every forbidden pair. If
   it's false, the answer is the one without the plan.
-- If the plan works, the answer costs no more than the plan's cuttable edges do, counting each once.
-  It cuts only edges of the plan, or else it's the answer without the plan and is cheaper than they
-  are.
+- If the plan works, you pay no more than the plan's cost, which is the total of its cuttable edges,
+  counting each once.
+- If the plan works, nothing outside it is cut, unless the answer without it is cheaper than the
+  plan's cost. Then you may get that answer instead.
 
 The proofs assume that memory doesn't run out, and that Stet's standard library does what it says.
 They don't limit how long a call takes. Each call still checks its flows, its cut and any chain as it
 runs, and it's proved that those checks pass.
 
 **Only tested:**
-- Borders between pieces are restored costliest first.
-- That a plan which costs more only because of its needless edges can still be kept to, and that
-  the order of a plan's edges doesn't matter.
+- Which needless edges are restored. Neighboring pieces are rejoined in order of what the edges
+  between them cost, costliest first.
+- That a plan's needless edges are restored before it's compared, so that they needn't make it lose.
+- That the order of a plan's edges doesn't matter.
 - Which chain is shown, if several are as short.
 - Anything better than the ratios above, such as that pairs which don't compete add up in the bound,
   or that listing every pair of some nodes costs at most twice the best.
