@@ -1,11 +1,7 @@
 # Notes
 
 ## Open questions about the spec
-- **What if a plan lists an uncuttable edge?** Rule 3 says that it's never cut, so for now it stays,
-  and the plan works only if its other edges are enough. It could be refused instead.
-- **What does a plan cost if it has needless edges?** Rule 2 says that they're restored, so for now
-  it's what is left that's compared with the answer without a plan. A plan whose listed edges cost
-  more than that answer can then still be kept to, if what's left of it doesn't.
+None.
 
 ## Rules that must always hold
 A forbidden pair is two terminals, a listed pair of nodes, or a node from each of two groups that
@@ -51,5 +47,6 @@ must be apart.
   together.
 - The order of a plan's edges doesn't affect the answer, and nor does listing one twice.
 - A plan's needless edges are restored as any cut's are, so what's left may not be its cheapest part.
+  It's what is left that's compared with the answer without a plan.
 - `cut` and each piece are in rising order, and the pieces are in the order of their lowest nodes.
 - The same input always gives the same answer.
