@@ -111,3 +111,10 @@ test "a plan for very many pairs is weighed quickly" {
   everything = separate_pairs_with_plan(graph, pairs, List.filled_by(20_001, index => index))
   expect everything.plan_works and everything.answer.cost <= 40_000
 }
+
+test "groups that list their one node twice are parted quickly" {
+  graph = Graph(80_000, List.filled_by(40_000, at => Edge(2 * at, 2 * at + 1, 1)))
+  groups: List<List<Int>> = List.filled_by(80_000, node => [node, node])
+  answer = separate_group_pairs(graph, groups, List.filled_by(40_000, at => (2 * at, 2 * at + 1)))
+  expect answer.cut.size == 40_000 and answer.cost == 40_000 and answer.lower_bound == 40_000
+}
