@@ -116,3 +116,14 @@ test "fans follow the rules" (seed: u32) {
     [(0, 1), (2, 3)],
   )
 }
+
+test "repeating a group's nodes changes neither the cut nor the bound" (seed: u32) {
+  var rng = random.new(seed)
+  for _ in 0..10 {
+    graph = model.random_mesh(edit rng, 8 + rng.below(20))
+    groups = model.random_groups(edit rng, graph.node_count, 5)
+    pairs = [(0, 1), (2, 3), (4, 0)]
+    answer = separate_group_pairs(graph, groups, pairs) catch InseparableGroups(_) { continue }
+    expect separate_group_pairs(graph, model.with_repeats(edit rng, groups), pairs) == answer
+  }
+}

@@ -197,6 +197,11 @@ pub fn random_groups(edit rng: random.Rng, node_count: Size, count: Size) -> Lis
   groups
 }
 
+// The same groups, in which each node is listed from one to three times.
+pub fn with_repeats(edit rng: random.Rng, groups: [List<Int>]) -> List<List<Int>> {
+  groups.map(group => group.flat_map(node => List.filled(1 + rng.below(3), node)))
+}
+
 // Every pair of nodes that these pairs of groups forbid.
 pub fn implied_pairs(groups: [List<Int>], pairs: [(Int, Int)]) -> List<(Int, Int)> {
   pairs.flat_map(((i, j)) => groups[i].flat_map(a => groups[j].map(b => (a, b))))

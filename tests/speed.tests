@@ -7,6 +7,8 @@ import multicut {
 }
 import random
 
+import ./model
+
 test "a long chain whose nodes all use one shared node is parted from it quickly" {
   shared = 20_000
   var edges = List<Edge>()
@@ -117,4 +119,17 @@ test "groups that list their one node twice are parted quickly" {
   groups: List<List<Int>> = List.filled_by(80_000, node => [node, node])
   answer = separate_group_pairs(graph, groups, List.filled_by(40_000, at => (2 * at, 2 * at + 1)))
   expect answer.cut.size == 40_000 and answer.cost == 40_000 and answer.lower_bound == 40_000
+}
+
+// Each edge has a pair of its own. Its first node is a group by itself, or is in one large group.
+test "repeating a group's nodes changes neither the answer nor the time" {
+  var rng = random.new(u32(each(0..4)))
+  count = 30_000
+  graph = Graph(2 * count, List.filled_by(count, at => Edge(at, count + at, rng.below(100))))
+  large_size = if each(false, true) { count / 2 } else { 0 }
+  groups: List<List<Int>> =
+    List.filled_by(2 * count, node => [node]) + [List.filled_by(large_size, node => node)]
+  pairs = List.filled_by(count, at => (if at < large_size { 2 * count } else { at }, count + at))
+  expect separate_group_pairs(graph, model.with_repeats(edit rng, groups), pairs)
+    == separate_group_pairs(graph, groups, pairs)
 }
