@@ -49,7 +49,20 @@ pub fn cut_group_pairs(
     if not groups[i].is_empty() and not groups[j].is_empty() { needed.push((i, j)) }
   }
 
-  cut_in_turn(graph, clusters, groups, needed)
+  // A group's size decides how its flows are found, so a node that's listed twice mustn't add to
+  // it.
+  cut_in_turn(graph, clusters, without_repeats(groups), needed)
+}
+
+fn without_repeats(groups: [List<Int>]) -> List<List<Int>> {
+  claim result.size == groups.size and every at, group in groups {
+    (every node in group { result[at].has(node) }) and every node in result[at] { group.has(node) }
+  }
+
+  claim never panics
+  claim terminates
+
+  groups.map(group => Set.of(group).keys())
 }
 
 // Gives each pair of groups a minimum cut of what the earlier pairs have left.
