@@ -133,3 +133,19 @@ test "repeating a group's nodes changes neither the answer nor the time" {
   expect separate_group_pairs(graph, model.with_repeats(edit rng, groups), pairs)
     == separate_group_pairs(graph, groups, pairs)
 }
+
+test "pairs that are listed group by group are parted quickly, though their costs interleave" {
+  size = 40_000
+  var rng = random.new(1)
+  costs = if each(false, true) {
+    List.filled_by(2 * size, _ => 1 + rng.below(1_000_000))
+  } else {
+    List.filled_by(2 * size, at => 1 + at % size)
+  }
+
+  graph = Graph(4 * size, List.filled_by(2 * size, at => Edge(at, 2 * size + at, costs[at])))
+  groups: List<List<Int>> = [0, size].map(first => List.filled_by(size, at => first + at))
+    + List.filled_by(2 * size, at => [2 * size + at])
+  answer = separate_group_pairs(graph, groups, List.filled_by(2 * size, at => (at / size, 2 + at)))
+  expect answer.cut.size == 2 * size and answer.cost == costs.sum() and answer.max_saving() == 0
+}
