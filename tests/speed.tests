@@ -149,3 +149,31 @@ test "pairs that are listed group by group are parted quickly, though their cost
   answer = separate_group_pairs(graph, groups, List.filled_by(2 * size, at => (at / size, 2 + at)))
   expect answer.cut.size == 2 * size and answer.cost == costs.sum() and answer.max_saving() == 0
 }
+
+// Each edge has a pair of its own, either way round. A run of them shares one large group, or else
+// has only single nodes.
+test "pairs that are listed group by group are parted quickly, whatever the costs" {
+  var rng = random.new(u32(each(0..8)))
+  run_count = 2 + rng.below(9)
+  size = 40_000 / run_count
+  count = run_count * size
+  cost_limit = [2, 1000, 1 << 40][rng.below(3)]
+  costs = List.filled_by(count, _ => Int(rng.below(cost_limit)))
+  graph = Graph(2 * count, List.filled_by(count, at => Edge(at, count + at, costs[at])))
+
+  var groups: List<List<Int>> = List.filled_by(2 * count, node => [node])
+  var pairs = List<(Int, Int)>()
+  for run in 0..run_count {
+    members = List.filled_by(size, at => run * size + at)
+    is_large = run == 0 or rng.below(4) > 0
+    for node in members {
+      (own, other) = (if is_large { groups.size } else { node }, count + node)
+      pairs.push(if rng.below(2) == 0 { (own, other) } else { (other, own) })
+    }
+
+    groups.push(members)
+  }
+
+  answer = separate_group_pairs(graph, groups, pairs)
+  expect answer.cut.size == count and answer.cost == costs.sum() and answer.max_saving() == 0
+}
