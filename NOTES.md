@@ -31,8 +31,10 @@ must be apart.
 - With p pairs, of nodes or of groups, the cost is at most p times the bound, and can be nearly that
   bad: if 1,000 pairs each have an edge of their own that costs 2, and all share one that costs 3, it
   pays 2,000.
-- A node that's listed twice in a group counts once, and an empty group forbids nothing. Groups that
-  aren't paired may share nodes.
+- A node that's listed twice in a group counts once, in the answer and in the time. An empty group
+  forbids nothing. Groups that aren't paired may share nodes.
+- Pairs of groups that are listed group by group are quick whatever the costs. To keep them so, the
+  bound for very many that compete may be a little weaker than it could be.
 - A request for groups is refused for the first of these: an unknown node in any group, paired or
   not; a pair's position that has no group; two groups that can't be parted.
 - Of several pairs of groups that can't be parted, the first that's listed is shown. For all groups,

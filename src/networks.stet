@@ -109,6 +109,19 @@ pub fn Network.close(edit self, edges: [Int]) {
   @flow.close(edges)
 }
 
+// The positions of those of a pair's groups that have more than one node, in rising order.
+pub fn groups_to_tie(groups: [List<Int>], pair: (Int, Int)) -> List<Int> {
+  proved require has_nodes(groups, pair)
+  claim every at: Int {
+    result.has(at) == ((at == pair.0 or at == pair.1) and groups[at].size > 1)
+  }
+
+  claim never panics
+  claim terminates
+
+  [min(pair.0, pair.1), max(pair.0, pair.1)].filter(at => groups[at].size > 1)
+}
+
 // Finds a maximum flow between two groups, and returns a cheapest cut.
 pub fn Network.min_cut(
   edit self,
@@ -129,7 +142,7 @@ pub fn Network.min_cut(
   (from, to) = if groups[pair.0].size <= groups[pair.1].size { pair } else { (pair.1, pair.0) }
 
   // Tying goes over the whole graph, so it's only done if it has to be.
-  chosen = [from, to].filter(at => groups[at].size > 1)
+  chosen = groups_to_tie(groups, pair)
   if chosen != @chosen {
     @tied = clusters.tie(groups, chosen)
     @chosen = chosen

@@ -6,7 +6,7 @@ import ./goals { Goal }
 import ./graphs { Graph, total_cost }
 import ./groupings { Grouping }
 import ./min_cuts { Cut }
-import ./networks { Network, capacity_left, costs_at_least, has_nodes, splits }
+import ./networks { Network, capacity_left, costs_at_least, groups_to_tie, has_nodes, splits }
 import ./pieces { Pieces }
 import ./rules { cost_of, has_only_nodes_below, is_lower_bound }
 
@@ -107,7 +107,7 @@ fn cut_in_turn(graph: Graph, clusters: Pieces, groups: [List<Int>], pairs: [(Int
 
   // The first pair to be routed has the whole graph to itself. So if that's the costliest, the
   // bound is at least the total cost divided by the number of pairs.
-  order = costliest_first(costs)
+  order = routing_order(groups, pairs, costs, affordable_ties(graph))
   network.reopen(graph)
   lower_bound = route_together(edit network, graph, clusters, groups, pairs, order)
   prove every index, cost in costs { order.has(index) and cost <= lower_bound }
@@ -115,6 +115,41 @@ fn cut_in_turn(graph: Graph, clusters: Pieces, groups: [List<Int>], pairs: [(Int
   // No one cut costs more than the bound, so k of them cost at most k times it.
   proof sum_bounds(costs, cost => cost, 0, lower_bound)
   Draft { is_cut, lower_bound }
+}
+
+// How many times the groups can be tied again, which goes over the whole graph, without adding much
+// to a request's time.
+fn affordable_ties(graph: Graph) -> Int {
+  claim result > 0
+
+  8 + 8_000_000 / (1 + graph.node_count + graph.edges.size)
+}
+
+// Costliest first gives the best bounds, but may have to tie other groups for every pair. So only
+// the first `strict_count` keep to that order. Each of the rest joins the costliest of them that
+// ties the same groups.
+fn routing_order(
+  groups: [List<Int>],
+  pairs: [(Int, Int)],
+  costs: [Int],
+  strict_count: Int,
+) -> List<Int> {
+  proved require costs.size == pairs.size and every cost in costs { cost >= 0 }
+  proved require strict_count > 0 and every pair in pairs { has_nodes(groups, pair) }
+  claim every index in result { 0 <= index < costs.size }
+  claim every index, cost in costs { result.has(index) and cost <= costs[result[0]] }
+  claim never panics
+  claim terminates
+
+  by_cost = costliest_first(costs)
+  split = min(strict_count, by_cost.size)
+  var runs = Map<List<Int>, Int>(), run_of = List.filled(pairs.size, 0)
+  for index in by_cost[split..] {
+    next_run = runs.size
+    run_of[index] = runs.get_or_insert(groups_to_tie(groups, pairs[index]), next_run)
+  }
+
+  by_cost[..split] + by_cost[split..].sorted_by(index => run_of[index])
 }
 
 fn costliest_first(costs: [Int]) -> List<Int> {
