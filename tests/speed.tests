@@ -2,8 +2,8 @@
 // grows with the square of their size.
 
 import multicut {
-  Edge, Graph, InseparableGroups, Separation, separate_group_pairs, separate_groups, separate_pairs,
-  separate_pairs_with_plan, separate_terminals,
+  Edge, Graph, InseparableGroups, Separation, separate_group_pairs, separate_group_pairs_with_plan,
+  separate_groups, separate_pairs, separate_pairs_with_plan, separate_terminals,
 }
 import random
 
@@ -176,4 +176,48 @@ test "pairs that are listed group by group are parted quickly, whatever the cost
 
   answer = separate_group_pairs(graph, groups, pairs)
   expect answer.cut.size == count and answer.cost == costs.sum() and answer.max_saving() == 0
+}
+
+// Two services of `size` modules each, with a light edge between each two modules that face each
+// other, and a client for each module.
+fn two_services(size: Size) -> Graph {
+  var edges = List<Edge>()
+  for hub in [0, size] {
+    for at in 1..size { edges.push(Edge(hub, hub + at, 1_000_000)) }
+  }
+
+  for at in 0..size { edges.push(Edge(at, size + at, 1)) }
+  for at in 0..2 * size { edges.push(Edge(at, 2 * size + at, 1)) }
+  Graph(4 * size, edges)
+}
+
+test "a plan of every edge is weighed quickly, though two pieces hold very many pairs' nodes" {
+  size = 100_000
+  graph = two_services(size)
+  pairs = List.filled_by(2 * size, at => (2 * size + at, at)) + [(size - 1, 2 * size - 1)]
+  every_edge = List.filled_by(graph.edges.size, index => index)
+  outcome = separate_pairs_with_plan(graph, pairs, every_edge)
+  expect outcome.plan_works
+  expect outcome.answer.cut == every_edge.filter(index => graph.edges[index].cost == 1)
+  expect outcome.answer.cost == 300_000 and outcome.answer.lower_bound == 300_000
+}
+
+test "a plan that scatters a group with very many partners is weighed quickly" {
+  size = 100_000
+  [l, x, y, z] = [2, 2 + size, 2 + 2 * size, 2 + 3 * size]
+  var edges: List<Edge> = [Edge(0, 1, 1)]
+  for at in 0..size { edges.push(Edge(0, l + at, 1)) }
+  for at in 0..size { edges.push(Edge(1, y + at, 5)) }
+  for at in 0..size { edges.push(Edge(y + at, z + at, 1)) }
+
+  groups: List<List<Int>> =
+    [List.filled_by(size, at => l + at)] + List.filled_by(3 * size, at => [x + at]) + [[1]]
+  pairs = List.filled_by(size, at => (0, 1 + at))
+    + [(0, 1 + 3 * size)]
+    + List.filled_by(size, at => (1 + size + at, 1 + 2 * size + at))
+  last_edges = List.filled_by(size, at => 1 + 2 * size + at)
+  plan = List.filled_by(size, at => 1 + at) + last_edges
+  outcome = separate_group_pairs_with_plan(Graph(2 + 4 * size, edges), groups, pairs, plan)
+  expect outcome.plan_works and outcome.answer.cut == [0] + last_edges
+  expect outcome.answer.cost == 100_001 and outcome.answer.lower_bound == 100_001
 }
