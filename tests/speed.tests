@@ -221,3 +221,40 @@ test "a plan that scatters a group with very many partners is weighed quickly" {
   expect outcome.plan_works and outcome.answer.cut == [0] + last_edges
   expect outcome.answer.cost == 100_001 and outcome.answer.lower_bound == 100_001
 }
+
+// Modules hang from a few hubs, with light edges between them, and so do the nodes of one large
+// group. Most pairs are with a node that has no edges, so they need no cut, but have to be
+// remembered. The few that do need one come last.
+test "any plan for very many pairs is weighed quickly" {
+  var rng = random.new(u32(each(0..3))), edges = List<Edge>()
+  count: Int = 100_000
+  hub_count: Int = 2 + rng.below(4)
+  [modules, members, loose] = [hub_count, hub_count + count, hub_count + 2 * count]
+  for at in 0..count {
+    edges.push(Edge(at % hub_count, modules + at, 1_000_000))
+    edges.push(Edge(modules + rng.below(count), modules + rng.below(count), 1))
+    edges.push(Edge(rng.below(hub_count), members + at, rng.below(3)))
+  }
+
+  graph = Graph(loose + count, edges)
+  share = [1, 10][rng.below(2)]
+  plan = List
+    .filled_by(edges.size, index => index)
+    .filter(index => index % 3 > 0 or rng.below(share) == 0)
+  spare_pairs = List.filled_by(2 * count, at => (loose + at % count, modules + at))
+  pairs = spare_pairs + List.filled_by(hub_count - 1, at => (members - 1, members - 2 - at))
+
+  // Each node is a group at its own position, and the large group comes after them.
+  large: Int = graph.node_count
+  groups: List<List<Int>> =
+    List.filled_by(large, node => [node]) + [List.filled_by(count, at => members + at)]
+  large_pairs = List.filled_by(count, at => (large, loose + at))
+  outcome = match each(0..4) {
+    0 => separate_pairs_with_plan(graph, pairs, plan)
+    1 => separate_group_pairs_with_plan(graph, groups, pairs, plan)
+    2 => separate_group_pairs_with_plan(graph, groups, spare_pairs + large_pairs, plan)
+    else => separate_group_pairs_with_plan(graph, groups, pairs + large_pairs + [(large, 0)], plan)
+  }
+
+  expect outcome.plan_works
+}
