@@ -1,6 +1,6 @@
 // What a caller wants kept apart.
 
-import ./conflicts { Rivals }
+import ./conflicts { Clues, Rivals }
 import ./graphs { Graph }
 import ./groupings { Grouping }
 import ./pieces { Pieces }
@@ -114,11 +114,13 @@ pub fn Goal.needs_borders(self, left: Pieces, borders: [(Int, Int)]) -> Bool {
     :groups(_) => {
       rivals = Rivals(self)
       marks = conflicts.marks_for(self, rivals, left)
-      borders.all(((p, q)) => if marks[p].size <= marks[q].size {
-        rivals.clash(marks[p], marks[q])
-      } else {
-        rivals.clash(marks[q], marks[p])
-      })
+      var clues = Clues()
+      for (p, q) in borders {
+        proof conflicts.clashes_are_conflicts(rivals, marks, self, piece_of, p, q)
+        if not rivals.clash(marks, p, q, edit clues) { return false }
+      }
+
+      true
     }
   }
 }

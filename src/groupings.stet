@@ -60,7 +60,7 @@ pub fn Grouping.joined_pair(self, piece_of: [Int]) -> (Int, Int)? {
   pairs.first_where(((i, j)) => held[i].has_any(held[j]))
 }
 
-fn pieces_held(group: [Int], piece_of: [Int]) -> Set<Int> {
+pub fn pieces_held(group: [Int], piece_of: [Int]) -> Set<Int> {
   proved require every node in group { 0 <= node < piece_of.size }
   claim every piece: Int { result.has(piece) == lies_in(group, piece_of, piece) }
 

@@ -2,7 +2,7 @@
 
 part proofs/restoring
 
-import ./conflicts { Rivals, are_marks_of }
+import ./conflicts { Clues, Rivals, are_marks_of }
 import ./drafts { is_enough }
 import ./forests { Forest }
 import ./goals { Goal, needs_border }
@@ -84,14 +84,14 @@ fn merge_pieces(graph: Graph, goal: Goal, start: Pieces) -> List<Int> {
 
   var forest = Forest(start.first_nodes.size)
   rivals = Rivals(goal)
-  var marks = conflicts.marks_for(goal, rivals, start)
+  var marks = conflicts.marks_for(goal, rivals, start), clues = Clues()
   spec var labels = start.piece_of
   borders = borders_by_cost(graph, start)
   for at, (a, b) in borders {
     invariant forest.roots.size == start.first_nodes.size and marks.size == forest.roots.size
     invariant labels.size == graph.node_count
     invariant every node, piece in start.piece_of { labels[node] == forest.roots[piece] }
-    invariant are_marks_of(marks, goal, labels)
+    invariant are_marks_of(marks, goal, rivals, labels)
     invariant meets(labels, goal) and has_connected_pieces(labels, graph)
     invariant every done in borders[..at] {
       forest.roots[done.0] == forest.roots[done.1]
@@ -101,7 +101,7 @@ fn merge_pieces(graph: Graph, goal: Goal, start: Pieces) -> List<Int> {
     var large = forest.find_root(a), small = forest.find_root(b)
     if marks[large].size < marks[small].size { swap(edit large, edit small) }
     proof conflicts.clashes_are_conflicts(rivals, marks, goal, labels, small, large)
-    if large == small or rivals.clash(marks[small], marks[large]) { continue }
+    if large == small or rivals.clash(marks, small, large, edit clues) { continue }
     proof neighbors_merge_into_one_piece(labels, graph, small, large)
     proof merging_keeps_conflicts(goal, labels, small, large)
     spec labels = merged_labels(labels, small, large)
