@@ -15,6 +15,22 @@ test "pairs that don't compete for edges add up in the bound" {
   expect answer.cut == [0, 2] and answer.lower_bound == 7
 }
 
+// The ladder's paths have so many lengths that a flood takes over, and it runs into the triangle.
+test "a pair adds to the bound, though it hangs from the paths of a costlier one" {
+  rails = [0, 45].flat_map(first => List.filled_by(44, at => Edge(first + at, first + at + 1, 100)))
+  rungs = List.filled_by(45, at => Edge(at, 45 + at, 1))
+  triangle: List<Edge> = [Edge(2, 90, 100), Edge(90, 91, 10), Edge(91, 92, 10), Edge(92, 90, 10)]
+  graph = Graph(93, rails + rungs + triangle)
+  pairs: List<(Int, Int)> = each([(0, 45), (91, 92)], [(91, 92), (0, 45)])
+  answer = if each(false, true) {
+    multicut.separate_group_pairs(graph, List.filled_by(93, node => [node]), pairs)
+  } else {
+    separate_pairs(graph, pairs)
+  }
+
+  expect answer.cost == 65 and answer.lower_bound == 65 and answer.max_saving() == 0
+}
+
 // Each pair is cheapest to cut at its own edge, but the edge that they share costs only 3.
 test "the bound shows when a shared edge might do better" {
   graph = Graph(5, [Edge(0, 3, 2), Edge(1, 3, 2), Edge(2, 3, 2), Edge(3, 4, 3)])
