@@ -47,6 +47,19 @@ pub fn random_fan(edit rng: random.Rng, node_count: Size) -> Graph {
   Graph(node_count, edges)
 }
 
+// Two costly rails that light rungs join, which a flood is needed to part. The first node is on one
+// rail, and the last is on the other.
+pub fn random_ladder(edit rng: random.Rng, length: Size) -> Graph {
+  var edges = List<Edge>()
+  for node in 0..length {
+    edges.push(Edge(node, 2 * length - 1 - node, 1 + rng.below(2)))
+    if node == 0 { continue }
+    for end in [node, length + node] { edges.push(Edge(end - 1, end, 200 + rng.below(200))) }
+  }
+
+  Graph(2 * length, edges)
+}
+
 // For each node, the lowest node that it can still reach.
 fn lowest_reachable(graph: Graph, cut: [Int]) -> List<Int> {
   var lowest = List.filled_by(graph.node_count, node => node), has_changed = true
