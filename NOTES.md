@@ -19,6 +19,9 @@ must be apart.
 10. I never pay more than for a plan of mine that works.
 11. If my plan works, and the answer without it would be no cheaper, nothing outside my plan is cut.
 12. If my plan doesn't work, I get the same answer as without one.
+13. When no pairs compete, the bound equals the cost, which is the sum of what the pairs cost alone.
+    Pairs compete if a cuttable edge lies on paths of two of them. A pair's path runs from one of its
+    nodes or groups to the other, and visits no node twice.
 
 ## Other rules that a user would notice
 - Costs are whole numbers, so that the bound is exact. Scale fractions first.

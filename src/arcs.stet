@@ -15,6 +15,9 @@ spec fn are_offsets(first: [Int], size: Int) -> Bool {
   }
 }
 
+// The number of steps that it takes to go over the whole graph.
+pub fn Arcs.sweep(self) -> Int { @first.size + @list.size }
+
 pub spec fn Arcs.start(self, node: Int) -> Int {
   if 0 <= node < @first.size { @first[node] } else { 0 }
 }

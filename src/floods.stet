@@ -5,6 +5,7 @@
 // It's only proved that a flood gives a valid flow. min_cuts shows that it's the largest.
 
 import ./arcs { Arcs }
+import ./eddies
 import ./flows { Flow, leads }
 import ./preflows { Preflow }
 import ./slopes { Slope, stranded }
@@ -37,7 +38,8 @@ pub fn advance(edit preflow: Preflow, edit flow: Flow, arcs: Arcs) {
   claim terminates
 
   if drain(edit preflow, flow, arcs, :to_sinks)
-      and drain(edit preflow, flow, arcs, :back_to_source) {
+      and drain(edit preflow, flow, arcs, :back_to_source)
+      and eddies.remove(edit preflow, arcs) {
     preflow.offer(edit flow)
   }
 }
@@ -55,7 +57,7 @@ fn drain(edit preflow: Preflow, flow: Flow, arcs: Arcs, direction: Direction) ->
 
   // For each node, the first arc that may still lead down, and the link that last brought it some.
   var next_arc = copy arcs.first, fed_by = List.filled(preflow.held.size, -1)
-  for _ in 0..2 * (arcs.first.size + arcs.list.size) {
+  for _ in 0..2 * arcs.sweep() {
     invariant every other, at in next_arc { at >= arcs.first[other] }
 
     if preflow.held[node] <= 0 or slope.heights[node] == stranded {
@@ -85,7 +87,7 @@ fn drain(edit preflow: Preflow, flow: Flow, arcs: Arcs, direction: Direction) ->
 
 fn room(preflow: Preflow, direction: Direction, link: Int, node: Int) -> Int {
   match direction {
-    :to_sinks => preflow.links[link].capacity - preflow.sent(link, node)
+    :to_sinks => preflow.room(link, node)
     :back_to_source => max(0, -preflow.sent(link, node))
   }
 }

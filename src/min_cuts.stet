@@ -8,6 +8,7 @@
 part proofs/filling, proofs/min_cuts, proofs/progress
 
 import ./arcs { Arc, Arcs }
+import ./budgets { Budget }
 import ./floods
 import ./flows { Flow, Link, leads }
 import ./graphs { max_total_cost }
@@ -93,7 +94,7 @@ pub fn Search.min_cut(edit self, edit flow: Flow) -> Cut {
   claim never panics
   claim terminates
 
-  sweep = @arcs.first.size + @arcs.list.size
+  sweep = @arcs.sweep()
   if @try_min_cut(edit flow, head_start * sweep) is some(cut) { return cut }
 
   var preflow = floods.start(flow, @arcs)
@@ -133,15 +134,6 @@ fn Search.try_min_cut(edit self, edit flow: Flow, steps: Int) -> Cut? {
 
     if budget.left == 0 { return none }
   }
-}
-
-// How many more steps the search may take.
-type Budget { left: Int } where left >= 0
-
-fn Budget.spend(edit self, steps: Int) {
-  proved require steps >= 0
-
-  @left -= min(steps, @left)
 }
 
 // Either a path has room, or a wave has stopped short, and so holds one side of a minimum cut.

@@ -55,6 +55,33 @@ pub fn Preflow.push(edit self, link: Int, node: Int, target: Int, amount: Int) {
   @held[target] += amount
 }
 
+// A link, taken in one direction.
+pub data Step { link: Int, from: Int, to: Int }
+
+pub spec fn are_steps_of(steps: [Step], links: [Link]) -> Bool {
+  every step in steps { leads(links, step.link, step.from, step.to) }
+}
+
+// How much more a link can carry away from one of its ends.
+pub fn Preflow.room(self, link: Int, node: Int) -> Int { @links[link].capacity - @sent(link, node) }
+
+// Moves the same amount along each step: as much as all of them have room for, up to `most`.
+pub fn Preflow.push_along(edit self, steps: [Step], most: Int) {
+  proved require are_steps_of(steps, @links) and most >= 0
+  claim @links == old @links and @held.size == (old @held).size
+  claim never panics
+  claim terminates
+
+  var amount = most
+  for step in steps { amount = min(amount, @room(step.link, step.from)) }
+
+  // Only a link that's taken twice could run out of room. That would leave something held on the
+  // way, and so `offer` would refuse the flow.
+  for step in steps {
+    @push(step.link, step.from, step.to, min(amount, @room(step.link, step.from)))
+  }
+}
+
 // Replaces the flow with this one, if it's larger and nothing is held between the two ends.
 pub fn Preflow.offer(self, edit flow: Flow) {
   proved require @suits(flow) and flow.has_ends()
