@@ -258,3 +258,55 @@ test "any plan for very many pairs is weighed quickly" {
 
   expect outcome.plan_works
 }
+
+// The random numbers that the owner's cases are drawn with.
+type Draws { last: Int = 1 }
+
+fn Draws.below(edit self, limit: Int) -> Int {
+  @last = 48_271 * @last % 2_147_483_647
+  @last % limit
+}
+
+type Request = terminals | groups | pair
+
+fn separate_nodes(graph: Graph, a: Int, b: Int, request: Request) -> Separation {
+  match request {
+    :terminals => separate_terminals(graph, [a, b])
+    :groups => separate_groups(graph, [[a], [b]])
+    :pair => separate_pairs(graph, [(a, b)])
+  }
+}
+
+test "two nodes of a costly hierarchy with light calls across it are parted quickly" {
+  count = 400_000
+  var draws = Draws {}, edges = List<Edge>()
+  for node in 1..count {
+    edges.push(Edge(node, max(0, node - 1 - draws.below(5000)), 10_000))
+  }
+
+  for _ in 0..count { edges.push(Edge(draws.below(count), draws.below(count), 1)) }
+  answer = separate_nodes(Graph(count, edges), 0, count - 1, each(Request.all))
+  expect answer.cut == [399_998, 452_084, 641_326, 703_572, 716_385, 758_918]
+  expect answer.cost == 10_005 and answer.lower_bound == 10_005
+}
+
+fn grid_edges(first: Int, side: Int, cost: Int) -> List<Edge> {
+  var edges = List<Edge>()
+  for at in 0..side * side {
+    if at % side < side - 1 { edges.push(Edge(first + at, first + at + 1, cost)) }
+    if at / side < side - 1 { edges.push(Edge(first + at, first + at + side, cost)) }
+  }
+
+  edges
+}
+
+test "two costly grids that light edges join are parted quickly" {
+  size = 160_000
+  grids = grid_edges(0, 400, 1000) + grid_edges(size, 400, 1000)
+  var draws = Draws {}
+  light = List.filled_by(1600, _ => Edge(draws.below(size), size + draws.below(size), 1))
+  graph = Graph(2 * size, grids + light)
+  answer = separate_nodes(graph, 0, 2 * size - 1, each(Request.terminals, :pair))
+  expect answer.cut == List.filled_by(1600, at => grids.size + at)
+  expect answer.cost == 1600 and answer.lower_bound == 1600
+}
