@@ -310,3 +310,41 @@ test "two costly grids that light edges join are parted quickly" {
   expect answer.cut == List.filled_by(1600, at => grids.size + at)
   expect answer.cost == 1600 and answer.lower_bound == 1600
 }
+
+// Each part is a grid or a hierarchy, and is too costly to cut. Light edges join it to the next at
+// random places, so the paths across have very many lengths, and each has room for very little.
+test "costly parts that light edges join are parted quickly, at the cheapest gaps" {
+  var rng = random.new(u32(each(0..12))), edges = List<Edge>(), gap_costs = List<Int>()
+  part_count = 2 + rng.below(3)
+  side = (200_000 / part_count).isqrt()
+  size = side * side
+  for part in 0..part_count {
+    first = part * size
+    cost = 100_000 * (1 + rng.below(100))
+    if rng.below(2) == 0 {
+      edges.append(grid_edges(first, side, cost))
+    } else {
+      for at in 1..size {
+        edges.push(Edge(first + at, first + max(0, at - 1 - rng.below(1000)), cost))
+        edges.push(Edge(first + rng.below(size), first + rng.below(size), 1))
+      }
+    }
+
+    if part == 0 { continue }
+    light = List.filled_by(
+      2000,
+      _ => Edge(first - 1 - rng.below(size), first + rng.below(size), 1 + rng.below(9)),
+    )
+    edges.extend(light)
+    gap_costs.push(light.sum(edge => edge.cost else 0))
+  }
+
+  graph = Graph(Size(part_count * size), edges)
+  nodes = List.filled_by(part_count, part => part * size + rng.below(size))
+  if rng.below(3) == 0 {
+    expect separate_terminals(graph, nodes).cost == gap_costs.sum()
+  } else {
+    answer = separate_nodes(graph, nodes[0], nodes[part_count - 1], Request.all[rng.below(3)])
+    expect answer.cost == gap_costs.min() and answer.max_saving() == 0
+  }
+}
