@@ -29,19 +29,19 @@ pub fn start(flow: Flow, arcs: Arcs) -> Preflow {
 }
 
 // Carries a flood on, for about as long as it takes to go over the graph a few times. Once it's
-// finished, it replaces the flow.
-pub fn advance(edit preflow: Preflow, edit flow: Flow, arcs: Arcs) {
+// finished, it replaces the flow, and returns true.
+pub fn advance(edit preflow: Preflow, edit flow: Flow, arcs: Arcs) -> Bool {
   proved require flow.has_ends() and preflow.suits(flow)
   proved require arcs.are_of(preflow.held.size, preflow.links)
   claim preflow.suits(flow) and flow.has_same_setup(old flow) and flow.total >= old flow.total
   claim never panics
   claim terminates
 
-  if drain(edit preflow, flow, arcs, :to_sinks)
-      and drain(edit preflow, flow, arcs, :back_to_source)
-      and eddies.remove(edit preflow, arcs) {
-    preflow.offer(edit flow)
-  }
+  is_finished = drain(edit preflow, flow, arcs, :to_sinks)
+    and drain(edit preflow, flow, arcs, :back_to_source)
+    and eddies.remove(edit preflow, arcs)
+  if is_finished { preflow.offer(edit flow) }
+  is_finished
 }
 
 // Returns whether all that can move in this direction has done so. Heights go out of date as links

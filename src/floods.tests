@@ -11,7 +11,7 @@ fn flooded(graph: Graph, terminals: [Int], sinks: Sinks) -> Flow {
   flow.restart(0, sinks)
   arcs = Arcs(graph.node_count, flow.links)
   var preflow = start(flow, arcs)
-  for _ in 0..graph.node_count { advance(edit preflow, edit flow, arcs) }
+  for _ in 0..graph.node_count { _ = advance(edit preflow, edit flow, arcs) }
   flow
 }
 

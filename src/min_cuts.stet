@@ -1,9 +1,9 @@
 // Finds minimum cuts by Dinic's algorithm. One Search serves for many cuts in the same graph, and
 // each of them only costs as much as the part of the graph that it looks at.
 //
-// That algorithm is slow where a flow needs many long paths. A flood is usually quick there, but
-// always goes over the whole graph, and has slow cases too. So if a search runs long, they take
-// turns.
+// That algorithm is slow where a flow needs many long paths. A flood is usually quick if they run
+// side by side, and trees are if they cross costly parts of the graph. But both always go over the
+// whole graph, and have slow cases too. So if a search runs long, the three take turns.
 
 part proofs/filling, proofs/min_cuts, proofs/progress
 
@@ -13,13 +13,22 @@ import ./floods
 import ./flows { Flow, Link, leads }
 import ./graphs { max_total_cost }
 import ./rules { are_apart }
+import ./trees { Trees }
 
 const unreached = 0
 
-// How long the search runs before a flood starts, and then between the flood's turns, in sweeps of
-// the whole graph. A search's turn takes about as long as a flood's.
+// How long the search runs before the others start, and then in each of its turns, in sweeps of the
+// whole graph. It gives way sooner if it can only start from the source.
 const head_start = 16
+const one_sided_head_start = 6
 const turn = 4
+
+// How many turns the flood and the trees each get for one of the search's, which takes about as
+// long as all of those.
+const turns_between = 3
+
+// How many turns a thrifty search takes with the flood alone, before the trees start.
+const thrifty_turns = 8
 
 // Where a breadth-first search starts.
 table Side | sign: Int {
@@ -86,7 +95,10 @@ pub fn Search.new(flow: Flow) -> Search {
 
 // Raises the flow to its maximum, and returns the links of a cheapest cut between its source and
 // its sinks. Their capacities add up to the flow's total.
-pub fn Search.min_cut(edit self, edit flow: Flow) -> Cut {
+//
+// The trees' paths are the longest, and take up the most capacity. So if other flows will have to
+// fit beside this one, a thrifty search tries for longer to do without them.
+pub fn Search.min_cut(edit self, edit flow: Flow, is_thrifty: Bool = false) -> Cut {
   proved require @suits(flow) and flow.has_ends()
   claim flow.has_same_setup(old flow) and @suits(flow)
   claim result.sides.size == flow.is_terminal.size
@@ -95,13 +107,25 @@ pub fn Search.min_cut(edit self, edit flow: Flow) -> Cut {
   claim terminates
 
   sweep = @arcs.sweep()
-  if @try_min_cut(edit flow, head_start * sweep) is some(cut) { return cut }
+  lead = if flow.sinks is :node(_) { head_start } else { one_sided_head_start }
+  if @try_min_cut(edit flow, lead * sweep) is some(cut) { return cut }
 
   var preflow = floods.start(flow, @arcs)
+  if is_thrifty {
+    for _ in 0..thrifty_turns {
+      _ = floods.advance(edit preflow, edit flow, @arcs)
+      if @try_min_cut(edit flow, turn * sweep) is some(cut) { return cut }
+    }
+  }
+
+  var trees = Trees(flow, @arcs)
   loop {
     decreases max_total_cost - flow.total
 
-    floods.advance(edit preflow, edit flow, @arcs)
+    for _ in 0..turns_between {
+      if floods.advance(edit preflow, edit flow, @arcs) or trees.advance(edit flow, @arcs) { break }
+    }
+
     if @try_min_cut(edit flow, turn * sweep) is some(cut) { return cut }
   }
 }

@@ -129,6 +129,7 @@ pub fn Network.min_cut(
   clusters: Pieces,
   groups: [List<Int>],
   pair: (Int, Int),
+  is_thrifty: Bool = false,
 ) -> Cut {
   proved require @is_for(graph, clusters, groups) and splits(clusters.piece_of, graph, groups, pair)
   claim @is_for(graph, clusters, groups) and have_same_capacities(@flow.links, old @flow.links)
@@ -153,16 +154,18 @@ pub fn Network.min_cut(
   // The two groups have different leaders, since the clusters are an answer.
   proof pieces.gathering_suits_ties(@tied, clusters, groups, @chosen, [from, to], clusters.piece_of)
   @flow.restart(@tied.leader(groups[from][0]), :node(@tied.leader(groups[to][0])))
-  @search.min_cut(edit @flow)
+  @search.min_cut(edit @flow, is_thrifty)
 }
 
 // Routes as much as possible between two groups, and takes that out of the edges' capacities.
+// What's left matters unless this is the last pair.
 pub fn Network.route(
   edit self,
   graph: Graph,
   clusters: Pieces,
   groups: [List<Int>],
   pair: (Int, Int),
+  is_last: Bool,
 ) -> Int {
   proved require @is_for(graph, clusters, groups) and splits(clusters.piece_of, graph, groups, pair)
   claim @is_for(graph, clusters, groups) and result >= 0
@@ -180,7 +183,7 @@ pub fn Network.route(
   claim never panics
   claim terminates
 
-  cut = @min_cut(graph, clusters, groups, pair)
+  cut = @min_cut(graph, clusters, groups, pair, is_thrifty: not is_last)
   proof if @is_open(graph) {
     open_cut_is_an_answer(self, graph, clusters, groups, pair, cut.sides)
   }

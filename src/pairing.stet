@@ -237,7 +237,7 @@ fn route_together(
       }
     }
 
-    routed = network.route(graph, clusters, groups, pairs[index])
+    routed = network.route(graph, clusters, groups, pairs[index], is_last: at == order.size - 1)
 
     // The clusters are an answer too, so the total can't overflow.
     prove capacity_left(clusters.piece_of, graph.edges, network.flow.links) >= 0

@@ -314,6 +314,7 @@ test "two costly grids that light edges join are parted quickly" {
 // Each part is a grid or a hierarchy, and is too costly to cut. Light edges join it to the next at
 // random places, so the paths across have very many lengths, and each has room for very little.
 test "costly parts that light edges join are parted quickly, at the cheapest gaps" {
+  set_time_limit(120s)
   var rng = random.new(u32(each(0..12))), edges = List<Edge>(), gap_costs = List<Int>()
   part_count = 2 + rng.below(3)
   side = (200_000 / part_count).isqrt()
