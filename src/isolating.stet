@@ -91,6 +91,8 @@ fn isolate(graph: Graph, clusters: Pieces, sources: [Int]) -> Draft {
   claim never panics
   claim terminates
 
+  if sources is [source, sink] { return part_two(graph, clusters, source, sink) }
+
   var flow = Flow(graph, clusters, sources)
   spec start = flow
   var search = Search(flow)
@@ -160,6 +162,32 @@ fn isolate(graph: Graph, clusters: Pieces, sources: [Int]) -> Draft {
   }
 
   Draft { is_cut, lower_bound }
+}
+
+// One cut isolates both of two sources, and its search can start from both ends, as a pair's does.
+fn part_two(graph: Graph, clusters: Pieces, source: Int, sink: Int) -> Draft {
+  proved require clusters.piece_of.size == graph.node_count
+    and spares_uncuttable(clusters.piece_of, graph)
+  proved require 0 <= source < graph.node_count and 0 <= sink < graph.node_count and source != sink
+  claim flags_only_cuttable(result.is_cut, graph)
+    and parts_sources(result.is_cut, graph, clusters, [source, sink])
+  claim every rival: List<Int> {
+    if clusters.stays_with_leaders(rival) and are_apart(rival, source, sink) {
+      result.lower_bound <= cost_of(rival, graph.edges)
+    }
+  }
+
+  claim 0 <= result.lower_bound <= max_total_cost
+  claim flagged_cost(result.is_cut, graph.edges) <= result.lower_bound
+  claim never panics
+  claim terminates
+
+  var flow = Flow(graph, clusters, [])
+  var search = Search(flow)
+  flow.restart(source, :node(sink))
+  cut = search.min_cut(edit flow)
+  is_cut = combine(graph, [cut], none, proof_only([flow.total]), proof_only(flow.links))
+  Draft { is_cut, lower_bound: flow.total }
 }
 
 // Flags the edges of all of the cuts but one.

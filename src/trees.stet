@@ -89,15 +89,15 @@ pub fn Trees.new(flow: Flow, arcs: Arcs) -> Trees {
   trees
 }
 
-// Carries on for about as long as it takes to go over the graph. Once it's finished, it replaces
-// the flow, and returns true.
+// Carries on for about as long as it takes to go over the graph twice. Once it's finished, it
+// replaces the flow, and returns true.
 pub fn Trees.advance(edit self, edit flow: Flow, arcs: Arcs) -> Bool {
   proved require flow.has_ends() and @suit(flow, arcs)
   claim @suit(flow, arcs) and flow.has_same_setup(old flow) and flow.total >= old flow.total
   claim never panics
   claim terminates
 
-  var budget = Budget { left: arcs.sweep() }
+  var budget = Budget { left: 2 * arcs.sweep() }
   while budget.left > 0 {
     invariant @suit(flow, arcs)
     decreases budget.left
