@@ -134,7 +134,17 @@ fn Rivals.mark_group(self, edit marks: List<Set<Int>>, at: Int, group: [Int], pi
 
   if self is :opposite(given) {
     if given[at].is_empty() { return }
-    for piece in pieces_held(group, piece_of) { marks[piece].add_all(given[at]) }
+    held = pieces_held(group, piece_of).keys()
+    for done, piece in held {
+      invariant marks.size == (old marks).size and every other, set in marks {
+        every mark: Int {
+          set.has(mark)
+            == ((old marks)[other].has(mark) or (given[at].has(mark) and held[..done].has(other)))
+        }
+      }
+
+      marks[piece].add_all(given[at])
+    }
   } else {
     for node in group { marks[piece_of[node]].add(at) }
   }
@@ -215,5 +225,6 @@ pub proof fn clashes_are_conflicts(
     are_marks_of(marks, goal, rivals, labels),
     0 <= p < marks.size,
     0 <= q < marks.size
-  claim p == q or needs_border(goal, labels, p, q) == rivals.has_clash(marks[p], marks[q])
+  claim (p == q and goal is not :groups(_))
+    or needs_border(goal, labels, p, q) == rivals.has_clash(marks[p], marks[q])
 }

@@ -22,8 +22,12 @@ pub fn remove(edit preflow: Preflow, arcs: Arcs) -> Bool {
   var next_arc = copy arcs.first, is_on_path = List.filled(preflow.held.size, false)
   var path = List<Step>()
   for start in 0..preflow.held.size {
+    invariant are_steps_of(path, preflow.links)
+
     var node = start
     loop {
+      invariant are_steps_of(path, preflow.links) and 0 <= node < preflow.held.size
+      invariant every other, at in next_arc { at >= arcs.first[other] }
       decreases budget.left
 
       if budget.left == 0 { return false }

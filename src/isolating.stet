@@ -185,8 +185,23 @@ fn part_two(graph: Graph, clusters: Pieces, source: Int, sink: Int) -> Draft {
   var flow = Flow(graph, clusters, [])
   var search = Search(flow)
   flow.restart(source, :node(sink))
-  cut = search.min_cut(edit flow)
-  is_cut = combine(graph, [cut], none, proof_only([flow.total]), proof_only(flow.links))
+  cuts: List<Cut> = [search.min_cut(edit flow)]
+  is_cut = combine(graph, cuts, none, proof_only([flow.total]), proof_only(flow.links))
+  prove every a in 0..graph.node_count {
+    every b in 0..graph.node_count {
+      if have_different_sources(clusters, [source, sink], a, b) { parts(is_cut, graph, a, b) }
+    }
+  } by {
+    drafts.cut_parts_clusters(is_cut, graph, clusters, flow.links, cuts[0], a, b)
+  }
+
+  prove every rival: List<Int> {
+    if are_apart(rival, source, sink) { flow.total <= cut_capacity(rival, flow.links) }
+  } by {
+    flows.fits_through_borders(flow)
+    a_border_is_cut(rival, source, flow.links)
+  }
+
   Draft { is_cut, lower_bound: flow.total }
 }
 
