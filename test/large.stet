@@ -35,6 +35,27 @@ fn tangle(edit rng: random.Rng, node_count: Size) -> Graph {
   }))
 }
 
+// A costly tree, with as many light edges across it.
+fn hierarchy(edit rng: random.Rng, node_count: Size) -> Graph {
+  var edges = List<Edge>()
+  for node in 1..node_count {
+    edges.push(Edge(node, max(0, node - 1 - rng.below(5000)), 10_000))
+    edges.push(Edge(rng.below(node_count), rng.below(node_count), 1))
+  }
+
+  Graph(node_count, edges)
+}
+
+// Two costly grids, with a light edge between them for each hundred nodes of one.
+fn two_grids(edit rng: random.Rng, side: Size) -> Graph {
+  size = side * side
+  shape = grid(edit rng, side).edges
+  grids =
+    [0, size].flat_map(first => shape.map(edge => Edge(first + edge.from, first + edge.to, size)))
+  light = List.filled_by(size / 100, _ => Edge(rng.below(size), size + rng.below(size), 1))
+  Graph(2 * size, grids + light)
+}
+
 fn spread_nodes(graph: Graph, count: Size) -> List<Int> {
   List.filled_by(count, index => index * (graph.node_count / count) + index % 7)
 }
@@ -161,4 +182,11 @@ fn main() {
   run_terminals("star", Graph(node_count, star), star.map(edge => edge.to))
 
   run_chain(node_count)
+
+  tree = hierarchy(edit rng, node_count)
+  run_terminals("hierarchy", tree, [0, node_count - 1])
+  run_terminals("hierarchy", tree, spread_nodes(tree, 10))
+
+  grids = two_grids(edit rng, (node_count / 2).isqrt())
+  run_terminals("two grids", grids, [0, grids.node_count - 1])
 }
