@@ -144,8 +144,8 @@ A plan's needless edges are restored before the two are compared, so the answer 
 your edges. The lower bound is the same as without a plan.
 
 ## Speed
-It finds one maximum flow for each terminal or group, and two for each pair. These times are from
-test/large.stet, on one core.
+It finds one maximum flow for each terminal or group, and two for each pair. Just two terminals or
+groups share one flow. These times are from test/large.stet, on one core.
 
 | Graph | 10 terminals | 1,000 terminals | 10 pairs | 100 pairs |
 |-|-:|-:|-:|-:|
@@ -155,23 +155,32 @@ test/large.stet, on one core.
 | With half of its nodes in groups | 10 groups | 1,000 groups | 10 pairs of groups |
 |-|-:|-:|-:|
 | Random | 2 s | 1.6 s | 45 s |
-| Grid | 18 s | 0.1 s | 55 s |
+| Grid | 15 s | 0.1 s | 55 s |
 
 Time and memory don't grow with the number of pairs of nodes that groups imply. Parting all groups
 takes about as long as parting terminals that are tied to their groups by hand, plus up to about a
 second for each million pieces in the answer.
 
 A plan adds a few passes over the graph, and no flows. That's about 0.1 s or less for these graphs.
-A plan that leaves very many pieces takes longer, up to about a second if it lists every edge.
+A plan that leaves very many pieces takes longer, up to about a second if it lists every edge, or if
+there are a million pairs.
 
-Parting two opposite sides of a 500 by 500 grid takes 9 s. Two kinds of request take time that grows
-about as the square of their size:
+| Other graphs | Request | Time |
+|-|-|-:|
+| A costly tree of 1 million nodes, with as many light edges across it | 2 terminals | 0.5 s |
+| The same | 10 terminals | 20 s |
+| Two costly grids of 500,000 nodes each, which 5,000 light edges join | 2 terminals | 3 s |
+| Grid, 500 by 500 | 2 opposite sides | 3 s |
+
+Two kinds of request take time that grows about as the square of their size:
 - **Very many terminals or pairs,** since each flow may cross the whole graph. Parting half of the
   leaves of a star of 40,000 nodes takes 1.5 s. A pair of groups goes over the whole graph even if
-  its cut is small, unless its groups of more than one node are the same as the last pair's. In the
-  random graph, 100 pairs of groups of two nodes take 27 s.
-- **Some graphs with very long chains.** Parting two costly chains of 20,000 nodes each, which light
-  edges join at random places, takes 8 s.
+  its cut is small, unless its groups of more than one node are the same as the last pair's. So
+  list such pairs group by group. A node that's listed twice counts once. In the random graph, 100
+  pairs of groups of two nodes take 27 s.
+- **Some graphs with very long chains,** or long strips that are a few nodes wide. Parting two costly
+  chains of 20,000 nodes each, which light edges join at random places, takes 4 s. With 200,000 nodes
+  in all, such graphs can take over a minute.
 
 ## What's proved and what's tested
 A forbidden pair is two nodes that must be apart: two terminals, a listed pair, or a node from each of
@@ -221,13 +230,21 @@ runs, and it's proved that those checks pass.
 - That a plan's needless edges are restored before it's compared, so that they needn't make it lose.
 - That the order of a plan's edges doesn't matter.
 - Which chain is shown, if several are as short.
-- Anything better than the ratios above, such as that pairs which don't compete add up in the bound,
-  or that listing every pair of some nodes costs at most twice the best.
+- That when no pairs compete, the cost and the bound are both the sum of what the pairs cost alone.
+  Pairs compete if a cuttable edge lies on paths of two of them, where a path visits no node twice.
+- Anything else that's better than the ratios above, such as that listing every pair of some nodes
+  costs at most twice the best.
+- That listing a group's node twice doesn't change the answer.
 - That `Edge(…)` and `Edge.uncuttable(…)` fill in the edge that you asked for, and the wording of the
   failures.
 
 The tests also try the rules on random graphs of up to 80 nodes, against a slow model. For those of
-up to 12 nodes, it searches for the best answer too. Long, thin graphs of 60,000 nodes, two groups of
-100,000 nodes, 30,000 groups, one large group that's paired with 20,000 single nodes, and a plan for
-20,000 pairs are tested to finish within a limit on steps. Other speeds, and memory, are only
-measured.
+up to 12 nodes, it searches for the best answer too. These are tested to finish within a limit on
+steps or time:
+- Long, thin graphs of 60,000 nodes, and costly grids and trees of up to 400,000 with light edges
+  across them.
+- Two groups of 100,000 nodes, 30,000 groups, and 80,000 groups that repeat their node.
+- Up to 80,000 pairs of groups that are listed group by group, with any costs.
+- Plans for up to 300,000 pairs, of nodes and of groups.
+
+Other speeds, and memory, are only measured.

@@ -1,4 +1,6 @@
 # Reviews
+The four bugs below have been fixed, as has the time that a repeated node took. The owner has settled
+both questions about plans as they were built.
 
 ## 2027-01-09, at 525d4ea (after plans were added)
 One bug was found, and it's about speed. No wrong answer was found.
