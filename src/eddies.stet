@@ -26,7 +26,6 @@ pub fn remove(edit preflow: Preflow, arcs: Arcs) -> Bool {
 
     var node = start
     loop {
-      invariant are_steps_of(path, preflow.links) and 0 <= node < preflow.held.size
       invariant every other, at in next_arc { at >= arcs.first[other] }
       decreases budget.left
 

@@ -199,7 +199,6 @@ fn part_two(graph: Graph, clusters: Pieces, source: Int, sink: Int) -> Draft {
     if are_apart(rival, source, sink) { flow.total <= cut_capacity(rival, flow.links) }
   } by {
     flows.fits_through_borders(flow)
-    a_border_is_cut(rival, source, flow.links)
   }
 
   Draft { is_cut, lower_bound: flow.total }

@@ -2,7 +2,7 @@
 
 part proofs/restoring
 
-import ./conflicts { Clues, Rivals, are_marks_of }
+import ./conflicts { Clues, Rivals, are_marks_of, has_mark }
 import ./drafts { is_enough }
 import ./forests { Forest }
 import ./goals { Goal, needs_border }
@@ -104,6 +104,9 @@ fn merge_pieces(graph: Graph, goal: Goal, start: Pieces) -> List<Int> {
     if large == small or rivals.clash(marks, small, large, edit clues) { continue }
     proof neighbors_merge_into_one_piece(labels, graph, small, large)
     proof merging_keeps_conflicts(goal, labels, small, large)
+
+    // The prover can do without this one, but only by a long search.
+    proof merging_moves_marks(goal, rivals, labels, small, large)
     spec labels = merged_labels(labels, small, large)
     forest.join(small, large)
     moved = replace(edit marks[small], Set())

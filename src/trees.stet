@@ -134,8 +134,6 @@ fn Trees.narrow(edit self, arcs: Arcs) {
   @least_room = @most_passed_over.ceil_div(narrowing)
   @most_passed_over = 0
   for node in 0..@places.size {
-    invariant @grow_along(arcs) and @preflow == old @preflow
-
     if @places[node].side is not none { @activate(arcs, node) }
   }
 }
@@ -169,8 +167,6 @@ fn Trees.grow(edit self, arcs: Arcs, node: Int, edit budget: Budget) {
   first = @places[node].next_arc.take() else return
   side = @places[node].side else return
   for at in first..arcs.first[node + 1] {
-    invariant @grow_along(arcs) and @preflow == old @preflow
-
     budget.spend(1)
     arc = arcs.list[at]
     step = step_in(side, arc.link, node, arc.target)
@@ -203,8 +199,6 @@ fn Trees.send(edit self, arcs: Arcs, bridge: Step, edit budget: Budget) {
   budget.spend(path.size / path_steps_per_arc)
   @preflow.push_along(path, Int.max_value())
   for step in path[1..] {
-    invariant @grow_along(arcs) and are_steps_of(path, @preflow.links)
-
     if @preflow.room(step.link, step.from) >= @least_room { continue }
     child = if @places[step.from].side == :source { step.to } else { step.from }
     @places[child].hold = :orphan
@@ -239,8 +233,6 @@ fn Trees.adopt(edit self, arcs: Arcs, orphan: Int, edit budget: Budget) -> Bool 
 
   side = @places[orphan].side else return false
   for at in arcs.first[orphan]..arcs.first[orphan + 1] {
-    invariant @grow_along(arcs) and @preflow == old @preflow
-
     budget.spend(1)
     arc = arcs.list[at]
     if @places[arc.target].side == side

@@ -52,13 +52,6 @@ proof fn borders_count_twice(rival: [Int], sources: [Int], links: [Link]) {
   if links.size > 0 { borders_count_twice(rival, sources, links[1..]) }
 }
 
-proof fn a_border_is_cut(rival: [Int], source: Int, links: [Link]) {
-  require every link in links { link.capacity >= 0 }
-  claim border_capacity(rival, source, links) <= cut_capacity(rival, links)
-
-  if links.size > 0 { a_border_is_cut(rival, source, links[1..]) }
-}
-
 // Whether a cut parts one of the sources from all the others.
 spec fn isolates(cut: Cut, source: Int, sources: [Int], links: [Link]) -> Bool {
   cut.is_border(links)

@@ -52,6 +52,17 @@ proof fn merging_keeps_conflicts(goal: Goal, labels: [Int], small: Int, large: I
   }
 }
 
+proof fn merging_moves_marks(goal: Goal, rivals: Rivals, labels: [Int], small: Int, large: Int) {
+  require small != large
+  claim every piece: Int {
+    every mark: Int {
+      has_mark(goal, rivals, merged_labels(labels, small, large), piece, mark)
+        == ((piece != small and has_mark(goal, rivals, labels, piece, mark))
+          or (piece == large and has_mark(goal, rivals, labels, small, mark)))
+    }
+  }
+}
+
 // A cut's pieces may be numbered in any way.
 proof fn numbering_is_ignored(
   labels: List<Int>,
