@@ -19,6 +19,18 @@ test "being in the same group doesn't join two nodes" {
   expect groups.map(group => answer.pieces_of(group)) == [[0, 1], [2], [0], [1]]
 }
 
+test "a group may be the smaller of one pair and the larger of another" {
+  graph = Graph(6, [Edge(0, 5, 9), Edge(1, 3, 2), Edge(4, 5, 4), Edge(3, 4, 7), Edge(0, 1, 1)])
+  groups: List<List<Int>> = [[0, 1, 2], [3, 4], [5]]
+  pairs = [(0, 1), (1, 2)]
+  answer = separate_group_pairs(graph, groups, pairs)
+  expect answer.cut == [1, 2] and answer.cost == 6 and answer.lower_bound == 6
+  expect answer.pieces == [[0, 1, 5], [2], [3, 4]]
+
+  outcome = multicut.separate_group_pairs_with_plan(graph, groups, pairs, [0, 1, 2, 3, 4])
+  expect outcome.plan_works and outcome.answer == answer
+}
+
 fn short_path() -> Graph { Graph(4, [Edge(0, 1, 1), Edge(1, 2, 1), Edge(2, 3, 7)]) }
 
 test "groups that aren't paired may share nodes" {

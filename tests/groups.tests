@@ -66,6 +66,26 @@ test "the first two groups that are joined are shown, by their shortest chain" {
   }
 }
 
+// Makes one of the four calls that can part two groups. The plans name an unknown edge.
+fn part_by_each_call(graph: Graph, groups: [List<Int>]) {
+  _ = match each(0..4) {
+    0 => separate_groups(graph, groups)
+    1 => multicut.separate_groups_with_plan(graph, groups, [7]).answer
+    2 => multicut.separate_group_pairs(graph, groups, [(0, 1)])
+    else => multicut.separate_group_pairs_with_plan(graph, groups, [(0, 1)], [7]).answer
+  }
+}
+
+test "of the nodes that are as near, a chain ends at the one that's listed first" {
+  graph = Graph(3, [Edge.uncuttable(0, 1), Edge.uncuttable(0, 2)])
+  (end, other, edge) = each((2, 1, 1), (1, 2, 0))
+  expect part_by_each_call(graph, [[0], [end, other]]) fails InseparableGroups {
+    groups: (0, 1),
+    nodes: [0, end],
+    edges: [edge],
+  }
+}
+
 test "a chain takes no short cut from one node of a group to another" {
   graph = Graph(5, [Edge.uncuttable(0, 2), Edge.uncuttable(3, 1)])
   expect separate_groups(graph, [[0], [1], [2, 3]]) fails InseparableGroups {

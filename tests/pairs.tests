@@ -15,6 +15,23 @@ test "pairs that don't compete for edges add up in the bound" {
   expect answer.cut == [0, 2] and answer.lower_bound == 7
 }
 
+test "pairs that share only an uncuttable edge don't compete" {
+  ends: List<Edge> = [Edge(5, 2, 7), Edge(5, 3, 2)]
+  graph = Graph(6, [Edge(0, 4, 3), Edge(1, 4, 6), Edge.uncuttable(4, 5)] + ends)
+  answer = separate_pairs(graph, each([(0, 2), (1, 3)], [(1, 3), (0, 2)]))
+  expect answer.cut == [0, 4] and answer.cost == 5 and answer.lower_bound == 5
+}
+
+test "pairs are cut in the order that they're listed" {
+  graph = Graph(4, [Edge(0, 1, 1), Edge(0, 2, 2), Edge(2, 3, 5)])
+  pairs = [(1, 2), (2, 3), (0, 3)]
+  forward = separate_pairs(graph, pairs)
+  expect forward.cut == [0, 2] and forward.cost == 6 and forward.lower_bound == 6
+
+  backward = separate_pairs(graph, pairs.reversed())
+  expect backward.cut == [1, 2] and backward.cost == 7 and backward.lower_bound == 6
+}
+
 // The ladder's paths have so many lengths that a flood takes over, and it runs into the triangle.
 test "a pair adds to the bound, though it hangs from the paths of a costlier one" {
   rails = [0, 45].flat_map(first => List.filled_by(44, at => Edge(first + at, first + at + 1, 100)))
@@ -67,6 +84,13 @@ test "pairs that can't be parted are refused" {
   expect separate_pairs(graph, [(0, 1), (2, 1)]) fails Inseparable { nodes: [2, 1], edges: [1] }
   expect separate_pairs(graph, [(0, 0)]) fails Inseparable { nodes: [0], edges: [] }
   expect separate_pairs(graph, [(0, -1)]) fails UnknownNode { node: -1 }
+}
+
+test "an unknown node is refused before an earlier pair that can't be parted" {
+  graph = Graph(3, [Edge.uncuttable(0, 1), Edge.uncuttable(0, 2)])
+  pairs = [(0, 0), (1, 9)]
+  expect separate_pairs(graph, pairs) fails UnknownNode { node: 9 }
+  expect multicut.separate_pairs_with_plan(graph, pairs, [7]) fails UnknownNode { node: 9 }
 }
 
 test "of several pairs that can't be parted, the first is shown" {

@@ -76,6 +76,23 @@ test "a cheaper plan for pairs is kept" {
   expect outcome.answer.pieces == [[0, 1, 2, 4], [3]]
 }
 
+test "adding edges to a good plan can lose its saving, as the costliest is restored first" {
+  outcome = separate_pairs_with_plan(star([2, 2, 2, 3]), [(0, 3), (1, 3), (2, 3)], [0, 1, 2, 3])
+  expect_works(outcome, [0, 1, 2], cost: 6, lower_bound: 3)
+}
+
+// Once 5 and 6 are rejoined, their two edges to 7 cost more together than the one to 8.
+test "a plan's borders are weighed once, before any is restored" {
+  kite: List<Edge> = [Edge(5, 6, 10), Edge(5, 7, 4), Edge(6, 7, 4), Edge(5, 8, 7)]
+  graph = Graph(9, star([2, 2, 2, 3]).edges + kite)
+  pairs = [(0, 3), (1, 3), (2, 3), (7, 8)]
+  unplanned = separate_pairs(graph, pairs)
+  expect unplanned.cut == [0, 1, 2, 7] and unplanned.cost == 13 and unplanned.lower_bound == 10
+
+  outcome = separate_pairs_with_plan(graph, pairs, [3, 4, 5, 6, 7])
+  expect_works(outcome, [3, 5, 6], cost: 11, lower_bound: 10)
+}
+
 test "a cheaper plan for pairs of groups is kept" {
   graph = star([1, 1, 2, 3])
   groups: List<List<Int>> = [[0, 1], [2], [3]]

@@ -2,8 +2,9 @@
 // grows with the square of their size.
 
 import multicut {
-  Edge, Graph, InseparableGroups, Separation, separate_group_pairs, separate_group_pairs_with_plan,
-  separate_groups, separate_pairs, separate_pairs_with_plan, separate_terminals,
+  Edge, Graph, InseparableGroups, Separation, UnknownEdge, separate_terminals_with_plan,
+  separate_group_pairs, separate_group_pairs_with_plan, separate_groups, separate_pairs,
+  separate_pairs_with_plan, separate_terminals,
 }
 import random
 
@@ -112,6 +113,13 @@ test "a plan for very many pairs is weighed quickly" {
 
   everything = separate_pairs_with_plan(graph, pairs, List.filled_by(20_001, index => index))
   expect everything.plan_works and everything.answer.cost <= 40_000
+}
+
+// These terminals would take minutes to part.
+test "a plan with an unknown edge is refused without waiting for a cut" {
+  star = Graph(400_000, List.filled_by(399_999, at => Edge(0, 1 + at, 1)))
+  terminals = List.filled_by(200_000, at => 200_000 + at)
+  expect separate_terminals_with_plan(star, terminals, [-1]) fails UnknownEdge { position: -1 }
 }
 
 test "groups that list their one node twice are parted quickly" {
