@@ -5,15 +5,15 @@
 import multicut { Edge, Graph, InseparableGroups, separate_group_pairs, separate_pairs }
 import random
 
-import ./model
+import ./samples
 
 data Request { graph: Graph, groups: List<List<Int>>, pairs: List<(Int, Int)> }
 
 fn random_part(edit rng: random.Rng) -> Graph {
   match rng.below(5) {
-    0 | 1 => model.random_ladder(edit rng, 40 + rng.below(60))
-    2 => model.random_fan(edit rng, 60 + rng.below(60))
-    else => model.random_mesh(edit rng, 3 + rng.below(10))
+    0 | 1 => samples.random_ladder(edit rng, 40 + rng.below(60))
+    2 => samples.random_fan(edit rng, 60 + rng.below(60))
+    else => samples.random_mesh(edit rng, 3 + rng.below(10))
   }
 }
 

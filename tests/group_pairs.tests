@@ -2,6 +2,7 @@ import multicut { Edge, Graph, InseparableGroups, UnknownGroup, UnknownNode, sep
 import random
 
 import ./model
+import ./samples
 
 test "a large group is parted at the one edge that its nodes share" {
   leaves = List.filled_by(1000, at => at + 2)
@@ -91,7 +92,7 @@ fn compare_with_model(graph: Graph, groups: [List<Int>], pairs: [(Int, Int)]) {
 
 fn compare_random_request(edit rng: random.Rng, graph: Graph) {
   count = 2 + rng.below(6)
-  groups = model.random_groups(edit rng, graph.node_count, count)
+  groups = samples.random_groups(edit rng, graph.node_count, count)
   pairs = List.filled_by(1 + rng.below(6), _ => (Int(rng.below(count)), Int(rng.below(count))))
   compare_with_model(graph, groups, pairs)
   compare_with_model(graph, groups, pairs[..1])
@@ -105,17 +106,17 @@ fn compare_random_request(edit rng: random.Rng, graph: Graph) {
 test "small graphs agree with a search of every cut" (seed: u32) {
   var rng = random.new(seed)
   for _ in 0..10 {
-    graph = model.random_graph(edit rng)
+    graph = samples.random_graph(edit rng)
     compare_random_request(edit rng, graph)
   }
 }
 
-test "meshes follow the rules, and the smaller ones agree with a search of every grouping" (
+test "meshes follow the rules, and the smaller ones agree with a search of every partition" (
   seed: u32,
 ) {
   var rng = random.new(seed)
   for count in [8 + rng.below(5), 13 + rng.below(28)] {
-    graph = model.random_mesh(edit rng, count)
+    graph = samples.random_mesh(edit rng, count)
     compare_random_request(edit rng, graph)
   }
 }
@@ -123,7 +124,7 @@ test "meshes follow the rules, and the smaller ones agree with a search of every
 test "fans follow the rules" (seed: u32) {
   var rng = random.new(seed)
   compare_with_model(
-    model.random_fan(edit rng, 80),
+    samples.random_fan(edit rng, 80),
     [[0, 1], [78, 79], [78], [79]],
     [(0, 1), (2, 3)],
   )
@@ -132,10 +133,10 @@ test "fans follow the rules" (seed: u32) {
 test "repeating a group's nodes changes neither the cut nor the bound" (seed: u32) {
   var rng = random.new(seed)
   for _ in 0..10 {
-    graph = model.random_mesh(edit rng, 8 + rng.below(20))
-    groups = model.random_groups(edit rng, graph.node_count, 5)
+    graph = samples.random_mesh(edit rng, 8 + rng.below(20))
+    groups = samples.random_groups(edit rng, graph.node_count, 5)
     pairs = [(0, 1), (2, 3), (4, 0)]
     answer = separate_group_pairs(graph, groups, pairs) catch InseparableGroups(_) { continue }
-    expect separate_group_pairs(graph, model.with_repeats(edit rng, groups), pairs) == answer
+    expect separate_group_pairs(graph, samples.with_repeats(edit rng, groups), pairs) == answer
   }
 }

@@ -2,6 +2,7 @@ import multicut { Edge, Graph, Inseparable, InseparableGroups, UnknownNode, sepa
 import random
 
 import ./model
+import ./samples
 
 test "a large group is parted at the one edge that its nodes share" {
   leaves = List.filled_by(1000, at => at + 2)
@@ -112,18 +113,18 @@ fn compare_with_model(graph: Graph, groups: [List<Int>]) {
 test "small graphs agree with a search of every cut" (seed: u32) {
   var rng = random.new(seed)
   for _ in 0..10 {
-    graph = model.random_graph(edit rng)
-    compare_with_model(graph, model.random_groups(edit rng, graph.node_count, rng.below(6)))
+    graph = samples.random_graph(edit rng)
+    compare_with_model(graph, samples.random_groups(edit rng, graph.node_count, rng.below(6)))
   }
 }
 
-test "meshes follow the rules, and the smaller ones agree with a search of every grouping" (
+test "meshes follow the rules, and the smaller ones agree with a search of every partition" (
   seed: u32,
 ) {
   var rng = random.new(seed)
   for count in [8 + rng.below(5), 13 + rng.below(28)] {
-    graph = model.random_mesh(edit rng, count)
-    groups = model.random_groups(edit rng, count, 3 + rng.below(4))
+    graph = samples.random_mesh(edit rng, count)
+    groups = samples.random_groups(edit rng, count, 3 + rng.below(4))
     compare_with_model(graph, groups[..2])
     compare_with_model(graph, groups)
   }
@@ -131,7 +132,7 @@ test "meshes follow the rules, and the smaller ones agree with a search of every
 
 test "groups of one node get the same answer as terminals" (seed: u32) {
   var rng = random.new(seed)
-  graph = model.random_mesh(edit rng, 40)
+  graph = samples.random_mesh(edit rng, 40)
   terminals = Set.of(List.filled_by(5, _ => Int(rng.below(40)))).keys()
   answer = multicut.separate_terminals(graph, terminals) catch Inseparable(_) { return }
   expect separate_groups(graph, terminals.map(node => [node])) == answer

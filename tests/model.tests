@@ -1,64 +1,6 @@
 // The rules in NOTES.md, stated slowly and plainly. Nothing here calls the package's own logic.
 
 import multicut { Edge, Graph, Inseparable, InseparableGroups, PlanOutcome, Separation }
-import random
-
-// Costs are small, so that there are many ties and zeros. Loops and parallel edges are common too.
-pub fn random_graph(edit rng: random.Rng) -> Graph {
-  node_count = 1 + rng.below(7)
-  var edges = List<Edge>()
-  for _ in 0..rng.below(11) {
-    from = rng.below(node_count)
-    to = rng.below(node_count)
-    edges.push(
-      if rng.below(8) == 0 { Edge.uncuttable(from, to) } else { Edge(from, to, rng.below(7)) }
-    )
-  }
-
-  Graph(node_count, edges)
-}
-
-// Most edges join nodes that are near in number, so paths are long and flows have to be rerouted.
-// The costs are all tiny, all moderate, or so large that they come near the limit.
-pub fn random_mesh(edit rng: random.Rng, node_count: Size) -> Graph {
-  edge_count = node_count + rng.below(2 * node_count + 1)
-  cost_limit = [3, 100, (1 << 62) / edge_count][rng.below(3)]
-  var edges = List<Edge>()
-  for _ in 0..edge_count {
-    from = rng.below(node_count)
-    to = (from + if rng.below(6) == 0 { rng.below(node_count) } else { 1 + rng.below(3) })
-      % node_count
-    cost = rng.below(cost_limit)
-    edges.push(if rng.below(12) == 0 { Edge.uncuttable(from, to) } else { Edge(from, to, cost) })
-  }
-
-  Graph(node_count, edges)
-}
-
-// A costly chain, each of whose nodes has a light edge to one of the last two nodes. Its flows need
-// paths of so many lengths that a flood takes over from the search.
-pub fn random_fan(edit rng: random.Rng, node_count: Size) -> Graph {
-  var edges = List<Edge>()
-  for node in 1..node_count - 2 {
-    edges.push(Edge(node - 1, node, 100 + rng.below(200)))
-    edges.push(Edge(node, node_count - 1 - rng.below(2), rng.below(4)))
-  }
-
-  Graph(node_count, edges)
-}
-
-// Two costly rails that light rungs join, which a flood is needed to part. The first node is on one
-// rail, and the last is on the other.
-pub fn random_ladder(edit rng: random.Rng, length: Size) -> Graph {
-  var edges = List<Edge>()
-  for node in 0..length {
-    edges.push(Edge(node, 2 * length - 1 - node, 1 + rng.below(2)))
-    if node == 0 { continue }
-    for end in [node, length + node] { edges.push(Edge(end - 1, end, 200 + rng.below(200))) }
-  }
-
-  Graph(2 * length, edges)
-}
 
 // For each node, the lowest node that it can still reach.
 fn lowest_reachable(graph: Graph, cut: [Int]) -> List<Int> {
@@ -77,7 +19,7 @@ fn lowest_reachable(graph: Graph, cut: [Int]) -> List<Int> {
   lowest
 }
 
-fn separates(graph: Graph, cut: [Int], forbidden: [(Int, Int)]) -> Bool {
+pub fn separates(graph: Graph, cut: [Int], forbidden: [(Int, Int)]) -> Bool {
   lowest = lowest_reachable(graph, cut)
   forbidden.all(((a, b)) => lowest[a] != lowest[b])
 }
@@ -94,23 +36,23 @@ fn best_cost(graph: Graph, forbidden: [(Int, Int)]) -> Int? {
   cuts.first_where(((cut, _)) => separates(graph, cut, forbidden)).map(((_, total)) => total)
 }
 
-// Tries every way of putting the nodes into groups, which reaches larger graphs than `best_cost`.
-fn best_grouping_cost(graph: Graph, forbidden: [(Int, Int)]) -> Int? {
-  var group_of = List<Int>(), best: Int? = none
-  try_groupings(graph, forbidden, edit group_of, 0, edit best)
+// Tries every partition of the nodes, which reaches larger graphs than `best_cost`.
+fn best_partition_cost(graph: Graph, forbidden: [(Int, Int)]) -> Int? {
+  var labels = List<Int>(), best: Int? = none
+  try_partitions(graph, forbidden, edit labels, 0, edit best)
   best
 }
 
-// Places the nodes that `group_of` doesn't have yet. Those that it has cost `cost` between them.
-fn try_groupings(
+// Places the nodes that have no label yet. Those that have one cost `cost` between them.
+fn try_partitions(
   graph: Graph,
   forbidden: [(Int, Int)],
-  edit group_of: List<Int>,
+  edit labels: List<Int>,
   cost: Int,
   edit best: Int?,
 ) {
   if best is some(least) and cost >= least { return }
-  node = group_of.size
+  node = labels.size
   if node == graph.node_count {
     best = cost
     return
@@ -118,21 +60,20 @@ fn try_groupings(
 
   edges = graph.edges.filter(edge => max(edge.from, edge.to) == node)
   pairs = forbidden.filter(((a, b)) => max(a, b) == node)
-  for group in 0..=(group_of.max() else -1) + 1 {
-    group_of.push(group)
-    cut = edges.filter(edge => group_of[edge.from] != group_of[edge.to])
-    if cut.all(edge => edge.cost is not none)
-        and pairs.all(((a, b)) => group_of[a] != group_of[b]) {
-      try_groupings(
+  for label in 0..=(labels.max() else -1) + 1 {
+    labels.push(label)
+    cut = edges.filter(edge => labels[edge.from] != labels[edge.to])
+    if cut.all(edge => edge.cost is not none) and pairs.all(((a, b)) => labels[a] != labels[b]) {
+      try_partitions(
         graph,
         forbidden,
-        edit group_of,
+        edit labels,
         cost + cut.sum(edge => edge.cost else 0),
         edit best,
       )
     }
 
-    group_of.truncate(node)
+    labels.truncate(node)
   }
 }
 
@@ -140,7 +81,7 @@ fn try_groupings(
 // large to search.
 fn known_best_cost(graph: Graph, forbidden: [(Int, Int)]) -> Int? {
   if graph.node_count > 12 { return none }
-  best = best_grouping_cost(graph, forbidden) else panic("an impossible request was answered")
+  best = best_partition_cost(graph, forbidden) else panic("an impossible request was answered")
   if graph.edges.size <= 10 { expect best_cost(graph, forbidden) == best }
   best
 }
@@ -196,25 +137,6 @@ fn expect_uncuttable_steps(graph: Graph, nodes: [Int], edges: [Int]) {
   }
 }
 
-// Groups may be empty, and may list a node twice. Only some requests have groups that overlap.
-pub fn random_groups(edit rng: random.Rng, node_count: Size, count: Size) -> List<List<Int>> {
-  var groups = List.filled(count, List<Int>())
-  if count == 0 { return groups }
-  may_overlap = rng.below(4) == 0
-  homes = List.filled_by(node_count, _ => Int(rng.below(count)))
-  for _ in 0..rng.below(node_count + 3) {
-    node = Int(rng.below(node_count))
-    groups[if may_overlap { rng.below(count) } else { homes[node] }].push(node)
-  }
-
-  groups
-}
-
-// The same groups, in which each node is listed from one to three times.
-pub fn with_repeats(edit rng: random.Rng, groups: [List<Int>]) -> List<List<Int>> {
-  groups.map(group => group.flat_map(node => List.filled(1 + rng.below(3), node)))
-}
-
 // Every pair of nodes that these pairs of groups forbid.
 pub fn implied_pairs(groups: [List<Int>], pairs: [(Int, Int)]) -> List<(Int, Int)> {
   pairs.flat_map(((i, j)) => groups[i].flat_map(a => groups[j].map(b => (a, b))))
@@ -253,25 +175,8 @@ fn group_chain_size(graph: Graph, groups: [List<Int>], pair: (Int, Int)) -> Int?
   implied_pairs(groups, [pair]).filter_map(((a, b)) => chain_size(graph, a, b)).min()
 }
 
-// Starts from a random cut that needs all of its edges. It may then lose one, or gain some that are
-// needless, uncuttable or already listed.
-pub fn random_plan(edit rng: random.Rng, graph: Graph, forbidden: [(Int, Int)]) -> List<Int> {
-  var plan = removable(graph, List.filled_by(graph.edges.size, index => index))
-  rng.shuffle(edit plan)
-  for index in copy plan {
-    rest = plan.filter(other => other != index)
-    if separates(graph, rest, forbidden) { plan = rest }
-  }
-
-  if rng.below(4) == 0 { _ = plan.pop() }
-  if rng.below(2) == 0 {
-    for _ in 0..rng.below(graph.edges.size + 1) { plan.push(rng.below(graph.edges.size)) }
-  }
-
-  plan
-}
-
-fn removable(graph: Graph, plan: [Int]) -> List<Int> {
+// The edges that a plan removes: those that it lists and that can be cut, each once.
+pub fn removable(graph: Graph, plan: [Int]) -> List<Int> {
   Set.of(plan).keys().filter(index => graph.edges[index].cost is not none)
 }
 

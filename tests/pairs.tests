@@ -2,6 +2,7 @@ import multicut { Edge, Graph, Inseparable, UnknownNode, separate_pairs }
 import random
 
 import ./model
+import ./samples
 
 test "an edge that a later cut makes needless is restored" {
   path = Graph(3, [Edge(0, 1, 1), Edge(1, 2, 5)])
@@ -114,7 +115,7 @@ fn compare_with_model(graph: Graph, pairs: [(Int, Int)]) {
 test "small graphs agree with a search of every cut" (seed: u32) {
   var rng = random.new(seed)
   for _ in 0..10 {
-    graph = model.random_graph(edit rng)
+    graph = samples.random_graph(edit rng)
     count = graph.node_count
     pairs = List.filled_by(rng.below(7), _ => (Int(rng.below(count)), Int(rng.below(count))))
     compare_with_model(graph, pairs)
@@ -122,12 +123,12 @@ test "small graphs agree with a search of every cut" (seed: u32) {
   }
 }
 
-test "meshes follow the rules, and the smaller ones agree with a search of every grouping" (
+test "meshes follow the rules, and the smaller ones agree with a search of every partition" (
   seed: u32,
 ) {
   var rng = random.new(seed)
   for count in [8 + rng.below(5), 13 + rng.below(68)] {
-    graph = model.random_mesh(edit rng, count)
+    graph = samples.random_mesh(edit rng, count)
     pairs = List.filled_by(1 + rng.below(8), _ => (Int(rng.below(count)), Int(rng.below(count))))
     compare_with_model(graph, pairs[..1])
     compare_with_model(graph, pairs.filter(((a, b)) => a != b))
@@ -136,14 +137,14 @@ test "meshes follow the rules, and the smaller ones agree with a search of every
 
 test "fans follow the rules" (seed: u32) {
   var rng = random.new(seed)
-  graph = model.random_fan(edit rng, 80)
+  graph = samples.random_fan(edit rng, 80)
   compare_with_model(graph, [(0, 79), (78, Int(rng.below(78))), (78, 79)])
 }
 
 // The terminals' bound stands in for the best cost, which is at least as much.
 test "listing every pair of some nodes, in any order, costs at most twice the best" (seed: u32) {
   var rng = random.new(seed), pairs = List<(Int, Int)>()
-  graph = model.random_mesh(edit rng, 8 + rng.below(30))
+  graph = samples.random_mesh(edit rng, 8 + rng.below(30))
   terminals = Set.of(List.filled_by(3 + rng.below(6), _ => Int(rng.below(graph.node_count)))).keys()
   for at, b in terminals { pairs.append(terminals[..at].map(a => (a, b))) }
   rng.shuffle(edit pairs)

@@ -6,6 +6,7 @@ import multicut {
 import random
 
 import ./model
+import ./samples
 
 fn path(costs: [Int]) -> Graph {
   Graph(costs.size + 1, List.filled_by(costs.size, node => Edge(node, node + 1, costs[node])))
@@ -159,8 +160,8 @@ expect "{UnknownEdge { position: 2 }}" == "there's no edge 2"
 
 // Most are small, so that a random plan often ties with the answer.
 fn random_graphs(edit rng: random.Rng) -> List<Graph> {
-  var graphs = List.filled_by(10, _ => model.random_graph(edit rng))
-  graphs.push(model.random_mesh(edit rng, 8 + rng.below(20)))
+  var graphs = List.filled_by(10, _ => samples.random_graph(edit rng))
+  graphs.push(samples.random_mesh(edit rng, 8 + rng.below(20)))
   graphs
 }
 
@@ -170,7 +171,7 @@ test "plans for terminals follow the rules" (seed: u32) {
     terminals = List.filled_by(rng.below(6), _ => Int(rng.below(graph.node_count)))
     unplanned = separate_terminals(graph, terminals) catch Inseparable(_) { continue }
     forbidden = terminals.flat_map(a => terminals.filter(b => a < b).map(b => (a, b)))
-    plan = model.random_plan(edit rng, graph, forbidden)
+    plan = samples.random_plan(edit rng, graph, forbidden)
     outcome = separate_terminals_with_plan(graph, terminals, plan)
     model.expect_sound_outcome(graph, forbidden, plan, unplanned, outcome)
     expect separate_terminals_with_plan(graph, terminals, plan.reversed() + plan) == outcome
@@ -189,7 +190,7 @@ test "plans for pairs follow the rules" (seed: u32) {
   for graph in random_graphs(edit rng) {
     pairs = random_pairs(edit rng, graph.node_count)
     unplanned = separate_pairs(graph, pairs) catch Inseparable(_) { continue }
-    plan = model.random_plan(edit rng, graph, pairs)
+    plan = samples.random_plan(edit rng, graph, pairs)
     outcome = separate_pairs_with_plan(graph, pairs, plan)
     model.expect_sound_outcome(graph, pairs, plan, unplanned, outcome)
 
@@ -202,10 +203,10 @@ test "plans for pairs follow the rules" (seed: u32) {
 test "plans for groups follow the rules" (seed: u32) {
   var rng = random.new(seed)
   for graph in random_graphs(edit rng) {
-    groups = model.random_groups(edit rng, graph.node_count, 3)
+    groups = samples.random_groups(edit rng, graph.node_count, 3)
     unplanned = separate_groups(graph, groups) catch InseparableGroups(_) { continue }
     forbidden = model.implied_pairs(groups, [(0, 1), (0, 2), (1, 2)])
-    plan = model.random_plan(edit rng, graph, forbidden)
+    plan = samples.random_plan(edit rng, graph, forbidden)
     outcome = separate_groups_with_plan(graph, groups, plan)
     model.expect_sound_outcome(graph, forbidden, plan, unplanned, outcome)
   }
@@ -214,11 +215,11 @@ test "plans for groups follow the rules" (seed: u32) {
 test "plans for pairs of groups follow the rules" (seed: u32) {
   var rng = random.new(seed)
   for graph in random_graphs(edit rng) {
-    groups = model.random_groups(edit rng, graph.node_count, 5)
+    groups = samples.random_groups(edit rng, graph.node_count, 5)
     pairs = random_pairs(edit rng, 5)
     unplanned = separate_group_pairs(graph, groups, pairs) catch InseparableGroups(_) { continue }
     forbidden = model.implied_pairs(groups, pairs)
-    plan = model.random_plan(edit rng, graph, forbidden)
+    plan = samples.random_plan(edit rng, graph, forbidden)
     outcome = separate_group_pairs_with_plan(graph, groups, pairs, plan)
     model.expect_sound_outcome(graph, forbidden, plan, unplanned, outcome)
   }

@@ -8,7 +8,7 @@ import multicut {
 }
 import random
 
-import ./model
+import ./samples
 
 test "a long chain whose nodes all use one shared node is parted from it quickly" {
   shared = 20_000
@@ -138,7 +138,7 @@ test "repeating a group's nodes changes neither the answer nor the time" {
   groups: List<List<Int>> =
     List.filled_by(2 * count, node => [node]) + [List.filled_by(large_size, node => node)]
   pairs = List.filled_by(count, at => (if at < large_size { 2 * count } else { at }, count + at))
-  expect separate_group_pairs(graph, model.with_repeats(edit rng, groups), pairs)
+  expect separate_group_pairs(graph, samples.with_repeats(edit rng, groups), pairs)
     == separate_group_pairs(graph, groups, pairs)
 }
 

@@ -2,6 +2,7 @@ import multicut { Edge, Graph, Inseparable, Separation, UnknownNode, separate_te
 import random
 
 import ./model
+import ./samples
 
 test "two terminals are parted at the cheapest place" {
   graph = Graph(4, [Edge(0, 1, 5), Edge(1, 2, 2), Edge.uncuttable(2, 3)])
@@ -80,17 +81,17 @@ fn compare_with_model(graph: Graph, terminals: [Int]) {
 test "small graphs agree with a search of every cut" (seed: u32) {
   var rng = random.new(seed)
   for _ in 0..10 {
-    graph = model.random_graph(edit rng)
+    graph = samples.random_graph(edit rng)
     compare_with_model(graph, List.filled_by(rng.below(7), _ => Int(rng.below(graph.node_count))))
   }
 }
 
-test "meshes follow the rules, and the smaller ones agree with a search of every grouping" (
+test "meshes follow the rules, and the smaller ones agree with a search of every partition" (
   seed: u32,
 ) {
   var rng = random.new(seed)
   for count in [8 + rng.below(5), 13 + rng.below(68)] {
-    graph = model.random_mesh(edit rng, count)
+    graph = samples.random_mesh(edit rng, count)
     terminals = List.filled_by(3 + rng.below(4), _ => Int(rng.below(count)))
     compare_with_model(graph, terminals[..2])
     compare_with_model(graph, terminals)
@@ -99,5 +100,5 @@ test "meshes follow the rules, and the smaller ones agree with a search of every
 
 test "fans follow the rules" (seed: u32) {
   var rng = random.new(seed)
-  compare_with_model(model.random_fan(edit rng, 80), [Int(rng.below(78)), 78, 79])
+  compare_with_model(samples.random_fan(edit rng, 80), [Int(rng.below(78)), 78, 79])
 }
