@@ -1,12 +1,11 @@
 import random
 
-import ./flows { Flow }
+import ./fixtures
 import ./graphs { Edge, Graph }
-import ./pieces
 
 // Each edge carries as much as it costs, from its first node to its second.
 fn full(graph: Graph) -> Preflow {
-  var preflow = Preflow(Flow(graph, pieces.find(graph, List.filled(graph.edges.size, true)), []))
+  var preflow = Preflow(fixtures.empty_flow(graph, :other_terminals))
   for index, link in copy preflow.links {
     if link.from != link.to { preflow.push(index, link.from, link.to, link.capacity) }
   }

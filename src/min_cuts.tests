@@ -1,18 +1,12 @@
-import graph { Network }
 import random
 
+import ./fixtures { empty_flow, library_total }
 import ./graphs { Edge, Graph, max_total_cost }
 import ./pieces
 
-// A flow in a graph that has no uncuttable edges.
-fn empty_flow(graph: Graph, source: Int, sinks: [Int]) -> Flow {
-  var flow = Flow(graph, pieces.find(graph, List.filled(graph.edges.size, true)), sinks)
-  flow.restart(source, :other_terminals)
-  flow
-}
-
-fn cut_and_total(graph: Graph, source: Int, sinks: [Int]) -> (List<Int>, Int) {
-  var flow = empty_flow(graph, source, sinks)
+// The cut between node 0 and the sinks.
+fn cut_and_total(graph: Graph, sinks: [Int]) -> (List<Int>, Int) {
+  var flow = empty_flow(graph, :other_terminals, sinks)
   var search = Search(flow)
   cut = search.min_cut(edit flow).links
   (cut.sorted(), flow.total)
@@ -20,37 +14,33 @@ fn cut_and_total(graph: Graph, source: Int, sinks: [Int]) -> (List<Int>, Int) {
 
 test "a cut parts the source from all of the sinks, near and far" {
   graph = Graph(5, [Edge(0, 1, 9), Edge(1, 2, 2), Edge(3, 1, 3), Edge(3, 4, 1), Edge(1, 1, 1)])
-  expect cut_and_total(graph, 0, [2, 4]) == ([1, 3], 3)
+  expect cut_and_total(graph, [2, 4]) == ([1, 3], 3)
 }
 
 test "flow on the shortest path is taken back when two longer paths do better" {
   ends = [(0, 1), (1, 2), (2, 3), (1, 4), (4, 5), (5, 3), (0, 6), (6, 7), (7, 2)]
-  expect cut_and_total(Graph(8, ends.map(((a, b)) => Edge(a, b, 1))), 0, [3]) == ([0, 6], 2)
+  expect cut_and_total(Graph(8, ends.map(((a, b)) => Edge(a, b, 1))), [3]) == ([0, 6], 2)
 }
 
 test "an edge that costs nothing still has to be cut" {
-  expect cut_and_total(Graph(2, [Edge(0, 1, 0)]), 0, [1]) == ([0], 0)
+  expect cut_and_total(Graph(2, [Edge(0, 1, 0)]), [1]) == ([0], 0)
 }
 
 test "the largest cost flows in one step" {
-  expect cut_and_total(Graph(2, [Edge(1, 0, max_total_cost)]), 0, [1]) == ([0], max_total_cost)
+  expect cut_and_total(Graph(2, [Edge(1, 0, max_total_cost)]), [1]) == ([0], max_total_cost)
 }
 
 test "a search that's used again and again agrees with the graph library" (seed: u32) {
   var rng = random.new(seed)
-  ends = List.filled_by(20 + rng.below(100), _ => (Int(rng.below(30)), Int(rng.below(30))))
-  costs = ends.map(_ => u32(rng.below(10)))
-  graph = Graph(30, List.filled_by(ends.size, i => Edge(ends[i].0, ends[i].1, costs[i])))
-  reference = Network.undirected(30, ends) else panic("the ends are in range")
-
-  var flow = empty_flow(graph, 0, [29])
+  graph = fixtures.random_graph(edit rng, [10])
+  var flow = empty_flow(graph, :other_terminals, [29])
   var search = Search(flow)
   for source in 0..10 {
     flow.restart(source, if source % 2 == 0 { :node(29) } else { :other_terminals })
     cut = search.min_cut(edit flow).links
-    expect flow.total == reference.max_flow(source, 29, costs).total
-    expect cut.sum(edge => Int(costs[edge])) == flow.total
-    left = pieces.find(graph, List.filled_by(ends.size, edge => cut.has(edge)))
+    expect flow.total == library_total(graph, source, [29])
+    expect cut.sum(edge => graph.edges[edge].cost else 0) == flow.total
+    left = pieces.find(graph, List.filled_by(graph.edges.size, edge => cut.has(edge)))
     expect left.piece_of[source] != left.piece_of[29]
   }
 }

@@ -1,8 +1,9 @@
+import ./fixtures
 import ./graphs { Edge }
 
 test "only the pair's own groups are tied, and closed edges stay closed" {
   graph = Graph(5, [Edge(0, 3, 4), Edge(1, 4, 6), Edge(0, 2, 5), Edge(1, 2, 1)])
-  clusters = pieces.find(graph, [true, true, true, true])
+  clusters = fixtures.lone_clusters(graph)
   groups: List<List<Int>> = [[0, 1], [2], [3], [4], [3, 4]]
   var network = Network(graph, clusters)
   expect network.min_cut(graph, clusters, groups, (0, 1)).links.sorted() == [2, 3]

@@ -1,12 +1,9 @@
+import ./fixtures
 import ./graphs { Edge, Graph }
-import ./pieces
 
 // An empty flow from one end of a path of two links to the other.
 fn path_flow() -> Flow {
-  graph = Graph(3, [Edge(0, 1, 5), Edge(2, 1, 3)])
-  var flow = Flow(graph, pieces.find(graph, [true, true]), [])
-  flow.restart(0, :node(2))
-  flow
+  fixtures.empty_flow(Graph(3, [Edge(0, 1, 5), Edge(2, 1, 3)]), :node(2))
 }
 
 test "a preflow only becomes the flow once nothing is held on the way" {
