@@ -13,9 +13,15 @@ import ./slopes { Slope, stranded }
 // What can't reach a sink goes back the way that it came, so that it takes up no capacity.
 type Direction = to_sinks | back_to_source
 
-pub fn start(flow: Flow, arcs: Arcs) -> Preflow {
+pub type Flood { preflow: Preflow }
+
+pub spec fn Flood.suits(self, flow: Flow, arcs: Arcs) -> Bool {
+  @preflow.suits(flow) and arcs.are_of(@preflow.held.size, @preflow.links)
+}
+
+pub fn Flood.new(flow: Flow, arcs: Arcs) -> Flood {
   proved require flow.has_ends() and arcs.are_of(flow.is_terminal.size, flow.links)
-  claim result.suits(flow)
+  claim result.suits(flow, arcs)
   claim never panics
   claim terminates
 
@@ -25,22 +31,21 @@ pub fn start(flow: Flow, arcs: Arcs) -> Preflow {
     preflow.push(arc.link, flow.source, arc.target, room(preflow, :to_sinks, arc.link, flow.source))
   }
 
-  preflow
+  Flood { preflow }
 }
 
-// Carries a flood on, for about as long as it takes to go over the graph a few times. Once it's
-// finished, it replaces the flow, and returns true.
-pub fn advance(edit preflow: Preflow, edit flow: Flow, arcs: Arcs) -> Bool {
-  proved require flow.has_ends() and preflow.suits(flow)
-  proved require arcs.are_of(preflow.held.size, preflow.links)
-  claim preflow.suits(flow) and flow.has_same_setup(old flow) and flow.total >= old flow.total
+// Carries on for about as long as it takes to go over the graph a few times. Once it's finished, it
+// replaces the flow, and returns true.
+pub fn Flood.advance(edit self, edit flow: Flow, arcs: Arcs) -> Bool {
+  proved require flow.has_ends() and @suits(flow, arcs)
+  claim @suits(flow, arcs) and flow.has_same_setup(old flow) and flow.total >= old flow.total
   claim never panics
   claim terminates
 
-  is_finished = drain(edit preflow, flow, arcs, :to_sinks)
-    and drain(edit preflow, flow, arcs, :back_to_source)
-    and eddies.remove(edit preflow, arcs)
-  if is_finished { preflow.offer(edit flow) }
+  is_finished = drain(edit @preflow, flow, arcs, :to_sinks)
+    and drain(edit @preflow, flow, arcs, :back_to_source)
+    and eddies.remove(edit @preflow, arcs)
+  if is_finished { @preflow.offer(edit flow) }
   is_finished
 }
 

@@ -6,8 +6,8 @@ import ./graphs { Edge, Graph, max_total_cost }
 // What a flood alone makes of an empty flow.
 fn flooded(take flow: Flow) -> Flow {
   arcs = Arcs(flow.is_terminal.size, flow.links)
-  var preflow = start(flow, arcs)
-  for _ in 0..flow.is_terminal.size { _ = advance(edit preflow, edit flow, arcs) }
+  var flood = Flood(flow, arcs)
+  for _ in 0..flow.is_terminal.size { _ = flood.advance(edit flow, arcs) }
   flow
 }
 

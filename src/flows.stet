@@ -33,6 +33,16 @@ pub spec fn leads(links: [Link], index: Int, a: Int, b: Int) -> Bool {
 // Where a flow may end.
 pub type Sinks = node(Int) | other_terminals
 
+// The end of a flow that a search or a tree starts from. A search counts its levels by the sign.
+pub table Side | sign: Int {
+  source       | 1
+  sink         | -1
+}
+
+pub spec fn Side.other(self) -> Side {
+  if self == :source { :sink } else { :source }
+}
+
 pub type Flow {
   pub readonly links: List<Link>,
   pub readonly is_terminal: List<Bool>,

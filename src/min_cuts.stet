@@ -9,8 +9,8 @@ part proofs/filling, proofs/min_cuts, proofs/progress
 
 import ./arcs { Arc, Arcs }
 import ./budgets { Budget }
-import ./floods
-import ./flows { Flow, Link, leads }
+import ./floods { Flood }
+import ./flows { Flow, Link, Side, leads }
 import ./graphs { max_total_cost }
 import ./rules { are_apart }
 import ./trees { Trees }
@@ -29,12 +29,6 @@ const turns_between = 3
 
 // How many turns a thrifty search takes with the flood alone, before the trees start.
 const thrifty_turns = 8
-
-// Where a breadth-first search starts.
-table Side | sign: Int {
-  source   | 1
-  sink     | -1
-}
 
 // How far the search from one side has got.
 data Wave {
@@ -110,10 +104,10 @@ pub fn Search.min_cut(edit self, edit flow: Flow, is_thrifty: Bool = false) -> C
   lead = if flow.sinks is :node(_) { head_start } else { one_sided_head_start }
   if @try_min_cut(edit flow, lead * sweep) is some(cut) { return cut }
 
-  var preflow = floods.start(flow, @arcs)
+  var flood = Flood(flow, @arcs)
   if is_thrifty {
     for _ in 0..thrifty_turns {
-      _ = floods.advance(edit preflow, edit flow, @arcs)
+      _ = flood.advance(edit flow, @arcs)
       if @try_min_cut(edit flow, turn * sweep) is some(cut) { return cut }
     }
   }
@@ -123,7 +117,7 @@ pub fn Search.min_cut(edit self, edit flow: Flow, is_thrifty: Bool = false) -> C
     decreases max_total_cost - flow.total
 
     for _ in 0..turns_between {
-      if floods.advance(edit preflow, edit flow, @arcs) or trees.advance(edit flow, @arcs) { break }
+      if flood.advance(edit flow, @arcs) or trees.advance(edit flow, @arcs) { break }
     }
 
     if @try_min_cut(edit flow, turn * sweep) is some(cut) { return cut }

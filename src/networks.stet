@@ -158,14 +158,14 @@ pub fn Network.min_cut(
 }
 
 // Routes as much as possible between two groups, and takes that out of the edges' capacities.
-// What's left matters unless this is the last pair.
+// A thrifty flow takes longer to find, but tends to leave more for the pairs that come after it.
 pub fn Network.route(
   edit self,
   graph: Graph,
   clusters: Pieces,
   groups: [List<Int>],
   pair: (Int, Int),
-  is_last: Bool,
+  is_thrifty: Bool,
 ) -> Int {
   proved require @is_for(graph, clusters, groups) and splits(clusters.piece_of, graph, groups, pair)
   claim @is_for(graph, clusters, groups) and result >= 0
@@ -183,7 +183,7 @@ pub fn Network.route(
   claim never panics
   claim terminates
 
-  cut = @min_cut(graph, clusters, groups, pair, is_thrifty: not is_last)
+  cut = @min_cut(graph, clusters, groups, pair, is_thrifty)
   proof if @is_open(graph) {
     open_cut_is_an_answer(self, graph, clusters, groups, pair, cut.sides)
   }

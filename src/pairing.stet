@@ -237,7 +237,9 @@ fn route_together(
       }
     }
 
-    routed = network.route(graph, clusters, groups, pairs[index], is_last: at == order.size - 1)
+    // No pair needs what the last one leaves.
+    is_thrifty = at < order.size - 1
+    routed = network.route(graph, clusters, groups, pairs[index], is_thrifty)
 
     // The clusters are an answer too, so the total can't overflow.
     prove capacity_left(clusters.piece_of, graph.edges, network.flow.links) >= 0

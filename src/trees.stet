@@ -10,7 +10,7 @@
 import ./arcs { Arc, Arcs }
 import ./budgets { Budget }
 import ./eddies
-import ./flows { Flow, leads }
+import ./flows { Flow, Side, leads }
 import ./preflows { Preflow, Step, are_steps_of }
 
 // Once the trees stop growing, they may use links with this many times less room than the best that
@@ -19,8 +19,6 @@ const narrowing = 8
 
 // This many steps of a path take about as long as looking at one arc.
 const path_steps_per_arc = 4
-
-type Side = source | sink
 
 // What a node of a tree hangs from. An orphan has lost the link to its parent.
 type Hold = root | parent(Arc) | orphan

@@ -2,10 +2,6 @@
 
 part of min_cuts
 
-spec fn Side.other(self) -> Side {
-  if self == :source { :sink } else { :source }
-}
-
 // A node's level as one side counts it. It's positive if that side has reached the node.
 spec fn Search.rank(self, side: Side, node: Int) -> Int {
   if not 0 <= node < @level.size { return 0 }
