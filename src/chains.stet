@@ -5,12 +5,12 @@ import ./goals { Goal }
 import ./graphs { Graph }
 import ./groupings { Grouping }
 import ./pieces { Pieces }
+import ./routes { are_close }
 import ./rules {
   are_apart, is_blocking_chain, is_chain, is_chain_between, is_first_blocked, is_first_group_chain,
   is_shortest_between, is_shortest_chain, is_solution, names_only_groups, names_only_nodes,
   parts_groups, spares_uncuttable,
 }
-import ./routes { are_close }
 
 // A chain of uncuttable edges that joins a forbidden pair, which are its first and last nodes. The
 // edge `edges[i]` joins `nodes[i]` and `nodes[i + 1]`. If a node was paired with itself, the chain

@@ -4,9 +4,9 @@
 import ./flows { Link, cut_capacity, have_ends_of }
 import ./goals { Goal }
 import ./graphs { Edge, Graph }
-import ./min_cuts { Cut }
 import ./pieces { Pieces, cuts_only }
 import ./rules { are_apart, cost_of, cuts, is_forbidden }
+import ./searches { Cut }
 
 pub data Draft { is_cut: List<Bool>, lower_bound: Int }
 

@@ -2,7 +2,7 @@
 // its links, and what each node holds then runs downhill, highest first. Whatever shares a stretch
 // of its way moves along it together, and the ways needn't be equally long.
 //
-// It's only proved that a flood gives a valid flow. min_cuts shows that it's the largest.
+// It's only proved that a flood gives a valid flow. A search shows that it's the largest.
 
 import ./arcs { Arcs }
 import ./eddies

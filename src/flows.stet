@@ -1,8 +1,9 @@
 // A flow from one cluster to some others. Whatever flows has to cross every cut that parts them, so
 // flows are the evidence for the lower bound.
 //
-// This module only keeps the books, and min_cuts chooses the paths. It doesn't use the graph
-// library's flows, which have 32-bit capacities and visit the whole graph for each terminal.
+// This module only keeps the books. A search sends flow along a path at a time, while a flood or
+// the trees offer a whole flow in its place. It doesn't use the graph library's flows, which have
+// 32-bit capacities and visit the whole graph for each terminal.
 
 part proofs/flows
 

@@ -9,12 +9,13 @@ import ./flows { Flow, Link, border_capacity, cut_capacity, total_capacity }
 import ./goals { Goal }
 import ./graphs { Graph, max_total_cost }
 import ./groupings { Grouping }
-import ./min_cuts { Cut, Search }
+import ./min_cuts
 import ./pieces { Pieces, gathered }
 import ./rules {
   are_apart, cost_of, distinct_count, is_lower_bound, is_solution, is_storable, is_within_ratio,
   meets, nonempty_count, spares_uncuttable,
 }
+import ./searches { Cut, Search }
 
 pub fn isolate_terminals(graph: Graph, clusters: Pieces, terminals: [Int]) -> Draft {
   proved require are_clusters(clusters, graph, Goal.terminals(terminals))
@@ -111,7 +112,7 @@ fn isolate(graph: Graph, clusters: Pieces, sources: [Int]) -> Draft {
     }
 
     flow.restart(source, :other_terminals)
-    cuts.push(search.min_cut(edit flow))
+    cuts.push(min_cuts.find(edit search, edit flow))
     costs.push(flow.total)
     prove every rival: List<Int> {
       if are_all_apart(rival, sources) {
@@ -185,7 +186,7 @@ fn part_two(graph: Graph, clusters: Pieces, source: Int, sink: Int) -> Draft {
   var flow = Flow(graph, clusters, [])
   var search = Search(flow)
   flow.restart(source, :node(sink))
-  cuts: List<Cut> = [search.min_cut(edit flow)]
+  cuts: List<Cut> = [min_cuts.find(edit search, edit flow)]
   is_cut = combine(graph, cuts, none, proof_only([flow.total]), proof_only(flow.links))
   prove every a in 0..graph.node_count {
     every b in 0..graph.node_count {

@@ -8,7 +8,7 @@ import ./pieces
 fn cut_and_total(graph: Graph, sinks: [Int]) -> (List<Int>, Int) {
   var flow = empty_flow(graph, :other_terminals, sinks)
   var search = Search(flow)
-  cut = search.min_cut(edit flow).links
+  cut = find(edit search, edit flow).links
   (cut.sorted(), flow.total)
 }
 
@@ -37,7 +37,7 @@ test "a search that's used again and again agrees with the graph library" (seed:
   var search = Search(flow)
   for source in 0..10 {
     flow.restart(source, if source % 2 == 0 { :node(29) } else { :other_terminals })
-    cut = search.min_cut(edit flow).links
+    cut = find(edit search, edit flow).links
     expect flow.total == library_total(graph, source, [29])
     expect cut.sum(edge => graph.edges[edge].cost else 0) == flow.total
     left = pieces.find(graph, List.filled_by(graph.edges.size, edge => cut.has(edge)))

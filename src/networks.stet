@@ -8,11 +8,12 @@ part proofs/networks
 import ./chains { is_clustering }
 import ./flows { Flow, Link, are_narrowed, cut_capacity, have_ends_of, shuts_out_sinks }
 import ./graphs { Edge, Graph }
-import ./min_cuts { Cut, Search }
+import ./min_cuts
 import ./pieces { Pieces, gathered }
 import ./rules {
   are_apart, cost_of, cuts, has_only_nodes_below, is_storable, parts_groups, spares_uncuttable,
 }
+import ./searches { Cut, Search }
 
 pub type Network {
   pub readonly flow: Flow,
@@ -154,7 +155,7 @@ pub fn Network.min_cut(
   // The two groups have different leaders, since the clusters are an answer.
   proof pieces.gathering_suits_ties(@tied, clusters, groups, @chosen, [from, to], clusters.piece_of)
   @flow.restart(@tied.leader(groups[from][0]), :node(@tied.leader(groups[to][0])))
-  @search.min_cut(edit @flow, is_thrifty)
+  min_cuts.find(edit @search, edit @flow, is_thrifty)
 }
 
 // Routes as much as possible between two groups, and takes that out of the edges' capacities.

@@ -5,10 +5,10 @@ import ./drafts { Draft, flagged_cost, flags_only_cuttable, has_cut, is_enough, 
 import ./goals { Goal }
 import ./graphs { Graph, total_cost }
 import ./groupings { Grouping }
-import ./min_cuts { Cut }
 import ./networks { Network, capacity_left, costs_at_least, groups_to_tie, has_nodes, splits }
 import ./pieces { Pieces }
 import ./rules { cost_of, has_only_nodes_below, is_lower_bound }
+import ./searches { Cut }
 
 // Each node of a pair is a group of its own.
 pub fn cut_pairs(graph: Graph, clusters: Pieces, pairs: [(Int, Int)]) -> Draft {

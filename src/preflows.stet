@@ -1,5 +1,5 @@
 // A flow in the making, in which a node may hold what it hasn't yet passed on. This module only
-// keeps the books, and floods chooses what to move.
+// keeps the books, and what moves is chosen by floods, trees and eddies.
 
 part proofs/preflows
 

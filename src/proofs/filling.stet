@@ -1,6 +1,6 @@
 // What's true of a Search as it fills the shortest paths.
 
-part of min_cuts
+part of searches
 
 // How many links from the source a node would be on a shortest path, or -1 if it can't be on one.
 spec fn Search.step_of(self, flow: Flow, node: Int) -> Int {

@@ -1,7 +1,7 @@
 // Why each round of the search sends something, so that it can't go on forever. Once the waves have
 // met there's a shortest path with room, and the depth-first search can't miss it.
 
-part of min_cuts
+part of searches
 
 // Whether some link has room from one node to another.
 spec fn is_open(flow: Flow, from: Int, to: Int) -> Bool {

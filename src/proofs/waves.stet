@@ -1,6 +1,6 @@
 // What's true of a Search as its waves spread, and why a wave that stops holds a minimum cut.
 
-part of min_cuts
+part of searches
 
 // A node's level as one side counts it. It's positive if that side has reached the node.
 spec fn Search.rank(self, side: Side, node: Int) -> Int {
