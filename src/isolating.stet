@@ -5,7 +5,9 @@ part proofs/isolating
 
 import ./chains { are_clusters }
 import ./drafts { Draft, flagged_cost, flags_only_cuttable, has_cut, is_enough, parts }
-import ./flows { Flow, Link, border_capacity, cut_capacity, total_capacity }
+import ./flows {
+  Flow, Link, border_capacity, cut_capacity, have_ends_of, have_known_ends, total_capacity,
+}
 import ./goals { Goal }
 import ./graphs { Graph, max_total_cost }
 import ./groupings { Grouping }
@@ -92,149 +94,86 @@ fn isolate(graph: Graph, clusters: Pieces, sources: [Int]) -> Draft {
   claim never panics
   claim terminates
 
-  if sources is [source, sink] { return part_two(graph, clusters, source, sink) }
-
   var flow = Flow(graph, clusters, sources)
-  spec start = flow
-  var search = Search(flow)
-  var cuts = List<Cut>(), costs = List<Int>()
-  for at, source in sources {
-    invariant search.suits(flow) and cuts.size == at and costs.size == at
-    invariant every done, cut in cuts { isolates(cut, sources[done], sources, start.links) }
-    invariant every done, cut in cuts {
-      0 <= costs[done] and costs[done] == cut_capacity(cut.sides, start.links)
-    }
-
-    invariant every rival: List<Int> {
-      if are_all_apart(rival, sources) {
-        costs.sum() <= borders_capacity(rival, sources[..at], start.links)
-      }
-    }
-
-    flow.restart(source, :other_terminals)
-    cuts.push(min_cuts.find(edit search, edit flow))
-    costs.push(flow.total)
-    prove every rival: List<Int> {
-      if are_all_apart(rival, sources) {
-        borders_capacity(rival, sources[..at], start.links) + flow.total
-          <= borders_capacity(rival, sources[..at + 1], start.links)
-      }
-    } by {
-      flows.fits_through_borders(flow)
-      one_more_border(rival, sources, at, start.links)
-    }
-  }
-
-  prove every rival: List<Int> {
-    borders_capacity(rival, sources, start.links) <= 2 * cut_capacity(rival, start.links)
-  } by {
-    borders_count_twice(rival, sources, start.links)
-  }
+  isolations = find_isolations(edit flow, sources)
+  proof isolations_cost_at_most_twice(isolations, sources, flow.links)
 
   // The clusters are an answer too, so the total can't overflow.
-  prove costs.sum() <= 2 * cut_capacity(clusters.piece_of, start.links)
-  prove cut_capacity(clusters.piece_of, start.links) <= total_capacity(start.links)
-  lower_bound = costs.sum().ceil_div(2)
+  prove total_of(isolations) <= 2 * cut_capacity(clusters.piece_of, flow.links)
+  prove cut_capacity(clusters.piece_of, flow.links) <= total_capacity(flow.links)
+  lower_bound = isolations.sum(isolation => isolation.cost).ceil_div(2)
 
-  costliest = costs.find_max_by(cost => cost)
-  is_cut = combine(graph, cuts, costliest, proof_only(costs), proof_only(start.links))
-  proof if costliest is some(left_out) {
-    leaving_out_the_most(costs, left_out, flagged_cost(is_cut, graph.edges), lower_bound)
-  }
-
-  // Of any two sources, at least one has had its cut added.
-  prove every a in 0..graph.node_count {
-    every b in 0..graph.node_count {
-      if have_different_sources(clusters, sources, a, b) { parts(is_cut, graph, a, b) }
-    }
-  } by {
-    if sources.find(clusters.leader_of(a)) is some(i)
-        and sources.find(clusters.leader_of(b)) is some(j) {
-      drafts.cut_parts_clusters(
-        is_cut,
-        graph,
-        clusters,
-        start.links,
-        cuts[if i == costliest { j } else { i }],
-        a,
-        b,
-      )
-    }
-  }
-
+  costliest = isolations.find_max_by(isolation => isolation.cost)
+  is_cut = combine(graph, isolations, costliest, proof_only(flow.links))
+  proof leaving_out_the_most(isolations, costliest, flagged_cost(is_cut, graph.edges), lower_bound)
+  proof all_but_one_are_enough(is_cut, graph, clusters, isolations, costliest, sources, flow.links)
   Draft { is_cut, lower_bound }
 }
 
-// One cut isolates both of two sources, and its search can start from both ends, as a pair's does.
-fn part_two(graph: Graph, clusters: Pieces, source: Int, sink: Int) -> Draft {
-  proved require clusters.piece_of.size == graph.node_count
-    and spares_uncuttable(clusters.piece_of, graph)
-  proved require 0 <= source < graph.node_count and 0 <= sink < graph.node_count and source != sink
-  claim flags_only_cuttable(result.is_cut, graph)
-    and parts_sources(result.is_cut, graph, clusters, [source, sink])
-  claim every rival: List<Int> {
-    if clusters.stays_with_leaders(rival) and are_apart(rival, source, sink) {
-      result.lower_bound <= cost_of(rival, graph.edges)
-    }
-  }
+// A cheapest cut between one source and all the others.
+data Isolation { cut: Cut, cost: Int }
 
-  claim 0 <= result.lower_bound <= max_total_cost
-  claim flagged_cost(result.is_cut, graph.edges) <= result.lower_bound
+// Returns an isolation for each source.
+fn find_isolations(edit flow: Flow, sources: [Int]) -> List<Isolation> {
+  proved require are_terminals_of(sources, flow)
+  proved require if sources is [source, sink] { source != sink }
+  claim flow.links == old flow.links and are_isolations_of(result, sources, flow.links)
   claim never panics
   claim terminates
 
-  var flow = Flow(graph, clusters, [])
   var search = Search(flow)
-  flow.restart(source, :node(sink))
-  cuts: List<Cut> = [min_cuts.find(edit search, edit flow)]
-  is_cut = combine(graph, cuts, none, proof_only([flow.total]), proof_only(flow.links))
-  prove every a in 0..graph.node_count {
-    every b in 0..graph.node_count {
-      if have_different_sources(clusters, [source, sink], a, b) { parts(is_cut, graph, a, b) }
+
+  // One cut isolates both of two sources, and its search can start from both ends.
+  if sources is [source, sink] {
+    flow.restart(source, :node(sink))
+    shared = Isolation { cut: min_cuts.find(edit search, edit flow), cost: flow.total }
+    proof filled_cut_isolates_source(shared, flow, sources)
+    proof filled_cut_isolates_sink(shared, flow, source, sink)
+    return [shared, shared]
+  }
+
+  var isolations = List<Isolation>()
+  for at, source in sources {
+    invariant search.suits(flow) and flow.links == old flow.links and isolations.size == at
+    invariant are_terminals_of(sources, flow)
+    invariant every done, isolation in isolations {
+      isolation.isolates(sources[done], sources, flow.links)
     }
-  } by {
-    drafts.cut_parts_clusters(is_cut, graph, clusters, flow.links, cuts[0], a, b)
+
+    flow.restart(source, :other_terminals)
+    isolations.push(Isolation { cut: min_cuts.find(edit search, edit flow), cost: flow.total })
+    proof filled_cut_isolates_source(isolations[at], flow, sources)
   }
 
-  prove every rival: List<Int> {
-    if are_apart(rival, source, sink) { flow.total <= cut_capacity(rival, flow.links) }
-  } by {
-    flows.fits_through_borders(flow)
-  }
-
-  Draft { is_cut, lower_bound: flow.total }
+  isolations
 }
 
 // Flags the edges of all of the cuts but one.
 fn combine(
   graph: Graph,
-  cuts: [Cut],
+  isolations: [Isolation],
   left_out: Int?,
-  costs: ProofOnly<List<Int>>,
   links: ProofOnly<List<Link>>,
 ) -> List<Bool> {
-  proved require links.size == graph.edges.size and costs.size == cuts.size
+  proved require links.size == graph.edges.size
   proved require every index, link in links {
     link.capacity == (graph.edges[index].cost else 0)
       and (graph.edges[index].cost is not none or link.from == link.to)
   }
 
-  proved require every at, cut in cuts {
-    cut.is_border(links) and costs[at] == cut_capacity(cut.sides, links)
-  }
-
+  proved require every isolation in isolations { isolation.is_cut_of(links) }
   claim flags_only_cuttable(result, graph)
-  claim every at, cut in cuts { at == left_out or has_cut(result, cut) }
-  claim flagged_cost(result, graph.edges) <= total_without(costs, left_out)
+  claim every at, isolation in isolations { at == left_out or has_cut(result, isolation.cut) }
+  claim flagged_cost(result, graph.edges) <= total_without(isolations, left_out)
   claim never panics
   claim terminates
 
   var is_cut = List.filled(graph.edges.size, false)
-  for at, cut in cuts {
+  for at, isolation in isolations {
     if at == left_out { continue }
     spec before = is_cut
-    drafts.add_cut(edit is_cut, cut)
-    proof drafts.cut_adds_its_capacity(is_cut, before, graph.edges, cut.sides, links)
+    drafts.add_cut(edit is_cut, isolation.cut)
+    proof drafts.cut_adds_its_capacity(is_cut, before, graph.edges, isolation.cut.sides, links)
   }
 
   is_cut

@@ -1,4 +1,5 @@
-// Why no answer costs less than half of the isolating flows.
+// Why the isolating cuts part all of the sources, and no answer costs less than half of their
+// total.
 
 part of isolating
 
@@ -52,23 +53,148 @@ proof fn borders_count_twice(rival: [Int], sources: [Int], links: [Link]) {
   if links.size > 0 { borders_count_twice(rival, sources, links[1..]) }
 }
 
-// Whether a cut parts one of the sources from all the others.
-spec fn isolates(cut: Cut, source: Int, sources: [Int], links: [Link]) -> Bool {
-  cut.is_border(links)
-    and every other in sources { other == source or are_apart(cut.sides, source, other) }
+spec fn are_terminals_of(sources: [Int], flow: Flow) -> Bool {
+  (every source in sources { 0 <= source < flow.is_terminal.size })
+    and every node, flag in flow.is_terminal { flag == sources.has(node) }
 }
 
-spec fn total_without(costs: [Int], left_out: Int?) -> Int {
-  costs.sum() - (costs.get(left_out else -1) else 0)
+spec fn Isolation.is_cut_of(self, links: [Link]) -> Bool {
+  @cut.is_border(links) and 0 <= @cost and @cost == cut_capacity(@cut.sides, links)
+}
+
+// Whether the cut parts one of the sources from all the others, and no answer does that for less.
+spec fn Isolation.isolates(self, source: Int, sources: [Int], links: [Link]) -> Bool {
+  @is_cut_of(links)
+    and (every other in sources { other == source or are_apart(@cut.sides, source, other) })
+    and every rival: List<Int> {
+      if are_all_apart(rival, sources) { @cost <= border_capacity(rival, source, links) }
+    }
+}
+
+spec fn are_isolations_of(isolations: [Isolation], sources: [Int], links: [Link]) -> Bool {
+  isolations.size == sources.size
+    and every at, isolation in isolations { isolation.isolates(sources[at], sources, links) }
+}
+
+proof fn filled_cut_isolates_source(isolation: Isolation, flow: Flow, sources: [Int]) {
+  require isolation.cut.is_filled_by(flow), isolation.cost == flow.total
+  require are_terminals_of(sources, flow), sources.has(flow.source)
+  require if flow.sinks is :node(sink) { sources == [flow.source, sink] }
+  claim isolation.isolates(flow.source, sources, flow.links)
+
+  flows.fits_through_borders(flow)
+}
+
+// The border of the sink's piece is also a border around the source, with all else on its side.
+proof fn filled_cut_isolates_sink(isolation: Isolation, flow: Flow, source: Int, sink: Int) {
+  require isolation.cut.is_filled_by(flow), isolation.cost == flow.total
+  require flow.has_ends(), flow.source == source, flow.sinks == :node(sink)
+  claim isolation.isolates(sink, [source, sink], flow.links)
+
+  flows.fits_through_borders(flow)
+  prove every rival: List<Int> {
+    if are_apart(rival, source, sink) { flow.total <= border_capacity(rival, sink, flow.links) }
+  } by {
+    sides = range_list(0, flow.is_terminal.size).map(node => Int(are_apart(rival, sink, node)))
+    prove is_storable(sides) and are_apart(sides, source, sink)
+    same_border(sides, source, rival, sink, flow.links, flow.is_terminal.size)
+  }
+}
+
+proof fn same_border(
+  sides: [Int],
+  source: Int,
+  rival: [Int],
+  sink: Int,
+  links: [Link],
+  count: Int,
+) {
+  require have_known_ends(links, count)
+  require every node in 0..count {
+    are_apart(sides, source, node) != are_apart(rival, sink, node)
+  }
+
+  claim border_capacity(sides, source, links) == border_capacity(rival, sink, links)
+
+  if links.size > 0 { same_border(sides, source, rival, sink, links[1..], count) }
+}
+
+spec fn total_of(isolations: [Isolation]) -> Int { isolations.sum(isolation => isolation.cost) }
+
+proof fn isolations_cost_at_most_twice(isolations: [Isolation], sources: [Int], links: [Link]) {
+  require are_isolations_of(isolations, sources, links), every link in links { link.capacity >= 0 }
+  claim every rival: List<Int> {
+    if are_all_apart(rival, sources) { total_of(isolations) <= 2 * cut_capacity(rival, links) }
+  } by {
+    isolations_fit_borders(isolations, sources, links, rival, sources.size)
+    borders_count_twice(rival, sources, links)
+  }
+}
+
+proof fn isolations_fit_borders(
+  isolations: [Isolation],
+  sources: [Int],
+  links: [Link],
+  rival: List<Int>,
+  count: Int,
+) {
+  require are_isolations_of(isolations, sources, links), 0 <= count <= sources.size
+  require is_storable(rival), are_all_apart(rival, sources)
+  claim total_of(isolations[..count]) <= borders_capacity(rival, sources[..count], links)
+
+  if count > 0 {
+    isolations_fit_borders(isolations, sources, links, rival, count - 1)
+    one_more_border(rival, sources, count - 1, links)
+  }
+}
+
+spec fn total_without(isolations: [Isolation], left_out: Int?) -> Int {
+  total_of(isolations) - (isolations.get(left_out else -1)?.cost else 0)
 }
 
 // The costliest of k cuts is at least 1/k of their total.
-proof fn leaving_out_the_most(costs: [Int], left_out: Int, cost: Int, bound: Int) {
-  require 0 <= left_out < costs.size, every other in costs { 0 <= other <= costs[left_out] }
-  require cost <= costs.sum() - costs[left_out], costs.sum() <= 2 * bound
-  claim is_within_ratio(cost, bound, costs.size)
+proof fn leaving_out_the_most(isolations: [Isolation], left_out: Int?, cost: Int, bound: Int) {
+  require if left_out is some(at) {
+    0 <= at < isolations.size
+      and every other in isolations { 0 <= other.cost <= isolations[at].cost }
+  } else {
+    isolations.size == 0 and bound == 0
+  }
 
-  prove costs.sum() <= costs[left_out] * costs.size
+  require cost <= total_without(isolations, left_out), total_of(isolations) <= 2 * bound
+  claim is_within_ratio(cost, bound, isolations.size)
+
+  if left_out is some(at) {
+    prove total_of(isolations) <= isolations[at].cost * isolations.size
+  }
+}
+
+// Of any two sources, at least one has had its cut added.
+proof fn all_but_one_are_enough(
+  is_cut: [Bool],
+  graph: Graph,
+  clusters: Pieces,
+  isolations: [Isolation],
+  left_out: Int?,
+  sources: [Int],
+  links: [Link],
+) {
+  require clusters.piece_of.size == graph.node_count, have_ends_of(links, graph, clusters)
+  require are_isolations_of(isolations, sources, links)
+  require every at, isolation in isolations { at == left_out or has_cut(is_cut, isolation.cut) }
+  claim parts_sources(is_cut, graph, clusters, sources)
+
+  prove every a in 0..graph.node_count {
+    every b in 0..graph.node_count {
+      if have_different_sources(clusters, sources, a, b) { parts(is_cut, graph, a, b) }
+    }
+  } by {
+    if sources.find(clusters.leader_of(a)) is some(i)
+        and sources.find(clusters.leader_of(b)) is some(j) {
+      kept = isolations[if i == left_out { j } else { i }]
+      drafts.cut_parts_clusters(is_cut, graph, clusters, links, kept.cut, a, b)
+    }
+  }
 }
 
 // Whether `chosen` has the positions of the groups that aren't empty, in rising order.
