@@ -1,6 +1,6 @@
 // What a caller wants kept apart.
 
-import ./conflicts { Clues, Rivals }
+import ./conflicts { Clues }
 import ./graphs { Graph }
 import ./groupings { Grouping }
 import ./pieces { Pieces }
@@ -112,12 +112,10 @@ pub fn Goal.needs_borders(self, left: Pieces, borders: [(Int, Int)]) -> Bool {
       borders.all(((p, q)) => held.has((p, q)) or held.has((q, p)))
     }
     :groups(_) => {
-      rivals = Rivals(self)
-      marks = conflicts.marks_for(self, rivals, left)
+      marks = conflicts.marks_for(self, left)
       var clues = Clues()
       for (p, q) in borders {
-        proof conflicts.clashes_are_conflicts(rivals, marks, self, piece_of, p, q)
-        if not rivals.clash(marks, p, q, edit clues) { return false }
+        if not conflicts.clash(marks, p, q, edit clues) { return false }
       }
 
       true
@@ -125,7 +123,8 @@ pub fn Goal.needs_borders(self, left: Pieces, borders: [(Int, Int)]) -> Bool {
   }
 }
 
-// Whether a forbidden pair has one node in piece p, and the other in a different piece q.
+// Whether a forbidden pair has one node in piece p, and the other in piece q. A terminal counts as
+// a pair with itself here, so it only means that if the pieces are different.
 pub spec fn needs_border(goal: Goal, piece_of: [Int], p: Int, q: Int) -> Bool {
   match goal {
     :terminals(terminals) => (any a in terminals { piece_of.get(a) == p })

@@ -2,7 +2,7 @@
 
 part proofs/restoring
 
-import ./conflicts { Clues, Rivals, are_marks_of, has_mark }
+import ./conflicts { Clues, Mark, has_clash, show_conflicts }
 import ./drafts { is_enough }
 import ./forests { Forest }
 import ./goals { Goal, needs_border }
@@ -83,15 +83,14 @@ fn merge_pieces(graph: Graph, goal: Goal, start: Pieces) -> List<Int> {
   claim terminates
 
   var forest = Forest(start.first_nodes.size)
-  rivals = Rivals(goal)
-  var marks = conflicts.marks_for(goal, rivals, start), clues = Clues()
+  var marks = conflicts.marks_for(goal, start), clues = Clues()
   spec var labels = start.piece_of
   borders = borders_by_cost(graph, start)
   for at, (a, b) in borders {
     invariant forest.roots.size == start.first_nodes.size and marks.size == forest.roots.size
     invariant labels.size == graph.node_count
     invariant every node, piece in start.piece_of { labels[node] == forest.roots[piece] }
-    invariant are_marks_of(marks, goal, rivals, labels)
+    invariant show_conflicts(marks, goal, labels)
     invariant meets(labels, goal) and has_connected_pieces(labels, graph)
     invariant every done in borders[..at] {
       forest.roots[done.0] == forest.roots[done.1]
@@ -100,17 +99,15 @@ fn merge_pieces(graph: Graph, goal: Goal, start: Pieces) -> List<Int> {
 
     var large = forest.find_root(a), small = forest.find_root(b)
     if marks[large].size < marks[small].size { swap(edit large, edit small) }
-    proof conflicts.clashes_are_conflicts(rivals, marks, goal, labels, small, large)
-    if large == small or rivals.clash(marks, small, large, edit clues) { continue }
+    if large == small or conflicts.clash(marks, small, large, edit clues) { continue }
     proof neighbors_merge_into_one_piece(labels, graph, small, large)
     proof merging_keeps_conflicts(goal, labels, small, large)
-
-    // The prover can do without this one, but only by a long search.
-    proof merging_moves_marks(goal, rivals, labels, small, large)
-    spec labels = merged_labels(labels, small, large)
+    spec before = marks
     forest.join(small, large)
     moved = replace(edit marks[small], Set())
     marks[large].add_all(moved)
+    proof merging_moves_marks(marks, before, goal, labels, small, large)
+    spec labels = merged_labels(labels, small, large)
   }
 
   spec roots = forest.roots

@@ -52,15 +52,60 @@ proof fn merging_keeps_conflicts(goal: Goal, labels: [Int], small: Int, large: I
   }
 }
 
-proof fn merging_moves_marks(goal: Goal, rivals: Rivals, labels: [Int], small: Int, large: Int) {
-  require small != large
-  claim every piece: Int {
-    every mark: Int {
-      has_mark(goal, rivals, merged_labels(labels, small, large), piece, mark)
-        == ((piece != small and has_mark(goal, rivals, labels, piece, mark))
-          or (piece == large and has_mark(goal, rivals, labels, small, mark)))
+// A merged piece has the marks of both of its parts, and so the conflicts of both.
+proof fn merging_moves_marks(
+  marks: [Set<Mark>],
+  before: [Set<Mark>],
+  goal: Goal,
+  labels: [Int],
+  small: Int,
+  large: Int,
+) {
+  require marks.size == before.size, 0 <= small < marks.size, 0 <= large < marks.size
+  require small != large, show_conflicts(before, goal, labels)
+  require every piece, set in marks {
+    every mark: Mark {
+      set.has(mark)
+        == ((piece != small and before[piece].has(mark))
+          or (piece == large and before[small].has(mark)))
     }
   }
+
+  claim show_conflicts(marks, goal, merged_labels(labels, small, large))
+
+  prove every p in 0..marks.size {
+    every q in 0..marks.size {
+      has_clash(marks[p], marks[q]) == needs_border(goal, merged_labels(labels, small, large), p, q)
+    }
+  } by {
+    // The other piece that each of these was made from, or else itself.
+    (also_p, also_q) = (if p == large { small } else { p }, if q == large { small } else { q })
+    if p != small and q != small {
+      clashes_of_union(marks[p], before[p], before[also_p], marks[q])
+      clashes_of_union(marks[q], before[q], before[also_q], before[p])
+      clashes_of_union(marks[q], before[q], before[also_q], before[also_p])
+      borders_of_merged(goal, labels, small, large, p, q)
+    }
+  }
+}
+
+proof fn clashes_of_union(whole: Set<Mark>, first: Set<Mark>, second: Set<Mark>, other: Set<Mark>) {
+  require every mark: Mark { whole.has(mark) == (first.has(mark) or second.has(mark)) }
+  claim has_clash(whole, other) == (has_clash(first, other) or has_clash(second, other))
+  claim has_clash(other, whole) == (has_clash(other, first) or has_clash(other, second))
+}
+
+proof fn borders_of_merged(goal: Goal, labels: [Int], small: Int, large: Int, p: Int, q: Int) {
+  spec also_p = if p == large { small } else { p }
+  spec also_q = if q == large { small } else { q }
+
+  require p != small, q != small
+
+  claim needs_border(goal, merged_labels(labels, small, large), p, q)
+    == (needs_border(goal, labels, p, q)
+      or needs_border(goal, labels, also_p, q)
+      or needs_border(goal, labels, p, also_q)
+      or needs_border(goal, labels, also_p, also_q))
 }
 
 // A cut's pieces may be numbered in any way.
