@@ -5,19 +5,17 @@
 
 pub module
 
-import ./src/answers
+import ./src/answers { is_sound }
 import ./src/chains
 import ./src/goals { Goal }
 import ./src/graphs
 import ./src/groupings { Grouping }
-import ./src/isolating
-import ./src/pairing
-import ./src/plans { is_sound, weighs }
+import ./src/plans { weighs }
+import ./src/requests
 import ./src/rules {
   can_be_met, cost_of, distinct_count, is_blocking_chain, is_first_blocked, is_first_group_chain,
-  is_first_unknown_edge, is_first_unknown_group, is_lower_bound, is_minimal, is_shortest_chain,
-  is_solution, is_unknown, is_within_ratio, names_only_edges, names_only_groups, names_only_nodes,
-  nonempty_count,
+  is_first_unknown_edge, is_first_unknown_group, is_shortest_chain, is_solution, is_unknown,
+  is_within_ratio, names_only_edges, names_only_groups, names_only_nodes, nonempty_count,
 }
 
 pub type Edge = graphs.Edge
@@ -43,16 +41,7 @@ pub fn separate_terminals(graph: Graph, terminals: [Int]) -> Separation
   claim if fails Inseparable(chain) { is_blocking_chain(chain.nodes, chain.edges, graph, wanted) }
   claim if fails Inseparable(chain) { is_first_blocked(chain.nodes, graph, wanted) }
   claim if fails Inseparable(chain) { is_shortest_chain(chain.nodes, chain.edges, graph) }
-  claim if succeeds {
-    is_solution(result.piece_of, graph, wanted) and is_minimal(result.piece_of, graph, wanted)
-  }
-
-  claim if succeeds {
-    result.is_consistent(graph) and is_lower_bound(result.lower_bound, graph, wanted)
-  }
-
-  claim if succeeds { 0 <= result.lower_bound <= result.cost }
-  claim if succeeds { result.cost <= 2 * result.lower_bound }
+  claim if succeeds { is_sound(result, graph, wanted) }
   claim if succeeds {
     is_within_ratio(result.cost, result.lower_bound, distinct_count(terminals))
   }
@@ -70,12 +59,7 @@ pub fn separate_terminals(graph: Graph, terminals: [Int]) -> Separation
   claim never panics
   claim terminates
 
-  goal = Goal.terminals(terminals)
-  goal.check_nodes(graph)
-  clusters = chains.find_clusters(graph, goal)
-  answer = answers.finish(graph, goal, isolating.isolate_terminals(graph, clusters, terminals))
-  if answer.cost > 2 * answer.lower_bound { panic("isolating cuts cost at most twice the bound") }
-  answer
+  requests.for_terminals(graph, terminals).answer(graph)
 }
 
 // Cuts the graph so that the two nodes of each pair can't reach each other. Nodes of different
@@ -90,15 +74,7 @@ pub fn separate_pairs(graph: Graph, pairs: [(Int, Int)]) -> Separation
   claim if fails Inseparable(chain) { is_blocking_chain(chain.nodes, chain.edges, graph, wanted) }
   claim if fails Inseparable(chain) { is_first_blocked(chain.nodes, graph, wanted) }
   claim if fails Inseparable(chain) { is_shortest_chain(chain.nodes, chain.edges, graph) }
-  claim if succeeds {
-    is_solution(result.piece_of, graph, wanted) and is_minimal(result.piece_of, graph, wanted)
-  }
-
-  claim if succeeds {
-    result.is_consistent(graph) and is_lower_bound(result.lower_bound, graph, wanted)
-  }
-
-  claim if succeeds { 0 <= result.lower_bound <= result.cost }
+  claim if succeeds { is_sound(result, graph, wanted) }
   claim if succeeds { result.cost <= pairs.size * result.lower_bound }
 
   // With one pair, the answer is the best.
@@ -109,10 +85,7 @@ pub fn separate_pairs(graph: Graph, pairs: [(Int, Int)]) -> Separation
   claim never panics
   claim terminates
 
-  goal = Goal.pairs(pairs)
-  goal.check_nodes(graph)
-  clusters = chains.find_clusters(graph, goal)
-  answers.finish(graph, goal, pairing.cut_pairs(graph, clusters, pairs))
+  requests.for_pairs(graph, pairs).answer(graph)
 }
 
 // Cuts the graph so that no node of any group can reach a node of another, for at most twice the
@@ -133,15 +106,7 @@ pub fn separate_groups(graph: Graph, groups: [List<Int>]) -> Separation
     is_first_group_chain(chain.groups.0, chain.groups.1, chain.nodes, chain.edges, graph, all)
   }
 
-  claim if succeeds {
-    is_solution(result.piece_of, graph, wanted) and is_minimal(result.piece_of, graph, wanted)
-  }
-
-  claim if succeeds {
-    result.is_consistent(graph) and is_lower_bound(result.lower_bound, graph, wanted)
-  }
-
-  claim if succeeds { 0 <= result.lower_bound <= result.cost }
+  claim if succeeds { is_sound(result, graph, wanted) }
   claim if succeeds {
     is_within_ratio(result.cost, result.lower_bound, nonempty_count(groups))
   }
@@ -159,11 +124,7 @@ pub fn separate_groups(graph: Graph, groups: [List<Int>]) -> Separation
   claim never panics
   claim terminates
 
-  grouping = Grouping { groups, pairs: none }
-  goal = Goal.groups(grouping)
-  goal.check_nodes(graph)
-  clusters = chains.find_group_clusters(graph, grouping)
-  answers.finish(graph, goal, isolating.isolate_groups(graph, clusters, groups))
+  requests.for_groups(graph, groups).answer(graph)
 }
 
 // Cuts the graph so that, for each pair of positions in `groups`, no node of the one group can
@@ -189,15 +150,7 @@ pub fn separate_group_pairs(graph: Graph, groups: [List<Int>], pairs: [(Int, Int
     is_first_group_chain(chain.groups.0, chain.groups.1, chain.nodes, chain.edges, graph, listed)
   }
 
-  claim if succeeds {
-    is_solution(result.piece_of, graph, wanted) and is_minimal(result.piece_of, graph, wanted)
-  }
-
-  claim if succeeds {
-    result.is_consistent(graph) and is_lower_bound(result.lower_bound, graph, wanted)
-  }
-
-  claim if succeeds { 0 <= result.lower_bound <= result.cost }
+  claim if succeeds { is_sound(result, graph, wanted) }
   claim if succeeds { result.cost <= pairs.size * result.lower_bound }
 
   // With one pair, the answer is the best.
@@ -213,12 +166,7 @@ pub fn separate_group_pairs(graph: Graph, groups: [List<Int>], pairs: [(Int, Int
   claim never panics
   claim terminates
 
-  grouping = Grouping { groups, pairs }
-  goal = Goal.groups(grouping)
-  goal.check_nodes(graph)
-  groupings.check_pairs(groups, pairs)
-  clusters = chains.find_group_clusters(graph, grouping)
-  answers.finish(graph, goal, pairing.cut_group_pairs(graph, clusters, groups, pairs))
+  requests.for_group_pairs(graph, groups, pairs).answer(graph)
 }
 
 // Like `separate_terminals`, but also weighs a plan, which lists the positions of edges to remove.
@@ -248,11 +196,7 @@ pub fn separate_terminals_with_plan(graph: Graph, terminals: [Int], plan: [Int])
   claim never panics
   claim terminates
 
-  goal = Goal.terminals(terminals)
-  goal.check_nodes(graph)
-  clusters = chains.find_clusters(graph, goal)
-  is_planned = plans.flag_edges(graph, plan)
-  plans.finish(graph, goal, isolating.isolate_terminals(graph, clusters, terminals), is_planned)
+  requests.for_terminals(graph, terminals).answer_with_plan(graph, plan)
 }
 
 // Like `separate_pairs`, but weighs a plan as `separate_terminals_with_plan` does.
@@ -280,11 +224,7 @@ pub fn separate_pairs_with_plan(graph: Graph, pairs: [(Int, Int)], plan: [Int]) 
   claim never panics
   claim terminates
 
-  goal = Goal.pairs(pairs)
-  goal.check_nodes(graph)
-  clusters = chains.find_clusters(graph, goal)
-  is_planned = plans.flag_edges(graph, plan)
-  plans.finish(graph, goal, pairing.cut_pairs(graph, clusters, pairs), is_planned)
+  requests.for_pairs(graph, pairs).answer_with_plan(graph, plan)
 }
 
 // Like `separate_groups`, but weighs a plan as `separate_terminals_with_plan` does.
@@ -312,12 +252,7 @@ pub fn separate_groups_with_plan(graph: Graph, groups: [List<Int>], plan: [Int])
   claim never panics
   claim terminates
 
-  grouping = Grouping { groups, pairs: none }
-  goal = Goal.groups(grouping)
-  goal.check_nodes(graph)
-  clusters = chains.find_group_clusters(graph, grouping)
-  is_planned = plans.flag_edges(graph, plan)
-  plans.finish(graph, goal, isolating.isolate_groups(graph, clusters, groups), is_planned)
+  requests.for_groups(graph, groups).answer_with_plan(graph, plan)
 }
 
 // Like `separate_group_pairs`, but weighs a plan as `separate_terminals_with_plan` does.
@@ -353,11 +288,5 @@ pub fn separate_group_pairs_with_plan(
   claim never panics
   claim terminates
 
-  grouping = Grouping { groups, pairs }
-  goal = Goal.groups(grouping)
-  goal.check_nodes(graph)
-  groupings.check_pairs(groups, pairs)
-  clusters = chains.find_group_clusters(graph, grouping)
-  is_planned = plans.flag_edges(graph, plan)
-  plans.finish(graph, goal, pairing.cut_group_pairs(graph, clusters, groups, pairs), is_planned)
+  requests.for_group_pairs(graph, groups, pairs).answer_with_plan(graph, plan)
 }

@@ -6,8 +6,8 @@ import ./graphs { Graph, total_cost }
 import ./pieces { Pieces }
 import ./restoring { is_finished, is_restored }
 import ./rules {
-  are_in_order, cost_of, cuts, has_connected_pieces, is_minimal, is_rising, is_solution, lies_in,
-  lists_cut, lists_members, meets, names_only_groups, names_only_nodes,
+  are_in_order, cost_of, cuts, has_connected_pieces, is_lower_bound, is_minimal, is_rising,
+  is_solution, lies_in, lists_cut, lists_members, meets, names_only_groups, names_only_nodes,
 }
 
 pub data Separation {
@@ -53,6 +53,15 @@ pub spec fn Separation.is_consistent(self, graph: Graph) -> Bool {
     and lists_members(@pieces, @piece_of)
     and are_in_order(@pieces)
     and has_connected_pieces(@piece_of, graph)
+}
+
+// Whether an answer follows the rules that every answer does.
+pub spec fn is_sound(answer: Separation, graph: Graph, goal: Goal) -> Bool {
+  is_solution(answer.piece_of, graph, goal)
+    and is_minimal(answer.piece_of, graph, goal)
+    and answer.is_consistent(graph)
+    and is_lower_bound(answer.lower_bound, graph, goal)
+    and 0 <= answer.lower_bound <= answer.cost
 }
 
 pub fn finish(graph: Graph, goal: Goal, draft: Draft) -> Separation {

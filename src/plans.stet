@@ -1,14 +1,14 @@
 // Weighs a cut that the caller already has against the package's own answer.
 
-import ./answers { Separation }
+import ./answers { Separation, is_sound }
 import ./drafts { Draft, flags_only_cuttable, is_enough }
 import ./goals { Goal }
 import ./graphs { Graph, total_cost }
 import ./pieces { are_pieces_of }
 import ./restoring
 import ./rules {
-  cost_of, cost_of_plan, cuts, is_first_unknown_edge, is_lower_bound, is_minimal, is_solution,
-  is_storable, is_working_plan, meets, names_only_edges, names_only_groups, names_only_nodes,
+  cost_of, cost_of_plan, cuts, is_first_unknown_edge, is_lower_bound, is_storable, is_working_plan,
+  meets, names_only_edges, names_only_groups, names_only_nodes,
 }
 
 // A plan names a position that has no edge.
@@ -20,15 +20,6 @@ UnknownEdge is Shown {
 
 // A plan that works can still lose to a cheaper answer.
 pub data PlanOutcome { answer: Separation, plan_works: Bool }
-
-// Whether an answer follows the rules that every answer does.
-pub spec fn is_sound(answer: Separation, graph: Graph, goal: Goal) -> Bool {
-  is_solution(answer.piece_of, graph, goal)
-    and is_minimal(answer.piece_of, graph, goal)
-    and answer.is_consistent(graph)
-    and is_lower_bound(answer.lower_bound, graph, goal)
-    and 0 <= answer.lower_bound <= answer.cost
-}
 
 // Whether an outcome follows the rules for plans, where `unplanned` is the answer without one.
 pub spec fn weighs(
