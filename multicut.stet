@@ -13,8 +13,8 @@ import ./src/groupings { Grouping }
 import ./src/plans { weighs }
 import ./src/requests
 import ./src/rules {
-  can_be_met, cost_of, distinct_count, is_blocking_chain, is_first_blocked, is_first_group_chain,
-  is_first_unknown_edge, is_first_unknown_group, is_shortest_chain, is_solution, is_unknown,
+  can_be_met, cost_of, distinct_count, is_blocking_chain, is_first_group_chain, is_first_pair_chain,
+  is_first_terminal_chain, is_first_unknown_edge, is_first_unknown_group, is_solution, is_unknown,
   is_within_ratio, names_only_edges, names_only_groups, names_only_nodes, nonempty_count,
 }
 
@@ -39,8 +39,10 @@ pub fn separate_terminals(graph: Graph, terminals: [Int]) -> Separation
   claim (fails UnknownNode) == not names_only_nodes(wanted, graph)
   claim if fails UnknownNode(unknown) { is_unknown(unknown.node, wanted, graph) }
   claim if fails Inseparable(chain) { is_blocking_chain(chain.nodes, chain.edges, graph, wanted) }
-  claim if fails Inseparable(chain) { is_first_blocked(chain.nodes, graph, wanted) }
-  claim if fails Inseparable(chain) { is_shortest_chain(chain.nodes, chain.edges, graph) }
+  claim if fails Inseparable(chain) {
+    is_first_terminal_chain(chain.nodes, chain.edges, graph, terminals)
+  }
+
   claim if succeeds { is_sound(result, graph, wanted) }
   claim if succeeds {
     is_within_ratio(result.cost, result.lower_bound, distinct_count(terminals))
@@ -72,8 +74,7 @@ pub fn separate_pairs(graph: Graph, pairs: [(Int, Int)]) -> Separation
   claim (fails UnknownNode) == not names_only_nodes(wanted, graph)
   claim if fails UnknownNode(unknown) { is_unknown(unknown.node, wanted, graph) }
   claim if fails Inseparable(chain) { is_blocking_chain(chain.nodes, chain.edges, graph, wanted) }
-  claim if fails Inseparable(chain) { is_first_blocked(chain.nodes, graph, wanted) }
-  claim if fails Inseparable(chain) { is_shortest_chain(chain.nodes, chain.edges, graph) }
+  claim if fails Inseparable(chain) { is_first_pair_chain(chain.nodes, chain.edges, graph, pairs) }
   claim if succeeds { is_sound(result, graph, wanted) }
   claim if succeeds { result.cost <= pairs.size * result.lower_bound }
 

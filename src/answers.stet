@@ -122,7 +122,7 @@ fn checked_pieces(graph: Graph, goal: Goal, is_cut: [Bool]) -> Pieces {
 
   left = pieces.find(graph, is_cut)
   prove is_finished(left.piece_of, graph, goal, is_cut)
-  if goal.joined_pair(left.piece_of) is not none { panic("a cut parts every forbidden pair") }
+  if not goal.is_met_by(left.piece_of) { panic("a cut parts every forbidden pair") }
 
   var borders = List<(Int, Int)>()
   for index, edge in graph.edges {

@@ -7,9 +7,9 @@ import ./groupings { Grouping }
 import ./pieces { Pieces }
 import ./routes { are_close }
 import ./rules {
-  are_apart, is_blocking_chain, is_chain, is_chain_between, is_first_blocked, is_first_group_chain,
-  is_shortest_between, is_shortest_chain, is_solution, names_only_groups, names_only_nodes,
-  parts_groups, spares_uncuttable,
+  are_apart, is_blocking_chain, is_chain, is_chain_between, is_first_group_chain,
+  is_first_pair_chain, is_first_terminal_chain, is_shortest_between, is_solution, names_only_groups,
+  names_only_nodes, parts_groups, spares_uncuttable,
 }
 
 // A chain of uncuttable edges that joins a forbidden pair, which are its first and last nodes. The
@@ -43,20 +43,39 @@ fn all_clusters(graph: Graph) -> Pieces {
   pieces.find(graph, graph.edges.map(edge => edge.cost is not none))
 }
 
-// Returns the clusters, or fails if one of them holds a forbidden pair.
-pub fn find_clusters(graph: Graph, goal: Goal) -> Pieces fails Inseparable {
-  proved require names_only_nodes(goal, graph) and goal is not :groups(_)
+// Returns the clusters, or fails if one of them holds two terminals.
+pub fn find_terminal_clusters(graph: Graph, terminals: [Int]) -> Pieces fails Inseparable {
+  spec goal = Goal.terminals(terminals)
+
+  proved require names_only_nodes(goal, graph)
   claim if fails Inseparable(chain) { is_blocking_chain(chain.nodes, chain.edges, graph, goal) }
-  claim if fails Inseparable(chain) { is_first_blocked(chain.nodes, graph, goal) }
-  claim if fails Inseparable(chain) { is_shortest_chain(chain.nodes, chain.edges, graph) }
+  claim if fails Inseparable(chain) {
+    is_first_terminal_chain(chain.nodes, chain.edges, graph, terminals)
+  }
+
   claim if succeeds { are_clusters(result, graph, goal) }
   claim never panics
   claim terminates
 
   clusters = all_clusters(graph)
-  if goal.joined_pair(clusters.piece_of) is some((a, b)) { fail shortest_chain(graph, [a], [b]) }
+  (a, b) = goals.joined_terminals(terminals, clusters.piece_of) else return clusters
+  fail shortest_chain(graph, [a], [b])
+}
 
-  clusters
+// Returns the clusters, or fails if one of them holds both nodes of a pair.
+pub fn find_pair_clusters(graph: Graph, pairs: [(Int, Int)]) -> Pieces fails Inseparable {
+  spec goal = Goal.pairs(pairs)
+
+  proved require names_only_nodes(goal, graph)
+  claim if fails Inseparable(chain) { is_blocking_chain(chain.nodes, chain.edges, graph, goal) }
+  claim if fails Inseparable(chain) { is_first_pair_chain(chain.nodes, chain.edges, graph, pairs) }
+  claim if succeeds { are_clusters(result, graph, goal) }
+  claim never panics
+  claim terminates
+
+  clusters = all_clusters(graph)
+  (a, b) = goals.joined_pair(pairs, clusters.piece_of) else return clusters
+  fail shortest_chain(graph, [a], [b])
 }
 
 // Returns the clusters, or fails if one of them holds nodes of two groups that must be apart.
@@ -71,12 +90,9 @@ pub fn find_group_clusters(graph: Graph, grouping: Grouping) -> Pieces fails Ins
   claim terminates
 
   clusters = all_clusters(graph)
-  if grouping.joined_pair(clusters.piece_of) is some((i, j)) {
-    chain = shortest_chain(graph, grouping.groups[i], grouping.groups[j])
-    fail InseparableGroups { groups: (i, j), nodes: chain.nodes, edges: chain.edges }
-  }
-
-  clusters
+  (i, j) = grouping.joined_groups(clusters.piece_of) else return clusters
+  chain = shortest_chain(graph, grouping.groups[i], grouping.groups[j])
+  fail InseparableGroups { groups: (i, j), nodes: chain.nodes, edges: chain.edges }
 }
 
 // Whether the clusters are themselves an answer to a valid request.

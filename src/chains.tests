@@ -14,16 +14,17 @@ fn welded_ring() -> Graph {
 }
 
 test "nodes that uncuttable edges join are one cluster" {
-  expect find_clusters(welded_ring(), :terminals([0, 5])).piece_of == [0, 0, 0, 0, 0, 1]
+  expect find_terminal_clusters(welded_ring(), [0, 5]).piece_of == [0, 0, 0, 0, 0, 1]
 }
 
 test "the chain that's shown is the shortest, and has no cuttable edge" {
-  goal = each(Goal.terminals([5, 0, 3]), Goal.pairs([(5, 1), (0, 3)]))
-  expect find_clusters(welded_ring(), goal) fails Inseparable { nodes: [0, 4, 3], edges: [4, 5] }
+  chain = Inseparable { nodes: [0, 4, 3], edges: [4, 5] }
+  expect find_terminal_clusters(welded_ring(), [5, 0, 3]) fails chain
+  expect find_pair_clusters(welded_ring(), [(5, 1), (0, 3)]) fails chain
 }
 
 test "a node that's paired with itself is a chain of no edges" {
-  expect find_clusters(welded_ring(), :pairs([(5, 5)])) fails Inseparable { nodes: [5], edges: [] }
+  expect find_pair_clusters(welded_ring(), [(5, 5)]) fails Inseparable { nodes: [5], edges: [] }
 }
 
 test "a chain is printed as its nodes" {

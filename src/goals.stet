@@ -5,8 +5,8 @@ import ./graphs { Graph }
 import ./groupings { Grouping }
 import ./pieces { Pieces }
 import ./rules {
-  are_apart, is_forbidden, is_unknown, lies_in, meets, must_part, names_only_groups,
-  names_only_nodes, names_only_nodes_below, parts_all_before, parts_terminals,
+  are_apart, is_unknown, lies_in, meets, must_part, names_only_groups, names_only_nodes,
+  names_only_nodes_below, parts_pairs, parts_pairs_before, parts_terminals, parts_terminals_before,
 }
 
 // The forbidden pairs are every two different terminals, or those that are listed, or a node from
@@ -42,32 +42,40 @@ fn check_node(graph: Graph, node: Int) fails UnknownNode {
   if not 0 <= node < graph.node_count { fail UnknownNode { node } }
 }
 
-// Returns the first forbidden pair whose nodes are in the same piece, if there is one. For groups,
-// it returns their positions.
-pub fn Goal.joined_pair(self, piece_of: [Int]) -> (Int, Int)? {
+// Whether no forbidden pair is in one piece.
+pub fn Goal.is_met_by(self, piece_of: [Int]) -> Bool {
   proved require names_only_nodes_below(self, piece_of.size) and names_only_groups(self)
   proved require every piece in piece_of { 0 <= piece < piece_of.size }
-  claim (result is none) == meets(piece_of, self)
-  claim if result is some((a, b)) { parts_all_before(piece_of, self, a, b) }
-  claim if result is some((a, b)) and self is not :groups(_) {
-    is_forbidden(self, a, b) and not are_apart(piece_of, a, b)
-  }
-
+  claim result == meets(piece_of, self)
   claim never panics
   claim terminates
 
   match self {
-    :terminals(terminals) => joined_terminals(terminals, piece_of)
-    :pairs(pairs) => pairs.first_where(((a, b)) => piece_of[a] == piece_of[b])
-    :groups(grouping) => grouping.joined_pair(piece_of)
+    :terminals(terminals) => joined_terminals(terminals, piece_of) is none
+    :pairs(pairs) => joined_pair(pairs, piece_of) is none
+    :groups(grouping) => grouping.joined_groups(piece_of) is none
   }
 }
 
-fn joined_terminals(terminals: [Int], piece_of: [Int]) -> (Int, Int)? {
+// Returns the first pair whose nodes are in the same piece, if there is one.
+pub fn joined_pair(pairs: [(Int, Int)], piece_of: [Int]) -> (Int, Int)? {
+  proved require names_only_nodes_below(Goal.pairs(pairs), piece_of.size)
+  claim if result is some((a, b)) { pairs.has((a, b)) }
+  claim if result is some((a, b)) {
+    not are_apart(piece_of, a, b) and parts_pairs_before(piece_of, pairs, a, b)
+  }
+
+  claim if result is none { parts_pairs(piece_of, pairs) }
+
+  pairs.first_where(((a, b)) => piece_of[a] == piece_of[b])
+}
+
+// Returns the first two different terminals that are in the same piece, if there are any.
+pub fn joined_terminals(terminals: [Int], piece_of: [Int]) -> (Int, Int)? {
   proved require every node in terminals { 0 <= node < piece_of.size }
   claim if result is some((a, b)) { a != b and terminals.has(a) and terminals.has(b) }
   claim if result is some((a, b)) {
-    not are_apart(piece_of, a, b) and parts_all_before(piece_of, Goal.terminals(terminals), a, b)
+    not are_apart(piece_of, a, b) and parts_terminals_before(piece_of, terminals, a, b)
   }
 
   claim if result is none { parts_terminals(piece_of, terminals) }

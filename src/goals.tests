@@ -12,13 +12,13 @@ test "a goal may only name nodes of the graph" {
 expect "{UnknownNode { node: -1 }}" == "node -1 isn't in the graph"
 
 test "a terminal that's listed twice isn't joined to itself" {
-  expect Goal.terminals([0, 2, 0]).joined_pair([0, 0, 1]) is none
-  expect Goal.terminals([0, 2, 0, 1]).joined_pair([0, 0, 1]) == (0, 1)
+  expect joined_terminals([0, 2, 0], [0, 0, 1]) is none
+  expect joined_terminals([0, 2, 0, 1], [0, 0, 1]) == (0, 1)
 }
 
 test "only listed pairs count as joined" {
-  expect Goal.pairs([(0, 2), (2, 1)]).joined_pair([0, 0, 1]) is none
-  expect Goal.pairs([(0, 2), (1, 0)]).joined_pair([0, 0, 1]) == (1, 0)
+  expect joined_pair([(0, 2), (2, 1)], [0, 0, 1]) is none
+  expect joined_pair([(0, 2), (1, 0)], [0, 0, 1]) == (1, 0)
 }
 
 test "a border is only needed between the pieces of a forbidden pair" {

@@ -37,8 +37,9 @@ pub spec fn Grouping.is_valid(self, node_count: Int) -> Bool {
     and if @pairs is some(pairs) { pairs_only_groups(pairs, @groups.size) } else { true }
 }
 
-// Returns the first two groups that must be apart but share a piece, if there are any.
-pub fn Grouping.joined_pair(self, piece_of: [Int]) -> (Int, Int)? {
+// Returns the positions of the first two groups that must be apart but share a piece, if there are
+// any.
+pub fn Grouping.joined_groups(self, piece_of: [Int]) -> (Int, Int)? {
   proved require @is_valid(piece_of.size) and every piece in piece_of { 0 <= piece < piece_of.size }
   claim if result is none { parts_grouping(piece_of, self) }
   claim if result is some((i, j)) {
@@ -50,7 +51,7 @@ pub fn Grouping.joined_pair(self, piece_of: [Int]) -> (Int, Int)? {
   claim never panics
   claim terminates
 
-  pairs = @pairs else return joined_groups(@groups, piece_of)
+  pairs = @pairs else return joined_of_all(@groups, piece_of)
   held = @groups.map(group => pieces_held(group, piece_of))
   prove every pair in pairs {
     held[pair.0].has_any(held[pair.1])
@@ -68,7 +69,7 @@ pub fn pieces_held(group: [Int], piece_of: [Int]) -> Set<Int> {
 }
 
 // Each group in turn is compared with all of the earlier ones, which share no piece.
-fn joined_groups(groups: [List<Int>], piece_of: [Int]) -> (Int, Int)? {
+fn joined_of_all(groups: [List<Int>], piece_of: [Int]) -> (Int, Int)? {
   spec all = Grouping { groups, pairs: none }
 
   proved require has_only_nodes_below(groups, piece_of.size)

@@ -84,7 +84,7 @@ pub fn finish(graph: Graph, goal: Goal, draft: Draft, is_planned: [Bool]) -> Pla
 
   var is_cut = restoring.restore(graph, goal, draft.is_cut)
   left = pieces.find(graph, is_planned)
-  plan_works = goal.joined_pair(left.piece_of) is none
+  plan_works = goal.is_met_by(left.piece_of)
   prove every plan: List<Int> {
     if are_flags_of(is_planned, plan, graph) { plan_works == is_working_plan(plan, graph, goal) }
   } by {

@@ -28,8 +28,7 @@ pub fn for_terminals(graph: Graph, terminals: [Int]) -> Request fails UnknownNod
 
   goal = Goal.terminals(terminals)
   goal.check_nodes(graph)
-  clusters = chains.find_clusters(graph, goal)
-  Request { goal, clusters }
+  Request { goal, clusters: chains.find_terminal_clusters(graph, terminals) }
 }
 
 pub fn for_pairs(graph: Graph, pairs: [(Int, Int)]) -> Request fails UnknownNode | Inseparable {
@@ -37,8 +36,7 @@ pub fn for_pairs(graph: Graph, pairs: [(Int, Int)]) -> Request fails UnknownNode
 
   goal = Goal.pairs(pairs)
   goal.check_nodes(graph)
-  clusters = chains.find_clusters(graph, goal)
-  Request { goal, clusters }
+  Request { goal, clusters: chains.find_pair_clusters(graph, pairs) }
 }
 
 pub fn for_groups(graph: Graph, groups: [List<Int>]) -> Request

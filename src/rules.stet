@@ -113,6 +113,18 @@ pub spec fn parts_grouping(labels: [Int], grouping: Grouping) -> Bool {
   }
 }
 
+// Whether terminal `a` is listed before `b`, and `labels` parts all of those that are.
+pub spec fn parts_terminals_before(labels: [Int], terminals: [Int], a: Int, b: Int) -> Bool {
+  any at, terminal in terminals {
+    terminal == b and terminals[..at].has(a) and parts_terminals(labels, terminals[..at])
+  }
+}
+
+// Whether (a, b) is listed, and `labels` parts every pair that's listed before it.
+pub spec fn parts_pairs_before(labels: [Int], pairs: [(Int, Int)], a: Int, b: Int) -> Bool {
+  any at, pair in pairs { pair == (a, b) and parts_pairs(labels, pairs[..at]) }
+}
+
 // Whether `labels` parts every pair of groups that comes before (i, j): in the order listed, or for
 // all groups in the order (0, 1), (0, 2), (1, 2), (0, 3) and so on.
 pub spec fn parts_groups_before(labels: [Int], grouping: Grouping, i: Int, j: Int) -> Bool {
@@ -138,19 +150,6 @@ pub spec fn meets(labels: [Int], goal: Goal) -> Bool {
     :terminals(terminals) => parts_terminals(labels, terminals)
     :pairs(pairs) => parts_pairs(labels, pairs)
     :groups(grouping) => parts_grouping(labels, grouping)
-  }
-}
-
-// Whether `labels` parts every forbidden pair that turns up in the goal's list before this one
-// does. Two terminals turn up as a pair with the later of them, which is `b`. For groups, `a` and
-// `b` are positions.
-pub spec fn parts_all_before(labels: [Int], goal: Goal, a: Int, b: Int) -> Bool {
-  match goal {
-    :terminals(terminals) => any at, terminal in terminals {
-      terminal == b and terminals[..at].has(a) and parts_terminals(labels, terminals[..at])
-    }
-    :pairs(pairs) => any at, pair in pairs { pair == (a, b) and parts_pairs(labels, pairs[..at]) }
-    :groups(grouping) => parts_groups_before(labels, grouping, a, b)
   }
 }
 
@@ -231,7 +230,7 @@ pub spec fn is_blocking_chain(nodes: [Int], edges: [Int], graph: Graph, goal: Go
   is_chain(nodes, edges, graph) and is_forbidden(goal, nodes[0], nodes[edges.size])
 }
 
-pub spec fn is_shortest_chain(nodes: [Int], edges: [Int], graph: Graph) -> Bool {
+spec fn is_shortest_chain(nodes: [Int], edges: [Int], graph: Graph) -> Bool {
   is_chain(nodes, edges, graph)
     and is_shortest_between(nodes, edges, graph, [nodes[0]], [nodes[edges.size]])
 }
@@ -272,11 +271,30 @@ pub spec fn is_chain(nodes: [Int], edges: [Int], graph: Graph) -> Bool {
   }
 }
 
-// Whether some answer parts all of the pairs that turn up before the two ends of this chain.
-pub spec fn is_first_blocked(nodes: [Int], graph: Graph, goal: Goal) -> Bool {
-  nodes.size > 0 and any labels: List<Int> {
+// Whether this chain's ends are the first two terminals that can't be parted, and no chain between
+// them is shorter.
+pub spec fn is_first_terminal_chain(
+  nodes: [Int],
+  edges: [Int],
+  graph: Graph,
+  terminals: [Int],
+) -> Bool {
+  is_shortest_chain(nodes, edges, graph) and any labels: List<Int> {
     spares_uncuttable(labels, graph)
-      and parts_all_before(labels, goal, nodes[0], nodes[nodes.size - 1])
+      and parts_terminals_before(labels, terminals, nodes[0], nodes[edges.size])
+  }
+}
+
+// The same, for the first pair that can't be parted.
+pub spec fn is_first_pair_chain(
+  nodes: [Int],
+  edges: [Int],
+  graph: Graph,
+  pairs: [(Int, Int)],
+) -> Bool {
+  is_shortest_chain(nodes, edges, graph) and any labels: List<Int> {
+    spares_uncuttable(labels, graph)
+      and parts_pairs_before(labels, pairs, nodes[0], nodes[edges.size])
   }
 }
 
