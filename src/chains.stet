@@ -5,12 +5,12 @@ import ./goals { Goal }
 import ./graphs { Graph }
 import ./groupings { Grouping }
 import ./pieces { Pieces }
-import ./routes { are_close }
 import ./rules {
   are_apart, is_blocking_chain, is_chain, is_chain_between, is_first_group_chain,
   is_first_pair_chain, is_first_terminal_chain, is_shortest_between, is_solution, names_only_groups,
   names_only_nodes, parts_groups, spares_uncuttable,
 }
+import ./shortest_paths { are_close }
 
 // A chain of uncuttable edges that joins a forbidden pair, which are its first and last nodes. The
 // edge `edges[i]` joins `nodes[i]` and `nodes[i + 1]`. If a node was paired with itself, the chain
@@ -141,14 +141,14 @@ fn shortest_chain(graph: Graph, from: [Int], to: [Int]) -> Inseparable {
   claim never panics
   claim terminates
 
-  // A cuttable edge becomes a loop, which no route uses.
+  // A cuttable edge becomes a loop, which no path uses.
   links = graph.edges.map(edge => Link {
     from: edge.from,
     to: if edge.cost is none { edge.to } else { edge.from },
     capacity: 0,
   })
 
-  found = routes.find(graph.node_count, links, from)
+  found = shortest_paths.find(graph.node_count, links, from)
   prove has_no_shortcut(found.distance, graph)
 
   // Some of `to` was reached, or else an answer could part the reached nodes from the rest.

@@ -14,8 +14,8 @@ import ./groupings { Grouping }
 import ./min_cuts
 import ./pieces { Pieces, gathered }
 import ./rules {
-  are_apart, cost_of, distinct_count, is_lower_bound, is_solution, is_storable, is_within_ratio,
-  meets, nonempty_count, spares_uncuttable,
+  are_apart, cost_of, distinct_count, fits_in_a_list, is_lower_bound, is_solution, is_storable,
+  is_within_ratio, meets, nonempty_count, spares_uncuttable,
 }
 import ./searches { Cut, Search }
 

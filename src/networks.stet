@@ -11,7 +11,8 @@ import ./graphs { Edge, Graph }
 import ./min_cuts
 import ./pieces { Pieces, gathered }
 import ./rules {
-  are_apart, cost_of, cuts, has_only_nodes_below, is_storable, parts_groups, spares_uncuttable,
+  are_apart, cost_of, cuts, fits_in_a_list, has_only_nodes_below, is_storable, parts_groups,
+  spares_uncuttable,
 }
 import ./searches { Cut, Search }
 
@@ -25,7 +26,7 @@ pub type Network {
 
 pub spec fn Network.is_for(self, graph: Graph, clusters: Pieces, groups: [List<Int>]) -> Bool {
   is_clustering(clusters, graph)
-    and groups.size <= 1 << 48
+    and fits_in_a_list(groups.size)
     and has_only_nodes_below(groups, graph.node_count)
     and @tied.is_tied_from(clusters, groups, @chosen)
     and @search.suits(@flow)

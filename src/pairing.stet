@@ -10,6 +10,13 @@ import ./pieces { Pieces }
 import ./rules { cost_of, has_only_nodes_below, is_lower_bound }
 import ./searches { Cut }
 
+// Ties that are allowed in a graph of any size, since the costliest pairs matter most to the bound.
+const least_ties = 8
+
+// How many nodes and edges any further ties may go over in all. That takes a few tenths of a
+// second, and is enough for every pair of a small request.
+const tying_budget = 8_000_000
+
 // Each node of a pair is a group of its own.
 pub fn cut_pairs(graph: Graph, clusters: Pieces, pairs: [(Int, Int)]) -> Draft {
   proved require are_clusters(clusters, graph, Goal.pairs(pairs))
@@ -122,7 +129,7 @@ fn cut_in_turn(graph: Graph, clusters: Pieces, groups: [List<Int>], pairs: [(Int
 fn affordable_ties(graph: Graph) -> Int {
   claim result > 0
 
-  8 + 8_000_000 / (1 + graph.node_count + graph.edges.size)
+  least_ties + tying_budget / (1 + graph.node_count + graph.edges.size)
 }
 
 // Costliest first gives the best bounds, but may have to tie other groups for every pair. So only

@@ -5,8 +5,8 @@ part proofs/tying
 import ./forests { Forest }
 import ./graphs { Graph }
 import ./rules {
-  are_apart, are_in_order, cuts, has_only_nodes_below, is_rising, is_storable, keeps_whole, lies_in,
-  lists_members, parts_groups,
+  are_apart, are_in_order, cuts, fits_in_a_list, has_only_nodes_below, is_rising, is_storable,
+  keeps_whole, lies_in, lists_members, parts_groups,
 }
 
 // Pieces are numbered in the order of their lowest nodes, which `first_nodes` holds.

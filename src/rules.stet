@@ -9,10 +9,14 @@ import ./groupings { Grouping }
 
 pub spec fn are_apart(labels: [Int], a: Int, b: Int) -> Bool { labels.get(a) != labels.get(b) }
 
-// Whether a program could hold these labels, so that `every rival: List<Int>` covers them. A
-// lemma's lists have no such limits.
+// Stet limits a program's lists to 2^48 items, but a lemma's lists have no limit. So a lemma has to
+// ask for this if it uses the positions of groups as labels, which must fit in an Int.
+pub spec fn fits_in_a_list(size: Int) -> Bool { size <= 1 << 48 }
+
+// Whether a program could hold these labels, so that `every rival: List<Int>` covers them.
 pub spec fn is_storable(labels: [Int]) -> Bool {
-  labels.size <= 1 << 48 and every label in labels { Int.min_value() <= label <= Int.max_value() }
+  fits_in_a_list(labels.size)
+    and every label in labels { Int.min_value() <= label <= Int.max_value() }
 }
 
 pub spec fn cuts(labels: [Int], edge: Edge) -> Bool { are_apart(labels, edge.from, edge.to) }

@@ -220,7 +220,7 @@ proof fn gathering_parts_sources(
   spec sides = gathered(rival, groups, chosen)
 
   require are_clusters(clusters, graph, goal), is_solution(rival, graph, goal)
-  require is_storable(rival), groups.size <= 1 << 48
+  require is_storable(rival), fits_in_a_list(groups.size)
   require lists_nonempty(chosen, groups), tied.is_tied_from(clusters, groups, chosen)
   require sources.size == chosen.size,
     every index, at in chosen { sources[index] == tied.leader_of(groups[at][0]) }

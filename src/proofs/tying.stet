@@ -40,7 +40,9 @@ pub proof fn gathering_suits_ties(
   spec sides = gathered(rival, groups, parted)
 
   require tied.is_tied_from(loose, groups, chosen), every at in chosen { parted.has(at) }
-  require groups.size <= 1 << 48, rival.size == loose.piece_of.size, loose.stays_with_leaders(rival)
+  require fits_in_a_list(groups.size),
+    rival.size == loose.piece_of.size,
+    loose.stays_with_leaders(rival)
   require has_only_nodes_below(groups, rival.size), parts_each(rival, groups, parted)
 
   claim is_storable(sides) and tied.stays_with_leaders(sides) and keeps_whole(sides, rival)

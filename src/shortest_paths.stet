@@ -1,4 +1,4 @@
-// Finds the routes with the fewest links from any of some nodes, by a breadth-first search. The
+// Finds the paths with the fewest links from any of some nodes, by a breadth-first search. The
 // graph library's search would do, but it doesn't claim to find a path wherever there is one.
 
 import ./arcs { Arcs }
@@ -6,9 +6,9 @@ import ./flows { Link, have_known_ends, leads }
 
 const unreached = -1
 
-// For each node, the number of links in its route, and the last of them. If routes tie, that
+// For each node, the number of links in its path, and the last of them. If paths tie, that
 // link comes from the lowest node that it can.
-pub data Routes { distance: List<Int>, last_link: List<Int> }
+pub data ShortestPaths { distance: List<Int>, last_link: List<Int> }
 
 // Whether each reached node's last link comes from a node that's one nearer to a start.
 pub spec fn lead_back(distance: [Int], last_link: [Int], links: [Link], starts: [Int]) -> Bool {
@@ -23,13 +23,13 @@ pub spec fn lead_back(distance: [Int], last_link: [Int], links: [Link], starts: 
     }
 }
 
-// Whether a link between these nodes would neither reach a new node nor shorten a route.
+// Whether a link between these nodes would neither reach a new node nor shorten a path.
 pub spec fn are_close(distance: [Int], a: Int, b: Int) -> Bool {
   (to_a, to_b) = (distance.get(a) else unreached, distance.get(b) else unreached)
   (to_a < 0) == (to_b < 0) and (to_a - to_b).abs() <= 1
 }
 
-pub fn find(node_count: Size, links: [Link], starts: [Int]) -> Routes {
+pub fn find(node_count: Size, links: [Link], starts: [Int]) -> ShortestPaths {
   proved require have_known_ends(links, node_count)
   proved require every start in starts { 0 <= start < node_count }
   claim result.distance.size == node_count
@@ -70,7 +70,7 @@ pub fn find(node_count: Size, links: [Link], starts: [Int]) -> Routes {
     position += 1
   }
 
-  Routes { distance, last_link }
+  ShortestPaths { distance, last_link }
 }
 
 // Whether the queue has the reached nodes, nearest first, and those before `position` are done.
