@@ -196,7 +196,7 @@ fn mark_group_pairs(groups: [List<Int>], pairs: [(Int, Int)], start: Pieces) -> 
     add_to_each(edit marks, pieces_held(group, start.piece_of).keys(), by_group[at])
   }
 
-  proof gathered_marks_show_conflicts(marks, by_group, groups, pairs, start.piece_of)
+  proof gathered_marks_show_conflicts(marks, by_group, Grouping { groups, pairs }, start.piece_of)
   marks
 }
 

@@ -9,9 +9,9 @@ import ./groupings { Grouping }
 
 pub spec fn are_apart(labels: [Int], a: Int, b: Int) -> Bool { labels.get(a) != labels.get(b) }
 
-// Stet limits a program's lists to 2^48 items, but a lemma's lists have no limit. So a lemma has to
+// Stet limits the size of a program's lists, but not of a lemma's. So a lemma has to
 // ask for this if it uses the positions of groups as labels, which must fit in an Int.
-pub spec fn fits_in_a_list(size: Int) -> Bool { size <= 1 << 48 }
+pub spec fn fits_in_a_list(size: Int) -> Bool { size <= Size.max_items() }
 
 // Whether a program could hold these labels, so that `every rival: List<Int>` covers them.
 pub spec fn is_storable(labels: [Int]) -> Bool {

@@ -33,22 +33,65 @@ spec fn are_gathered(
 proof fn gathered_marks_show_conflicts(
   marks: [Set<Mark>],
   by_group: [Set<Mark>],
-  groups: List<List<Int>>,
-  pairs: List<(Int, Int)>,
+  grouping: Grouping,
   labels: [Int],
 ) {
-  require show_pairs(by_group, pairs), are_gathered(marks, by_group, groups, labels, groups.size)
-  claim show_conflicts(marks, Goal.groups(Grouping { groups, pairs }), labels)
+  spec groups = grouping.groups
+
+  require grouping.pairs is some(pairs) and show_pairs(by_group, pairs)
+  require are_gathered(marks, by_group, groups, labels, groups.size)
+
+  claim show_conflicts(marks, Goal.groups(grouping), labels)
 
   prove every p, first in marks {
     every q, second in marks {
-      has_clash(first, second) == any i in 0..groups.size {
-        any j in 0..groups.size {
-          has_clash(by_group[i], by_group[j])
-            and lies_in(groups[i], labels, p)
-            and lies_in(groups[j], labels, q)
-        }
-      }
+      has_clash(first, second) == needs_border(Goal.groups(grouping), labels, p, q)
+    }
+  } by {
+    clashes_come_from_groups(marks, by_group, groups, labels, p, q)
+    borders_come_from_groups(by_group, grouping, labels, p, q)
+  }
+}
+
+// Whether a group that lies in piece p has a mark that clashes with one of a group that lies in q.
+spec fn hold_clashing_groups(
+  by_group: [Set<Mark>],
+  groups: [List<Int>],
+  labels: [Int],
+  p: Int,
+  q: Int,
+) -> Bool {
+  by_group.size == groups.size and any i, first in groups {
+    any j, second in groups {
+      has_clash(by_group[i], by_group[j])
+        and lies_in(first, labels, p)
+        and lies_in(second, labels, q)
     }
   }
+}
+
+proof fn clashes_come_from_groups(
+  marks: [Set<Mark>],
+  by_group: [Set<Mark>],
+  groups: [List<Int>],
+  labels: [Int],
+  p: Int,
+  q: Int,
+) {
+  require are_gathered(marks, by_group, groups, labels, groups.size)
+  require 0 <= p < marks.size, 0 <= q < marks.size
+  claim has_clash(marks[p], marks[q]) == hold_clashing_groups(by_group, groups, labels, p, q)
+}
+
+proof fn borders_come_from_groups(
+  by_group: [Set<Mark>],
+  grouping: Grouping,
+  labels: [Int],
+  p: Int,
+  q: Int,
+) {
+  require by_group.size == grouping.groups.size
+  require grouping.pairs is some(pairs) and show_pairs(by_group, pairs)
+  claim needs_border(Goal.groups(grouping), labels, p, q)
+    == hold_clashing_groups(by_group, grouping.groups, labels, p, q)
 }
