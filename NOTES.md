@@ -24,10 +24,7 @@ must be apart.
    it is cut unless the answer without it is cheaper.
 
 ## Other rules that a user would notice
-- Costs are whole numbers, so that the bound is exact. Scale fractions first.
-- Loops, parallel edges and edges that cost 0 are allowed.
-- A terminal that's listed twice counts once. A group may be empty, and then forbids nothing. Groups
-  that aren't paired may share nodes.
+- A group may be empty, and then forbids nothing. Groups that aren't paired may share nodes.
 - If several pairs can't be parted, the one that's shown is the first in the list of pairs. For
   terminals and for all groups, the positions go in the order (0, 1), (0, 2), (1, 2), (0, 3) and so on.
 - A chain runs from the pair's first node or group to its second. If several nodes of the second group
@@ -39,6 +36,5 @@ must be apart.
 - Pairs of groups that are listed group by group are quick whatever the costs. To keep them so, the
   bound for very many that compete may be a little weaker than it could be.
 - Each border between pieces is weighed once, before any is restored. So with pairs, two light borders
-  that have become one can lose to a border that's cheaper than both together. A plan's needless edges
-  are restored in the same way, so what's left may not be its cheapest part.
+  that have become one can lose to a border that's cheaper than both together.
 - The same input always gives the same answer.
