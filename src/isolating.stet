@@ -134,12 +134,6 @@ fn find_isolations(edit flow: Flow, sources: [Int]) -> List<Isolation> {
 
   var isolations = List<Isolation>()
   for at, source in sources {
-    invariant search.suits(flow) and flow.links == old flow.links and isolations.size == at
-    invariant are_terminals_of(sources, flow)
-    invariant every done, isolation in isolations {
-      isolation.isolates(sources[done], sources, flow.links)
-    }
-
     flow.restart(source, :other_terminals)
     isolations.push(Isolation { cut: min_cuts.find(edit search, edit flow), cost: flow.total })
     proof filled_cut_isolates_source(isolations[at], flow, sources)

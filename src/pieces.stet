@@ -50,10 +50,9 @@ pub fn Pieces.tie(self, groups: [List<Int>], chosen: [Int]) -> Pieces {
 
   var forest = Forest(@piece_of.size)
   for node in 0..@piece_of.size {
+    // The prover can find these, but only by a long search.
     invariant @joins_no_more(forest.roots, groups, chosen)
-
-    // The prover can find this one, but only by a long search.
-    invariant every done in 0..node { not are_apart(forest.roots, done, @leader_of(done)) }
+      and every done in 0..node { not are_apart(forest.roots, done, @leader_of(done)) }
 
     unite(edit forest, node, @leader(node))
   }

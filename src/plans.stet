@@ -135,11 +135,6 @@ fn cut_cost(graph: Graph, is_cut: [Bool]) -> Int {
   var total = 0
   for index, edge in graph.edges {
     invariant 0 <= total <= total_cost(graph.edges[..index])
-    invariant every labels: List<Int> {
-      if (every at, other in graph.edges { is_cut[at] == cuts(labels, other) }) {
-        total == cost_of(labels, graph.edges[..index])
-      }
-    }
 
     if is_cut[index] {
       total += (edge.cost else panic("an uncuttable edge is never cut"))

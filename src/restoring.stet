@@ -88,7 +88,6 @@ fn merge_pieces(graph: Graph, goal: Goal, start: Pieces) -> List<Int> {
   borders = borders_by_cost(graph, start)
   for at, (a, b) in borders {
     invariant forest.roots.size == start.first_nodes.size and marks.size == forest.roots.size
-    invariant labels.size == graph.node_count
     invariant every node, piece in start.piece_of { labels[node] == forest.roots[piece] }
     invariant show_conflicts(marks, goal, labels)
     invariant meets(labels, goal) and has_connected_pieces(labels, graph)
@@ -110,14 +109,8 @@ fn merge_pieces(graph: Graph, goal: Goal, start: Pieces) -> List<Int> {
     spec labels = merged_labels(labels, small, large)
   }
 
-  spec roots = forest.roots
   var merged = copy start.piece_of
-  for node, piece in start.piece_of {
-    invariant forest.roots == roots and merged.size == labels.size
-    invariant every done in 0..node { merged[done] == labels[done] }
-
-    merged[node] = forest.find_root(piece)
-  }
+  for node, piece in start.piece_of { merged[node] = forest.find_root(piece) }
 
   prove merged == labels
   merged

@@ -49,7 +49,6 @@ proof fn gathered_marks_show_conflicts(
     }
   } by {
     clashes_come_from_groups(marks, by_group, groups, labels, p, q)
-    borders_come_from_groups(by_group, grouping, labels, p, q)
   }
 }
 
@@ -81,17 +80,4 @@ proof fn clashes_come_from_groups(
   require are_gathered(marks, by_group, groups, labels, groups.size)
   require 0 <= p < marks.size, 0 <= q < marks.size
   claim has_clash(marks[p], marks[q]) == hold_clashing_groups(by_group, groups, labels, p, q)
-}
-
-proof fn borders_come_from_groups(
-  by_group: [Set<Mark>],
-  grouping: Grouping,
-  labels: [Int],
-  p: Int,
-  q: Int,
-) {
-  require by_group.size == grouping.groups.size
-  require grouping.pairs is some(pairs) and show_pairs(by_group, pairs)
-  claim needs_border(Goal.groups(grouping), labels, p, q)
-    == hold_clashing_groups(by_group, grouping.groups, labels, p, q)
 }

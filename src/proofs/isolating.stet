@@ -127,6 +127,8 @@ proof fn isolations_cost_at_most_twice(isolations: [Isolation], sources: [Int], 
     if are_all_apart(rival, sources) { total_of(isolations) <= 2 * cut_capacity(rival, links) }
   } by {
     isolations_fit_borders(isolations, sources, links, rival, sources.size)
+
+    // A cut link borders at most two of the sources' pieces.
     borders_count_twice(rival, sources, links)
   }
 }
