@@ -243,8 +243,8 @@ The proofs assume that memory doesn't run out, and that Stet's standard library 
 They don't limit how long a call takes. Each call still checks its flows, its cut and any chain as it
 runs, and it's proved that those checks pass.
 
-Your project's first `stet prove` takes about 25 s longer with this package, since it proves some of
-these claims again.
+Your project's first `stet prove` can take up to about a minute longer with this package, since it
+proves some of these claims again.
 
 **Only tested:**
 - Needless edges are restored by rejoining neighboring pieces, in order of what the edges between them

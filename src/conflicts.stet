@@ -12,7 +12,7 @@ import ./rules {
 
 // What a piece holds. Pairs and groups are known by their positions.
 //
-// A listed pair of groups is marked by its larger group alone. So a group's partners are never
+// Both marks for a listed pair of groups name its larger group. So a group's partners are never
 // searched, and a large group needs no mark for each small partner.
 pub type Mark =
   | terminal

@@ -131,8 +131,8 @@ pub fn Goal.needs_borders(self, left: Pieces, borders: [(Int, Int)]) -> Bool {
   }
 }
 
-// Whether a forbidden pair has one node in piece p, and the other in piece q. A terminal counts as
-// a pair with itself here, so it only means that if the pieces are different.
+// Whether a forbidden pair has one node in piece p, and the other in piece q. A border is between
+// different pieces, so it doesn't matter that a terminal counts as a pair with itself if p is q.
 pub spec fn needs_border(goal: Goal, piece_of: [Int], p: Int, q: Int) -> Bool {
   match goal {
     :terminals(terminals) => (any a in terminals { piece_of.get(a) == p })
